@@ -46,9 +46,9 @@ pub table tastes(strain: Strain) -> Tastes {
 pub data Products { gas: F64 = 0.0, lactic: F64 = 0.0, acetic: F64 = 0.0 }
 
 pub table products(strain: Strain) -> Products {
-  :bakers  => Products { gas: 150.0 }
-  :humble  => Products { gas: 150.0 }
-  :cellar  => Products { gas: 130.0, acetic: 0.02 }
+  :bakers  => Products { gas: 190.0 }
+  :humble  => Products { gas: 190.0 }
+  :cellar  => Products { gas: 170.0, acetic: 0.02 }
   :pioneer => Products { gas: 30.0, lactic: 0.22, acetic: 0.06 }
   :yogurt  => Products { lactic: 0.75, acetic: 0.03 }
   :vinegar => Products { gas: 25.0, lactic: 0.45, acetic: 0.35 }

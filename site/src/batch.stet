@@ -1,0 +1,83 @@
+// A living paste, whether it's a starter in a jar or a dough in a basket.
+import json { Json }
+import ./chemistry { Chemistry, full_gluten }
+import ./culture { Culture }
+import ./names { JarName }
+import ./paste { Flour, Grams, Paste }
+import ./strain { Kind, Strain }
+
+pub data Batch {
+  paste: Paste = Paste {},
+  culture: Culture = Culture(),
+  chemistry: Chemistry = Chemistry {},
+}
+
+pub Batch is Json
+
+// The most yeast cells that a gram of paste can house. It can house as many bacteria beside them.
+pub const full_house = 100_000
+
+pub fn Batch.weight(self) -> Grams { @paste.weight() }
+
+pub fn Batch.is_empty(self) -> Bool { @weight() == 0 }
+
+// Stirring knocks the gas out, here and in `blend`.
+pub fn Batch.feed(edit self, flour: Flour, flour_grams: Grams, water: Grams, hour: Size) {
+  @paste.add(Paste.mixed(flour, flour_grams, water))
+  @culture.seed(flour, flour_grams, hour)
+  @chemistry.add(Chemistry.of_flour(flour, flour_grams))
+  @chemistry.gas = 0
+}
+
+pub fn Batch.blend(edit self, other: Batch, parent: JarName, hour: Size) {
+  @paste.add(other.paste)
+  @culture.absorb(other.culture, parent, hour)
+  @chemistry.add(other.chemistry)
+  @chemistry.gas = 0
+}
+
+pub fn Batch.scoop(edit self, grams: Grams) -> Batch {
+  require grams <= @weight()
+
+  if grams == 0 { return Batch {} }
+  whole = @weight()
+  chemistry = @chemistry.portion(grams, whole)
+  @chemistry = @chemistry.portion(whole - grams, whole)
+  Batch { paste: @paste.scoop(grams), culture: @culture.scoop(grams, whole), chemistry }
+}
+
+// Its size in milliliters, taking a gram of still paste as one.
+pub fn Batch.volume(self) -> Int { @weight() + @chemistry.gas / 1000 }
+
+// How far gas has swelled it, where 1 means that it has doubled.
+pub fn Batch.rise(self) -> F64 { @per_gram(@chemistry.gas) / 1000.0 }
+
+// In grams of acid to the kilogram.
+pub fn Batch.acidity(self) -> F64 { @per_gram(@chemistry.lactic + @chemistry.acetic) / 1000.0 }
+
+// In grams of sugar to the kilogram.
+pub fn Batch.sweetness(self) -> F64 { @per_gram(@chemistry.sugar) / 1000.0 }
+
+// The share of its acid that's acetic.
+pub fn Batch.vinegar_share(self) -> F64 {
+  F64(@chemistry.acetic) / F64(max(@chemistry.lactic + @chemistry.acetic, 1))
+}
+
+// How well it holds gas, where fresh white flour is 1.
+pub fn Batch.strength(self) -> F64 {
+  min(F64(@chemistry.gluten) / F64(max(@paste.flour(), 1) * full_gluten), 1.0)
+}
+
+// Its water, as a share of its flour.
+pub fn Batch.hydration(self) -> F64 { F64(@paste.water) / F64(max(@paste.flour(), 1)) }
+
+// How much of the room for its kind a strain has filled.
+pub fn Batch.density(self, strain: Strain) -> F64 {
+  @per_gram(@culture.cells(strain)) / F64(full_house)
+}
+
+pub fn Batch.crowding(self, kind: Kind) -> F64 {
+  Strain.all.sum(strain => if strain.kind == kind { @density(strain) } else { 0.0 })
+}
+
+fn Batch.per_gram(self, amount: Int) -> F64 { F64(amount) / F64(max(@weight(), 1)) }

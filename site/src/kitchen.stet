@@ -1,0 +1,164 @@
+// The whole kitchen. `Kitchen.apply` is the only way to change one, so its claims cover the page.
+import json { Json }
+import ./jar { Habit, Jar, Place, capacity }
+import ./ledger { Ledger }
+import ./names { JarName }
+import ./paste { Grams, Ingredient, Paste }
+import ./strain { Strain, is_carried }
+
+pub type Step =
+  | feed(JarName)
+  | discard(JarName, Grams)
+  | pour(from: JarName, into: JarName, grams: Grams)
+  | move(JarName, Place)
+  | adopt(JarName, Habit)
+  | pass_hour
+
+pub table Refusal | reason: Str {
+  too_little      | "There isn’t that much in the jar."
+  too_full        | "The other jar hasn’t room for that much."
+  same_jar        | "A jar can’t be poured into itself."
+}
+
+pub type Kitchen {
+  jars: [Jar; 3] = [Jar {}, Jar {}, Jar {}],
+  pub readonly hour: Size = 0,
+  // All that has ever been taken from the flour sacks and the pump.
+  pub readonly drawn: Paste = Paste {},
+  pub readonly discarded: Paste = Paste {},
+  pub readonly ledger: Ledger = Ledger {},
+}
+  // Every gram of each flour, and of water, is in a jar or on the compost heap.
+  claim every item in Ingredient.all {
+    @drawn.grams(item) == in_jars(@jars, item) + @discarded.grams(item)
+  }
+  claim every jar in @jars { fits_a_jar(jar.batch.paste) }
+
+pub Kitchen is Json
+
+pub fn Kitchen.new() -> Kitchen { Kitchen {} }
+
+pub fn Kitchen.jar(self, name: JarName) -> read Jar { @jars[Int(name)] }
+
+spec fn in_jars(jars: [Jar; 3], item: Ingredient) -> Int {
+  jars[0].batch.paste.grams(item)
+    + jars[1].batch.paste.grams(item)
+    + jars[2].batch.paste.grams(item)
+}
+
+spec fn fits_a_jar(paste: Paste) -> Bool {
+  paste.white + paste.wheat + paste.rye + paste.water <= capacity
+}
+
+pub fn Kitchen.hosts(self, name: JarName, strain: Strain) -> Bool {
+  @jar(name).batch.culture.has(strain)
+}
+
+// Whether a step gives a jar some flour that carries the strain, or paste from a jar that has it.
+spec fn brings(before: Kitchen, step: Step, name: JarName, strain: Strain) -> Bool {
+  is_in_flour = is_carried(strain, before.jar(name).habit.flour)
+  match step {
+    :feed(fed) => fed == name and is_in_flour
+    :pass_hour => before.jar(name).is_due() and is_in_flour
+    :pour(from, into, grams) => into == name and grams > 0 and before.hosts(from, strain)
+    else => false
+  }
+}
+
+pub fn Kitchen.apply(edit self, step: Step) {
+  claim every name: JarName {
+    every strain: Strain {
+      if @hosts(name, strain) {
+        (old self).hosts(name, strain) or brings(old self, step, name, strain)
+      }
+    }
+  }
+
+  claim if fails { identical(self, old self) }
+
+  match step {
+    :feed(name) => @feed(name)
+    :discard(name, grams) => @discard(name, grams)
+    :pour(from, into, grams) => @pour(from, into, grams)
+    :move(name, place) => @jars[Int(name)].place = place
+    :adopt(name, habit) => @jars[Int(name)].habit = habit
+    :pass_hour => @pass_hour()
+  }
+}
+
+fn Kitchen.weight(self, name: JarName) -> Grams { @jar(name).batch.weight() }
+
+fn Kitchen.feed(edit self, name: JarName) {
+  spec usual = (old self).jar(name).habit
+  claim @weight(name) == min(old @weight(name), usual.keep) + usual.flour_grams + usual.water
+  claim @drawn.of_flour(usual.flour) == (old @drawn).of_flour(usual.flour) + usual.flour_grams
+  claim @drawn.weight() == old @drawn.weight() + usual.flour_grams + usual.water
+  claim @drawn.water == old @drawn.water + usual.water
+
+  @compost(name, @jar(name).surplus())
+  edit jar = @jars[Int(name)]
+  habit = jar.habit
+  jar.batch.feed(habit.flour, habit.flour_grams, habit.water, @hour)
+  jar.hours_unfed = 0
+  jar.high_mark = 0
+  @drawn.add(habit.meal())
+  @ledger.write(@hour, name, :fed, habit.meal())
+}
+
+fn Kitchen.discard(edit self, name: JarName, grams: Grams) {
+  claim succeeds == (grams <= old @weight(name))
+  claim if succeeds { @weight(name) == old @weight(name) - grams }
+  claim if succeeds { @discarded.weight() == old @discarded.weight() + grams }
+
+  if grams > @weight(name) { fail Refusal.too_little }
+  @compost(name, grams)
+}
+
+fn Kitchen.compost(edit self, name: JarName, grams: Grams) {
+  scoop = @jars[Int(name)].scoop(grams)
+  @discarded.add(scoop.paste)
+  @ledger.write(@hour, name, :discarded, scoop.paste)
+}
+
+// Pouring into an empty jar splits a starter, and pouring into any other blends two.
+fn Kitchen.pour(edit self, from: JarName, into: JarName, grams: Grams) {
+  claim succeeds
+    == (from != into and grams <= old @weight(from) and old @weight(into) + grams <= capacity)
+  claim if succeeds { @weight(from) == old @weight(from) - grams }
+  claim if succeeds { @weight(into) == old @weight(into) + grams }
+  claim @drawn == old @drawn and @discarded == old @discarded
+
+  if from == into { fail Refusal.same_jar }
+  if grams > @weight(from) { fail Refusal.too_little }
+  if grams > @jar(into).room() { fail Refusal.too_full }
+
+  // A starter that's split off is as hungry as its parent.
+  if @weight(into) == 0 { @jars[Int(into)].hours_unfed = @jar(from).hours_unfed }
+  scoop = @jars[Int(from)].scoop(grams)
+  @jars[Int(into)].batch.blend(scoop, from, @hour)
+  @jars[Int(into)].high_mark = 0
+  @ledger.write(@hour, from, :poured(into), scoop.paste)
+}
+
+fn Kitchen.pass_hour(edit self) {
+  @tend(:agnes)
+  @tend(:boris)
+  @tend(:clover)
+  @hour += 1
+}
+
+// A routine feeding comes at the start of an hour, so a wait of whole days ends with ripe jars.
+fn Kitchen.tend(edit self, name: JarName) {
+  claim every other: JarName {
+    other == name or identical(@jar(other), (old self).jar(other))
+  }
+
+  claim every strain: Strain {
+    if @hosts(name, strain) {
+      (old self).hosts(name, strain) or brings(old self, :pass_hour, name, strain)
+    }
+  }
+
+  if @jar(name).is_due() { @feed(name) }
+  @jars[Int(name)].pass_hour()
+}

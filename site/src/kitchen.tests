@@ -1,0 +1,60 @@
+fn after(steps: [Step]) -> Kitchen {
+  var kitchen = Kitchen()
+  for step in steps { kitchen.apply(step) }
+  kitchen
+}
+
+fn pass(edit kitchen: Kitchen, hours: Int) {
+  for _ in 0..hours { kitchen.apply(:pass_hour) }
+}
+
+test "a feeding keeps what the habit says, and the rest is discarded" {
+  stiff_rye = Habit { keep: 30, flour: :rye, flour_grams: 80, water: 45 }
+  kitchen = after([:feed(:agnes), :adopt(:agnes, stiff_rye), :feed(:agnes)])
+  expect kitchen.jar(:agnes).batch.paste == Paste { white: 15, rye: 80, water: 60 }
+  expect kitchen.discarded == Paste { white: 85, water: 85 }
+  expect kitchen.drawn == Paste { white: 100, rye: 80, water: 145 }
+  expect kitchen.ledger.entries.map(it => it.movement) == [:fed, :discarded, :fed]
+}
+
+test "a white starter gets vinegar rods from a rye one, and never from the air" {
+  var kitchen = after([
+    :adopt(:agnes, Habit { routine: :daily }),
+    :adopt(:boris, Habit { flour: :rye, routine: :daily }),
+    :feed(:agnes),
+    :feed(:boris),
+  ])
+  pass(edit kitchen, 100)
+  expect not kitchen.hosts(:agnes, :vinegar)
+  kitchen.apply(:pour(:boris, :agnes, 1))
+  expect kitchen.hosts(:agnes, :vinegar) and not kitchen.hosts(:clover, :vinegar)
+}
+
+test "a routine feeds on time, and leaves an empty jar alone" {
+  habit = Habit { routine: :twice_daily }
+  var kitchen = after([:adopt(:agnes, habit), :adopt(:boris, habit), :feed(:agnes)])
+  pass(edit kitchen, 12)
+  expect kitchen.drawn.white == 100
+  pass(edit kitchen, 1)
+  expect kitchen.drawn.white == 200 and kitchen.weight(:boris) == 0
+}
+
+test "steps that can't be done are refused" {
+  var kitchen = after([:feed(:agnes), :feed(:boris)])
+  expect kitchen.apply(:discard(:agnes, 201)) fails Refusal.too_little
+  expect kitchen.apply(:pour(:agnes, :clover, 201)) fails Refusal.too_little
+  expect kitchen.apply(:pour(:agnes, :boris, 151)) fails Refusal.too_full
+  expect kitchen.apply(:pour(:agnes, :agnes, 1)) fails Refusal.same_jar
+}
+
+test "no jar overflows, and an empty one is lifeless" (turns: List<(Step, u8)>) {
+  var kitchen = after([:feed(:agnes), :feed(:boris)])
+  for (step, hours) in turns {
+    kitchen.apply(step) catch Refusal(_) { continue }
+    pass(edit kitchen, hours % 16)
+    for jar in kitchen.jars {
+      expect jar.batch.volume() <= 3 * capacity
+      if jar.batch.is_empty() { expect jar.batch.culture.colonies.size == 0 }
+    }
+  }
+}

@@ -1,0 +1,85 @@
+// Bakes a dough and cuts it across the middle. Lengths are in millimeters, with x measured from the
+// middle of the loaf and y up from the board.
+import math { pi, tau }
+import random { Rng }
+import ./bubbles { Pocket, crust_thickness }
+import ./dough { Dough }
+import ./shape { Point }
+
+// The area of a slice that has no air in it.
+const solid_area = 5000.0
+const pocket_count = 1300
+
+pub data Crumb { outline: List<Point>, bubbles: List<List<Point>> }
+
+pub fn Crumb.new(dough: Dough) -> Crumb {
+  var rng = random.new(dough.seed)
+  outline = outline_of(dough)
+  pockets = pockets_of(dough, edit rng)
+  Crumb { bubbles: bubbles.blow(outline, pockets, edit rng), outline }
+}
+
+fn rise(dough: Dough) -> F64 { F64(dough.rise) / 100.0 }
+
+// How well its gluten stands up to the oven, from 0 to 1.
+fn firmness(dough: Dough) -> F64 { ((F64(dough.strength) - 35.0) / 50.0).clamp(0.0, 1.0) }
+
+// Heat swells the gas, but a slack dough lets it go.
+fn gas_area(dough: Dough) -> F64 {
+  solid_area * (0.05 + rise(dough) * (0.45 + 0.95 * firmness(dough)))
+}
+
+fn outline_of(dough: Dough) -> List<Point> {
+  spring = firmness(dough) * min(rise(dough), 1.0)
+  tallness = 0.27 + 0.1 * firmness(dough) + 0.24 * spring
+
+  // A dome fills about four fifths of the box round it.
+  width = ((solid_area + gas_area(dough)) / 0.82 / tallness).sqrt()
+  height = width * tallness
+
+  List.filled_by(120, index => {
+    angle = tau * F64(index) / 120.0
+    (across, up) = (angle.cos(), angle.sin())
+    if up >= 0.0 {
+      lift = 1.0 + spring * ear(angle) + 0.006 * (7.0 * angle).sin()
+      Point { x: across * width / 2.0 * lift, y: height * (0.24 + 0.76 * up * lift) }
+    } else {
+      Point {
+        x: across.abs().pow(0.45).copysign(across) * width / 2.0,
+        y: height * 0.24 * (1.0 - (-up).pow(0.55)),
+      }
+    }
+  })
+}
+
+// A lively dough bursts along the baker's cut, and lifts a lip of crust on one side of it.
+fn ear(angle: F64) -> F64 {
+  past_cut = angle - 0.4 * pi
+  if past_cut >= 0.0 { 0.11 * (-past_cut * 4.0).exp() } else { -0.05 * (past_cut * 4.0).exp() }
+}
+
+// Shares out the gas. The slacker the dough, the more of it has run together into a few bubbles.
+fn pockets_of(dough: Dough, edit rng: Rng) -> List<Pocket> {
+  // A dough that's only half proofed tears into a few tunnels, with tight crumb between them.
+  tearing = (-((rise(dough) - 0.42) / 0.2).powi(2)).exp()
+  unevenness = 1.0 + 0.3 * (1.0 - firmness(dough))
+  shares = List.filled_by(pocket_count, rank => {
+    F64(rank + 6).pow(-unevenness) * (if rank < 3 { 1.0 + 9.0 * tearing } else { 1.0 })
+  })
+
+  // The rest of the gas is in pores too small to see.
+  area_a_share = 0.72 * gas_area(dough) / shares.sum()
+  shares.map(share => {
+    radius = (share * area_a_share / pi).sqrt()
+    Pocket {
+      radius,
+      stretch: 1.2 + 0.9 * rng.float(),
+      lowest: crust_thickness + sunken_depth(dough) * (0.7 + 0.6 * rng.float()),
+    }
+  })
+}
+
+// A dough that has too little gas or too little gluten squashes its own bottom layer flat.
+fn sunken_depth(dough: Dough) -> F64 {
+  max(0.7 - rise(dough), 0.0) * 16.0 + max(0.55 - firmness(dough), 0.0) * 20.0
+}

@@ -1,0 +1,24 @@
+const lively = Dough { seed: 1, rise: 105, strength: 85, sugar: 200, acid: 40, vinegar: 10 }
+
+fn air(dough: Dough) -> F64 { Crumb(dough).bubbles.sum(it => shape.area(it)) }
+
+test "the same dough gives the same slice, and another seed moves its bubbles" {
+  expect Crumb(lively) == Crumb(lively)
+  expect Crumb(lively) != Crumb(Dough { ..lively, seed: 2 })
+}
+
+test "more gas makes more air" {
+  expect air(Dough { ..lively, rise: 0 }) < air(Dough { ..lively, rise: 50 }) < air(lively)
+}
+
+test "bubbles stay inside the crust, and out of each other" {
+  crumb = Crumb(Dough { ..lively, rise: each(0, 42, 200), strength: each(0, 100) })
+  for index, bubble in crumb.bubbles {
+    expect bubble.all(corner => shape.contains(crumb.outline, corner))
+
+    // The largest come first, and have the most neighbors.
+    for larger in crumb.bubbles[..min(index, 25)] {
+      expect not bubble.any(corner => shape.contains(larger, corner))
+    }
+  }
+}

@@ -1,0 +1,38 @@
+// A dough as it goes into the oven. These few numbers decide everything about its loaf.
+import json { Json }
+import ./batch { Batch }
+
+pub type Percent = Int where 0 <= it <= 200
+
+// Tenths of a gram to the kilogram.
+pub type Tenths = Int where 0 <= it <= 10_000
+
+pub data Dough {
+  // Where the bubbles happen to lie.
+  seed: Int,
+  rise: Percent,
+  strength: Percent,
+  sugar: Tenths,
+  acid: Tenths,
+  vinegar: Tenths,
+}
+
+pub Dough is Json
+
+pub fn Dough.new(batch: Batch, seed: Int) -> Dough {
+  Dough {
+    seed,
+    rise: percent(batch.rise()),
+    strength: percent(batch.strength()),
+    sugar: tenths(batch.sweetness()),
+    acid: tenths(batch.acidity()),
+    vinegar: tenths(batch.acidity() * batch.vinegar_share()),
+  }
+}
+
+// Whether it has proofed for so long that its gluten is giving way, or its sugar is gone.
+pub fn Dough.is_spent(self) -> Bool { @strength < 58 or @sugar < 60 }
+
+fn percent(share: F64) -> Percent { (share * 100.0).round().to_int_clamped(0, 200) }
+
+fn tenths(grams: F64) -> Tenths { (grams * 10.0).round().to_int_clamped(0, 10_000) }

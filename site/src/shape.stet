@@ -1,0 +1,71 @@
+// Plane geometry. A shape is a list of its corners, in order.
+pub data Point { x: F64, y: F64 }
+
+pub fn Point.distance(self, other: Point) -> F64 {
+  (dx, dy) = (other.x - @x, other.y - @y)
+  (dx * dx + dy * dy).sqrt()
+}
+
+pub fn Point.toward(self, angle: F64, distance: F64) -> Point {
+  Point { x: @x + distance * angle.cos(), y: @y + distance * angle.sin() }
+}
+
+pub fn Point.halfway(self, other: Point) -> Point {
+  Point { x: (@x + other.x) / 2.0, y: (@y + other.y) / 2.0 }
+}
+
+pub fn area(shape: [Point]) -> F64 {
+  var twice = 0.0
+  for index, from in shape {
+    to = shape[(index + 1) % shape.size]
+    twice += from.x * to.y - to.x * from.y
+  }
+
+  twice.abs() / 2.0
+}
+
+// The greatest distance between two of its corners.
+pub fn span(shape: [Point]) -> F64 {
+  var widest = 0.0
+  for index, from in shape {
+    for to in shape[..index] { widest = max(widest, from.distance(to)) }
+  }
+
+  widest
+}
+
+// Where its edges cross the level line at `y`, from left to right.
+fn crossings(shape: [Point], y: F64) -> List<F64> {
+  var found = List<F64>()
+  for index, from in shape {
+    to = shape[(index + 1) % shape.size]
+    if (from.y > y) != (to.y > y) {
+      found.push(from.x + (to.x - from.x) * (y - from.y) / (to.y - from.y))
+    }
+  }
+
+  found.sort_with((a, b) => a < b)
+  found
+}
+
+pub fn contains(shape: [Point], point: Point) -> Bool {
+  crossings(shape, point.y).count(x => x < point.x) % 2 == 1
+}
+
+// How much of the level line at `y` is inside it.
+pub fn width_at(shape: [Point], y: F64) -> F64 {
+  xs = crossings(shape, y)
+  var width = 0.0
+  for index in 1..xs.size by 2 { width += xs[index] - xs[index - 1] }
+  width
+}
+
+// The point on each of its edges that's nearest to `point`.
+pub fn nearest_points(shape: [Point], point: Point) -> List<Point> {
+  List.filled_by(shape.size, index => {
+    (from, to) = (shape[index], shape[(index + 1) % shape.size])
+    (dx, dy) = (to.x - from.x, to.y - from.y)
+    along = ((point.x - from.x) * dx + (point.y - from.y) * dy) / (dx * dx + dy * dy)
+    Point { x: from.x + dx * along.clamp(0.0, 1.0), y: from.y + dy * along.clamp(0.0, 1.0) }
+  })
+}

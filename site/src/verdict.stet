@@ -1,0 +1,60 @@
+// The baker's judgment, which goes by a loaf's measurements and nothing else.
+import ./gauge { Gauge, Measures }
+import ./order { Order, target }
+
+pub type Side = under | over
+
+// `cost` is the tenths of a point that a loaf loses for each unit by which it misses.
+pub table Fault | gauge: Gauge | side: Side | cost: Int | label: Str {
+  flat          | :height      | :under     | 9         | "Too flat"
+  dense         | :air         | :under     | 12        | "Too dense"
+  cavernous     | :hole        | :over      | 20        | "Full of tunnels"
+  gummy         | :seam        | :over      | 15        | "Gummy at the base"
+  bland         | :sourness    | :under     | 7         | "Too bland"
+  sour          | :sourness    | :over      | 7         | "Too sour"
+  blunt         | :vinegar     | :under     | 10        | "No bite"
+  vinegary      | :vinegar     | :over      | 10        | "Too vinegary"
+  pale          | :browning    | :under     | 7         | "Too pale"
+}
+
+pub const rosette_score = 95
+
+// The points that this fault costs a loaf. They're rounded up, so that every miss costs something.
+pub fn Fault.size(self, order: Order, measures: Measures) -> Int {
+  claim result >= 0
+
+  (wanted, measured) = (target(order, @gauge), measures.on(@gauge))
+  miss = match @side {
+    :under => (wanted.least else measured) - measured
+    :over => measured - (wanted.most else measured)
+  }
+
+  (max(miss, 0) * @cost + 9) / 10
+}
+
+spec fn is_on_target(order: Order, measures: Measures, gauge: Gauge) -> Bool {
+  (wanted, measured) = (target(order, gauge), measures.on(gauge))
+  (wanted.least else measured) <= measured <= (wanted.most else measured)
+}
+
+// Of faults that tie, this is the first in their table.
+pub fn largest_fault(order: Order, measures: Measures) -> Fault? {
+  claim if result is some(named) {
+    every other: Fault { other.size(order, measures) <= named.size(order, measures) }
+  }
+
+  // The baker never invents a fault, and never overlooks one.
+  claim if result is some(named) { not is_on_target(order, measures, named.gauge) }
+  claim (result is none) == (every gauge: Gauge { is_on_target(order, measures, gauge) })
+
+  worst = try Fault.all.max_by(fault => fault.size(order, measures))
+  if worst.size(order, measures) > 0 { worst } else { none }
+}
+
+pub fn points_lost(order: Order, measures: Measures, gauge: Gauge) -> Int {
+  Fault.all.sum(fault => if fault.gauge == gauge { fault.size(order, measures) } else { 0 })
+}
+
+pub fn score(order: Order, measures: Measures) -> Int {
+  max(100 - Fault.all.sum(fault => fault.size(order, measures)), 0)
+}

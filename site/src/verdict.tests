@@ -1,0 +1,36 @@
+// Each of these is right on a limit for a country loaf.
+const borderline = Measures {
+  height: 95,
+  air: 42,
+  hole: 19,
+  seam: 2,
+  sourness: 65,
+  vinegar: 10,
+  browning: 55,
+}
+
+test "a loaf that's right on its limits has no fault" {
+  expect largest_fault(:country, borderline) is none
+  expect score(:country, borderline) == 100
+}
+
+test "the largest fault is the one that costs most, and not the one that misses by most units" {
+  measures = Measures { ..borderline, height: 85, hole: 24 }
+  expect points_lost(:country, measures, :height) == 9
+  expect points_lost(:country, measures, :hole) == 10
+  expect largest_fault(:country, measures) == :cavernous
+  expect score(:country, measures) == 81
+}
+
+test "the smallest miss is still a fault, and a tie goes to the first" {
+  expect largest_fault(:country, Measures { ..borderline, browning: 54 }) == :pale
+  expect largest_fault(:country, Measures { ..borderline, browning: 54, height: 94 }) == :flat
+}
+
+test "one customer's sour is another's bland" {
+  measures = Measures { ..borderline, height: 115, air: 50, sourness: 50, vinegar: 5 }
+  expect largest_fault(:nursery, measures) == :sour
+  expect largest_fault(:dairy, measures) == :bland
+}
+
+expect score(:country, Measures { ..borderline, height: 0, air: 0 }) == 0

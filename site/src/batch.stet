@@ -22,11 +22,15 @@ pub fn Batch.weight(self) -> Grams { @paste.weight() }
 pub fn Batch.is_empty(self) -> Bool { @weight() == 0 }
 
 // Stirring knocks the gas out, here and in `blend`.
-pub fn Batch.feed(edit self, flour: Flour, flour_grams: Grams, water: Grams, hour: Size) {
-  @paste.add(Paste.mixed(flour, flour_grams, water))
-  @culture.seed(flour, flour_grams, hour)
-  @chemistry.add(Chemistry.of_flour(flour, flour_grams))
+pub fn Batch.stir_in(edit self, fresh: Paste) {
+  @paste.add(fresh)
+  @chemistry.add(Chemistry.of_fresh(fresh))
   @chemistry.gas = 0
+}
+
+pub fn Batch.feed(edit self, flour: Flour, flour_grams: Grams, water: Grams, hour: Size) {
+  @stir_in(Paste.mixed(flour, flour_grams, water))
+  @culture.seed(flour, flour_grams, hour)
 }
 
 pub fn Batch.blend(edit self, other: Batch, parent: JarName, hour: Size) {
@@ -78,6 +82,10 @@ pub fn Batch.density(self, strain: Strain) -> F64 {
 
 pub fn Batch.crowding(self, kind: Kind) -> F64 {
   Strain.all.sum(strain => if strain.kind == kind { @density(strain) } else { 0.0 })
+}
+
+pub fn Batch.leader(self, kind: Kind) -> Strain? {
+  Strain.all.filter(it => it.kind == kind and @culture.has(it)).max_by(it => @culture.cells(it))
 }
 
 fn Batch.per_gram(self, amount: Int) -> F64 { F64(amount) / F64(max(@weight(), 1)) }

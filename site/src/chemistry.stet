@@ -1,7 +1,7 @@
 // What the microbes eat and what they leave. These are amounts and not concentrations, so that they
 // can be shared out and added up along with the paste.
 import json { Json }
-import ./paste { Flour, Grams }
+import ./paste { Grams, Paste }
 
 pub type Amount = Int where it >= 0
 
@@ -19,11 +19,10 @@ pub Chemistry is Json
 // The micrograms of gluten in a gram of fresh white flour, which is the most there can be.
 pub const full_gluten = 120_000
 
-pub fn Chemistry.of_flour(flour: Flour, grams: Grams) -> Chemistry {
-  match flour {
-    :white => Chemistry { sugar: grams * 60_000, gluten: grams * full_gluten }
-    :wheat => Chemistry { sugar: grams * 66_000, gluten: grams * 100_000 }
-    :rye => Chemistry { sugar: grams * 74_000, gluten: grams * 66_000 }
+pub fn Chemistry.of_fresh(paste: Paste) -> Chemistry {
+  Chemistry {
+    sugar: paste.white * 60_000 + paste.wheat * 66_000 + paste.rye * 74_000,
+    gluten: paste.white * full_gluten + paste.wheat * 100_000 + paste.rye * 66_000,
   }
 }
 

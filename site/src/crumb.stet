@@ -29,19 +29,26 @@ fn gas_area(dough: Dough) -> F64 {
   solid_area * (0.05 + rise(dough) * (0.45 + 0.95 * firmness(dough)))
 }
 
-fn outline_of(dough: Dough) -> List<Point> {
-  spring = firmness(dough) * min(rise(dough), 1.0)
-  tallness = 0.27 + 0.1 * firmness(dough) + 0.24 * spring
+// How hard it leaps up in the oven, from 0 to 1.
+fn spring(dough: Dough) -> F64 { firmness(dough) * min(rise(dough), 1.0) }
 
-  // A dome fills about four fifths of the box round it.
-  width = ((solid_area + gas_area(dough)) / 0.82 / tallness).sqrt()
-  height = width * tallness
+// Its height as a share of its width.
+fn tallness(dough: Dough) -> F64 { 0.27 + 0.1 * firmness(dough) + 0.24 * spring(dough) }
+
+// The height of its dome, which fills about four fifths of the box round it.
+pub fn stature(dough: Dough) -> F64 {
+  ((solid_area + gas_area(dough)) / 0.82 * tallness(dough)).sqrt()
+}
+
+fn outline_of(dough: Dough) -> List<Point> {
+  height = stature(dough)
+  width = height / tallness(dough)
 
   List.filled_by(120, index => {
     angle = tau * F64(index) / 120.0
     (across, up) = (angle.cos(), angle.sin())
     if up >= 0.0 {
-      lift = 1.0 + spring * ear(angle) + 0.006 * (7.0 * angle).sin()
+      lift = 1.0 + spring(dough) * ear(angle) + 0.006 * (7.0 * angle).sin()
       Point { x: across * width / 2.0 * lift, y: height * (0.24 + 0.76 * up * lift) }
     } else {
       Point {

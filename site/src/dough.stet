@@ -30,9 +30,6 @@ pub fn Dough.new(batch: Batch, seed: Int) -> Dough {
   }
 }
 
-// Whether it has proofed for so long that its gluten is giving way, or its sugar is gone.
-pub fn Dough.is_spent(self) -> Bool { @strength < 58 or @sugar < 60 }
-
 fn percent(share: F64) -> Percent { (share * 100.0).round().to_int_clamped(0, 200) }
 
 fn tenths(grams: F64) -> Tenths { (grams * 10.0).round().to_int_clamped(0, 10_000) }

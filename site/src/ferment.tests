@@ -29,23 +29,18 @@ fn raised(flour: Flour, celsius: F64, keep: Int, hours_apart: Int) -> Batch {
   batch
 }
 
-fn leader(batch: Batch, kind: Kind) -> Strain {
-  Strain.all.filter(it => it.kind == kind).max_by(it => batch.culture.cells(it))
-    else panic("each kind has strains")
-}
-
-fn leaders(batch: Batch) -> (Strain, Strain) { (leader(batch, :yeast), leader(batch, :bacterium)) }
+fn leaders(batch: Batch) -> List<Strain> { Kind.all.filter_map(kind => batch.leader(kind)) }
 
 test "each strain has a habit under which it wins" {
-  expect leaders(raised(:white, 22.0, 10, 12)) == (:bakers, :pioneer)
-  expect leaders(raised(:white, 22.0, 100, 12)) == (:humble, :vinegar)
-  expect leaders(raised(:white, 30.0, 10, 12)) == (:bakers, :yogurt)
-  expect leaders(raised(:rye, 14.0, 50, 24)) == (:cellar, :vinegar)
+  expect leaders(raised(:white, 22.0, 10, 12)) == [:bakers, :pioneer]
+  expect leaders(raised(:white, 22.0, 100, 12)) == [:humble, :vinegar]
+  expect leaders(raised(:white, 30.0, 10, 12)) == [:bakers, :yogurt]
+  expect leaders(raised(:rye, 14.0, 50, 24)) == [:cellar, :vinegar]
 }
 
 test "the flour alone can change which yeast wins" {
-  expect leader(raised(:white, 30.0, 50, 12), :yeast) == :bakers
-  expect leader(raised(:wheat, 30.0, 50, 12), :yeast) == :humble
+  expect raised(:white, 30.0, 50, 12).leader(:yeast) == :bakers
+  expect raised(:wheat, 30.0, 50, 12).leader(:yeast) == :humble
 }
 
 test "a fed starter doubles within ten hours, and then sinks and sours" {

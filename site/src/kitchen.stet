@@ -2,6 +2,7 @@
 import json { Json }
 import ./jar { Habit, Jar, Place, capacity }
 import ./ledger { Ledger }
+import ./loaf { Loaf, Recipe }
 import ./names { JarName }
 import ./paste { Grams, Ingredient, Paste }
 import ./strain { Strain, is_carried }
@@ -12,6 +13,7 @@ pub type Step =
   | pour(from: JarName, into: JarName, grams: Grams)
   | move(JarName, Place)
   | adopt(JarName, Habit)
+  | bake(JarName, Recipe)
   | pass_hour
 
 pub table Refusal | reason: Str {
@@ -26,11 +28,13 @@ pub type Kitchen {
   // All that has ever been taken from the flour sacks and the pump.
   pub readonly drawn: Paste = Paste {},
   pub readonly discarded: Paste = Paste {},
+  pub readonly baked: Paste = Paste {},
+  pub readonly loaves: List<Loaf> = [],
   pub readonly ledger: Ledger = Ledger {},
 }
-  // Every gram of each flour, and of water, is in a jar or on the compost heap.
+  // Every gram of each flour, and of water, is in a jar, on the compost heap or in a loaf.
   claim every item in Ingredient.all {
-    @drawn.grams(item) == in_jars(@jars, item) + @discarded.grams(item)
+    @drawn.grams(item) == in_jars(@jars, item) + @discarded.grams(item) + @baked.grams(item)
   }
   claim every jar in @jars { fits_a_jar(jar.batch.paste) }
 
@@ -82,6 +86,7 @@ pub fn Kitchen.apply(edit self, step: Step) {
     :pour(from, into, grams) => @pour(from, into, grams)
     :move(name, place) => @jars[Int(name)].place = place
     :adopt(name, habit) => @jars[Int(name)].habit = habit
+    :bake(name, recipe) => @bake(name, recipe)
     :pass_hour => @pass_hour()
   }
 }
@@ -138,6 +143,26 @@ fn Kitchen.pour(edit self, from: JarName, into: JarName, grams: Grams) {
   @jars[Int(into)].batch.blend(scoop, from, @hour)
   @jars[Int(into)].high_mark = 0
   @ledger.write(@hour, from, :poured(into), scoop.paste)
+}
+
+// The dough proofs at the bakery, and the kitchen's clock doesn't wait for it.
+fn Kitchen.bake(edit self, name: JarName, recipe: Recipe) {
+  claim succeeds == (recipe.starter <= old @weight(name))
+  claim if succeeds { @weight(name) == old @weight(name) - recipe.starter }
+  claim if succeeds {
+    every item: Ingredient {
+      @loaves.last()?.paste.grams(item) == @baked.grams(item) - (old @baked).grams(item)
+    }
+  }
+
+  if recipe.starter > @weight(name) { fail Refusal.too_little }
+  scoop = @jars[Int(name)].scoop(recipe.starter)
+  bread = loaf.bake(scoop, recipe, @loaves.size + 1, name, @hour)
+  @drawn.add(recipe.fresh_paste())
+  @baked.add(bread.paste)
+  @ledger.write(@hour, name, :leavened(bread.number), scoop.paste)
+  @ledger.write(@hour, name, :kneaded(bread.number), recipe.fresh_paste())
+  @loaves.push(bread)
 }
 
 fn Kitchen.pass_hour(edit self) {

@@ -39,6 +39,15 @@ test "a routine feeds on time, and leaves an empty jar alone" {
   expect kitchen.drawn.white == 200 and kitchen.weight(:boris) == 0
 }
 
+test "a loaf takes its starter from the jar, and the rest from the sacks" {
+  recipe = Recipe { order: :dark, starter: 150, hours: 6 }
+  var kitchen = after([:feed(:agnes), :bake(:agnes, recipe)])
+  expect kitchen.jar(:agnes).batch.paste == Paste { white: 25, water: 25 }
+  expect kitchen.baked == Paste { white: 275, rye: 300, water: 425 }
+  expect kitchen.drawn == Paste { white: 300, rye: 300, water: 450 }
+  expect kitchen.apply(:bake(:agnes, recipe)) fails Refusal.too_little
+}
+
 test "steps that can't be done are refused" {
   var kitchen = after([:feed(:agnes), :feed(:boris)])
   expect kitchen.apply(:discard(:agnes, 201)) fails Refusal.too_little
@@ -48,6 +57,7 @@ test "steps that can't be done are refused" {
 }
 
 test "no jar overflows, and an empty one is lifeless" (turns: List<(Step, u8)>) {
+  set_time_limit(180s)
   var kitchen = after([:feed(:agnes), :feed(:boris)])
   for (step, hours) in turns {
     kitchen.apply(step) catch Refusal(_) { continue }

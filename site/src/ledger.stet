@@ -3,7 +3,15 @@ import json { Json }
 import ./names { JarName }
 import ./paste { Paste }
 
-pub type Movement = fed | discarded | poured(into: JarName)
+// A loaf takes two lines: the starter that `leavened` it, and the fresh paste that was `kneaded`
+// in.
+pub type Movement =
+  | fed
+  | discarded
+  | poured(into: JarName)
+  | leavened(loaf: Int)
+  | kneaded(loaf: Int)
+
 pub Movement is Json
 
 pub data Entry { number: Int, hour: Size, jar: JarName, movement: Movement, paste: Paste }

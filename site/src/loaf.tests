@@ -1,0 +1,41 @@
+import ./jar { Habit, Place }
+import ./kitchen { Kitchen }
+
+// Starts a jar on rye, and then keeps to a habit for ten days.
+fn raised(place: Place, habit: Habit) -> Batch {
+  var kitchen = Kitchen()
+  kitchen.apply(:adopt(:agnes, Habit { flour: :rye, routine: :daily }))
+  kitchen.apply(:feed(:agnes))
+  for _ in 0..72 { kitchen.apply(:pass_hour) }
+  kitchen.apply(:move(:agnes, place))
+  kitchen.apply(:adopt(:agnes, habit))
+  for _ in 0..240 { kitchen.apply(:pass_hour) }
+  kitchen.jar(:agnes).batch
+}
+
+fn baked(starter: Batch, order: Order, hours: ProofHours) -> Loaf {
+  var jar = copy starter
+  bake(jar.scoop(150), Recipe { order, starter: 150, hours }, 1, :agnes, 0)
+}
+
+test "each order can be won by following its hint" {
+  often = Habit { routine: :twice_daily }
+  mixed = raised(:window, Habit { flour: :wheat, routine: :daily })
+  expect baked(mixed, :country, 6).score() >= 95
+  expect baked(raised(:window, Habit { ..often, keep: 10 }), :nursery, 6).score() >= 95
+  expect baked(raised(:hearth, Habit { ..often, keep: 10 }), :dairy, 8).score() >= 95
+  expect baked(raised(:window, Habit { ..often, water: 70 }), :harbor, 9).score() >= 95
+  expect baked(raised(:window, Habit { ..often, flour: :rye }), :dark, 8).score() >= 95
+}
+
+test "no proof makes the wrong culture win" {
+  sharp = raised(:window, Habit { keep: 100, routine: :twice_daily })
+  expect baked(sharp, each(:nursery, :dairy), each(3, 6, 9)).score() < 80
+}
+
+test "a loaf knows whether its proof or its starter held it back" {
+  lively = raised(:window, Habit { flour: :wheat, routine: :daily })
+  expect baked(lively, :country, 3).limit == :short_proof
+  expect baked(lively, :country, 16).limit == :long_proof
+  expect baked(raised(:hearth, Habit { routine: :by_hand }), :country, 6).limit == :starter
+}

@@ -56,3 +56,12 @@ pub table target(order: Order, gauge: Gauge) -> Target {
   :dark    | :browning => Target { least: 76 }
   _        | :browning => Target { least: 55 }
 }
+
+pub fn Target.show(self, gauge: Gauge) -> Text {
+  match (@least, @most) {
+    (some(least), some(most)) => "{gauge.number(least)} to {gauge.show(most)}"
+    (some(least), none) => "at least {gauge.show(least)}"
+    (none, some(most)) => "at most {gauge.show(most)}"
+    (none, none) => "anything"
+  }
+}

@@ -1,5 +1,5 @@
-// The kitchen that a newcomer inherits. A neighbor has kept it for a week, beginning with empty jars
-// and taking the same steps as anyone else, so all that's in it is accounted for.
+// The kitchen that a newcomer inherits. A neighbor has kept it for a week, beginning with empty
+// jars and taking the same steps as anyone else, so all that's in it is accounted for.
 import ./jar { Habit }
 import ./kitchen { Kitchen, Step }
 

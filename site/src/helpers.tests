@@ -1,0 +1,18 @@
+import test_tabs { BrowserTab, open_blank_tab, wait }
+
+// Opens the page with its pictures held still, so that each frame shows the true levels.
+pub fn open_kitchen() -> BrowserTab {
+  tab = open_blank_tab()
+  tab.set_reduced_motion(true)
+  tab.visit("/")
+  tab.set_frame_rate(1)
+  wait(1s)
+  tab
+}
+
+// The color of a canvas at a point in its picture's own units, of which it's `width` wide.
+pub fn color_in(tab: BrowserTab, canvas: Str, width: F64, x: F64, y: F64) -> (Int, Int, Int) {
+  scale = tab.bounding_box(canvas).width / width
+  color = tab.color_at(canvas, x * scale, y * scale)
+  (color.r, color.g, color.b)
+}

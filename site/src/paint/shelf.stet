@@ -1,0 +1,58 @@
+// The dresser, which has an arched nook for each jar.
+import browser
+import ../rules/kitchen { Kitchen }
+import ../rules/names { JarName }
+import ./brush { Pen, box, fade_down, line, scatter, stroke }
+import ./jar_picture { Levels }
+
+pub const width = 900.0
+pub const height = 450.0
+const bay_width = width / 3.0
+const shelf_top = 420.0
+
+// The jar that's this share of the way across the picture.
+pub fn jar_at(across: F64) -> JarName { JarName.all[(across * 3.0).to_int_clamped(0, 2)] }
+
+pub fn paint(pen: Pen, kitchen: Kitchen, levels: [Levels], chosen: JarName, seconds: F64) {
+  paint_boards(pen)
+  for index, name in JarName.all {
+    pen.save()
+    pen.translate((F64(index) + 0.5) * bay_width, shelf_top)
+    paint_arch(pen, name == chosen)
+    pen.translate(0, -12)
+    jar_picture.paint(pen, name.label, kitchen.jar(name), levels[index], seconds)
+    pen.restore()
+  }
+
+  paint_plank(pen)
+}
+
+fn paint_boards(pen: Pen) {
+  pen.fill_style = fade_down(pen, 0.0, "#2f4a43", height, "#3d5c52")
+  pen.fill_rect(0, 0, width, height)
+  for board in 1..24 {
+    x = F64(board) * width / 24.0
+    line(pen, "rgb(0 0 0 / 0.16)", 1.5, x, 0.0, x, height)
+  }
+}
+
+fn trace_arch(pen: Pen) {
+  pen.begin_path()
+  pen.round_rect(-130, -400, 260, 410, [130.0, 130.0, 0.0, 0.0])
+}
+
+fn paint_arch(pen: Pen, is_chosen: Bool) {
+  trace_arch(pen)
+  stroke(pen, "rgb(0 0 0 / 0.25)", 16.0)
+  stroke(pen, if is_chosen { "#f0c25e" } else { "#587a6d" }, 8.0)
+}
+
+fn paint_plank(pen: Pen) {
+  pen.fill_style = fade_down(pen, shelf_top, "#b9824a", height, "#8a5a2e")
+  pen.fill_rect(0, shelf_top, width, height - shelf_top)
+  box(pen, "#dcab70", 0.0, shelf_top, width, 3.0)
+  for grain in 0..30 {
+    (x, y) = (scatter(grain, 1) * width - 60.0, shelf_top + 7.0 + scatter(grain, 2) * 21.0)
+    line(pen, "rgb(70 36 10 / 0.2)", 1.0, x, y, x + 60.0 + 140.0 * scatter(grain, 3), y)
+  }
+}

@@ -4,6 +4,7 @@
 
 :root {
   --font-heading: "Iowan Old Style", "Palatino Linotype", Palatino, Georgia, "Liberation Serif", serif;
+  --background: #f6eddb;
   --paper: #fffaf0;
   --rule: #e6d8bd;
   --dresser: #263c36;
@@ -11,10 +12,17 @@
   --lift: 0 1px 2px rgb(70 40 10 / .12), 0 6px 18px rgb(70 40 10 / .08);
 }
 
-body { background: #f4ead6 }
 main { max-width: 82rem; margin: 0 auto; padding: 1rem clamp(.75rem, 2vw, 1.5rem) 3rem }
 canvas { display: block; width: 100%; height: auto }
 h2 { font-size: 1.4rem }
+h2, h3, p, dl { margin: 0 }
+
+button:not(.primary, .ghost, .plain, .danger, [role=tab], .segmented *, th *, .toast *) {
+  background: var(--paper);
+  box-shadow: inset 0 0 0 1px #d5c3a0;
+
+  &:enabled:hover { background: #fbeecb }
+}
 
 .masthead { display: flex; flex-wrap: wrap; gap: .5rem 2rem; align-items: end; justify-content: space-between; margin-bottom: .9rem }
 .masthead h1 { font-size: 2.1rem; line-height: 1.1; color: #3b2412 }

@@ -1,3 +1,5 @@
+import widgets/toasts
+import ./views/clock { ClockBar }
 import ./views/dresser { Dresser }
 
 view Page() {
@@ -8,6 +10,8 @@ view Page() {
         <p>"Feed three sourdough starters, then slice a loaf to see what you raised."</p>
       </hgroup>
     </header>
+    <ClockBar/>
     <Dresser/>
+    <toasts.ToastList/>
   </main>
 }

@@ -1,7 +1,13 @@
-import test_tabs { BrowserTab, open_blank_tab, wait }
+import test_tabs { BrowserTab, css, open_blank_tab, open_tab, wait }
+
+pub fn open_kitchen() -> BrowserTab {
+  tab = open_tab("/")
+  tab.set_frame_rate(1)
+  tab
+}
 
 // Opens the page with its pictures held still, so that each frame shows the true levels.
-pub fn open_kitchen() -> BrowserTab {
+pub fn open_still_kitchen() -> BrowserTab {
   tab = open_blank_tab()
   tab.set_reduced_motion(true)
   tab.visit("/")
@@ -16,3 +22,5 @@ pub fn color_in(tab: BrowserTab, canvas: Str, width: F64, x: F64, y: F64) -> (In
   color = tab.color_at(canvas, x * scale, y * scale)
   (color.r, color.g, color.b)
 }
+
+pub fn date(tab: BrowserTab) -> Text { tab.texts(css("#date")).join("") }

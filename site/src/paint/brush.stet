@@ -30,6 +30,13 @@ pub fn scatter(item: Int, use: Int) -> F64 {
   ((F64(item) * 12.9898 + F64(use) * 78.233).sin() * 43758.5453).floor_mod(1.0)
 }
 
+// A place in the unit square for each item. However many are taken, they don't clump.
+pub fn spread(item: Int) -> (F64, F64) {
+  x = F64(item) * 0.754878 + 0.06 * scatter(item, 11)
+  y = F64(item) * 0.569840 + 0.06 * scatter(item, 12)
+  (x.floor_mod(1.0), y.floor_mod(1.0))
+}
+
 pub fn box(pen: Pen, color: Str, x: F64, y: F64, width: F64, height: F64, radius: F64 = 0.0) {
   pen.fill_style = color
   pen.begin_path()

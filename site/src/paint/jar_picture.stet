@@ -15,8 +15,7 @@ fn height_of(milliliters: F64) -> F64 { milliliters * inside_height / F64(3 * ca
 // The heights that glide to their true values, in milliliters.
 pub data Levels { paste: F64 = 0.0, band: F64 = 0.0 }
 
-pub fn Levels.follow(edit self, jar: Jar, seconds: F64) {
-  share = 1.0 - (-seconds * 9.0).exp()
+pub fn Levels.follow(edit self, jar: Jar, share: F64) {
   @paste = brush.between(@paste, F64(jar.batch.volume()), share)
   @band = brush.between(@band, F64(jar.band()), share)
 }
@@ -105,10 +104,10 @@ fn paint_bubbles(pen: Pen, batch: Batch, color: Color, depth: F64, seconds: F64)
   inside = color.mix(rgb(140.0, 100.0, 50.0), 0.2).css()
   gassiness = batch.rise().sqrt()
   for index in 0..(depth * 1.5 * min(0.15 + gassiness, 1.0)).to_int_clamped() {
-    x = (scatter(index, 4) * 2.0 - 1.0) * half_width
-    y = -scatter(index, 5) * (depth + 8.0)
+    (across, up) = brush.spread(index)
+    (x, y) = ((across * 2.0 - 1.0) * half_width, -up * (depth + 8.0))
     breath = 1.0 + 0.12 * gassiness * (seconds * 1.3 + F64(index)).sin()
-    radius = (0.8 + gassiness * (0.6 + 6.0 * scatter(index, 6).powi(7))) * breath
+    radius = (0.8 + gassiness * (0.4 + scatter(index, 6) + 5.5 * (-F64(index) / 26.0).exp())) * breath
     oval(pen, shade, x, y, radius * 1.1, radius)
     oval(pen, inside, x + radius * 0.1, y + radius * 0.28, radius * 0.85, radius * 0.7)
     if radius > 3.0 {

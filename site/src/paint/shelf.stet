@@ -4,6 +4,7 @@ import ../rules/kitchen { Kitchen }
 import ../rules/names { JarName }
 import ./brush { Pen, box, fade_down, line, scatter, stroke }
 import ./jar_picture { Levels }
+import ./nook
 
 pub const width = 900.0
 pub const height = 450.0
@@ -13,14 +14,28 @@ const shelf_top = 420.0
 // The jar that's this share of the way across the picture.
 pub fn jar_at(across: F64) -> JarName { JarName.all[(across * 3.0).to_int_clamped(0, 2)] }
 
-pub fn paint(pen: Pen, kitchen: Kitchen, levels: [Levels], chosen: JarName, seconds: F64) {
+// The kitchen moves an hour at a time, and this glides after it.
+pub data Motion { levels: [Levels; 3] = [Levels {}; 3], hour: F64? = none }
+
+pub fn Motion.follow(edit self, kitchen: Kitchen, seconds: F64) {
+  share = 1.0 - (-seconds * 9.0).exp()
+  for index, name in JarName.all { @levels[index].follow(kitchen.jar(name), share) }
+
+  // After a leap of days, the sky would flash if it caught up through each of them.
+  now = F64(kitchen.hour)
+  shown = @hour else now
+  @hour = if (now - shown).abs() > 24.0 { now } else { brush.between(shown, now, share) }
+}
+
+pub fn paint(pen: Pen, kitchen: Kitchen, motion: Motion, chosen: JarName, seconds: F64) {
   paint_boards(pen)
   for index, name in JarName.all {
     pen.save()
     pen.translate((F64(index) + 0.5) * bay_width, shelf_top)
+    nook.paint(pen, kitchen.jar(name).place, motion.hour else 0.0, seconds)
     paint_arch(pen, name == chosen)
     pen.translate(0, -12)
-    jar_picture.paint(pen, name.label, kitchen.jar(name), levels[index], seconds)
+    jar_picture.paint(pen, name.label, kitchen.jar(name), motion.levels[index], seconds)
     pen.restore()
   }
 
@@ -36,13 +51,8 @@ fn paint_boards(pen: Pen) {
   }
 }
 
-fn trace_arch(pen: Pen) {
-  pen.begin_path()
-  pen.round_rect(-130, -400, 260, 410, [130.0, 130.0, 0.0, 0.0])
-}
-
 fn paint_arch(pen: Pen, is_chosen: Bool) {
-  trace_arch(pen)
+  nook.trace_arch(pen)
   stroke(pen, "rgb(0 0 0 / 0.25)", 16.0)
   stroke(pen, if is_chosen { "#f0c25e" } else { "#587a6d" }, 8.0)
 }

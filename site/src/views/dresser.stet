@@ -3,16 +3,15 @@ import browser
 import widgets/tabs
 import ../game
 import ../paint/brush { Frame, Pen }
-import ../paint/jar_picture { Levels }
 import ../paint/shelf
 import ../rules/mood { mood_of }
 import ../rules/names { JarName }
 
-var levels = [Levels {}; 3]
+var motion = shelf.Motion {}
 
 fn paint(pen: Pen, frame: Frame) {
-  for index, name in JarName.all { @levels[index].follow(game.kitchen.jar(name), frame.step) }
-  shelf.paint(pen, game.kitchen, @levels, game.chosen, frame.seconds)
+  @motion.follow(game.home, frame.step)
+  shelf.paint(pen, game.home, @motion, game.chosen, frame.seconds)
 }
 
 pub view Dresser() {
@@ -37,7 +36,7 @@ pub view Dresser() {
       view label(name) {
         <strong>{name.label}</strong>
         " "
-        <small>{mood_of(game.kitchen.jar(name)).label}</small>
+        <small>{mood_of(game.home.jar(name)).label}</small>
       }
     </tabs.Tabs>
   </div>

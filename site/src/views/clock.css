@@ -1,0 +1,9 @@
+/* It stays in view, so that time can be passed while watching the microscope or the diary. */
+.clock {
+  position: sticky; top: 0; z-index: 2;
+  display: flex; flex-wrap: wrap; gap: .3rem 1rem; align-items: center;
+  padding: .5rem 0; background: var(--background);
+}
+
+p { display: flex; gap: .5rem; align-items: center; min-width: 12rem; font: 600 1.25rem var(--font-heading) }
+.row { --gap: .4rem }

@@ -1,4 +1,6 @@
+import widgets/tabs
 import widgets/toasts
+import ./views/care { Care }
 import ./views/clock { ClockBar }
 import ./views/dresser { Dresser }
 
@@ -11,7 +13,10 @@ view Page() {
       </hgroup>
     </header>
     <ClockBar/>
-    <Dresser/>
+    <div class="stage">
+      <Dresser/>
+      <tabs.Panel id="jars"><Care/></tabs.Panel>
+    </div>
     <toasts.ToastList/>
   </main>
 }

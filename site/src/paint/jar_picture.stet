@@ -107,7 +107,8 @@ fn paint_bubbles(pen: Pen, batch: Batch, color: Color, depth: F64, seconds: F64)
     (across, up) = brush.spread(index)
     (x, y) = ((across * 2.0 - 1.0) * half_width, -up * (depth + 8.0))
     breath = 1.0 + 0.12 * gassiness * (seconds * 1.3 + F64(index)).sin()
-    radius = (0.8 + gassiness * (0.4 + scatter(index, 6) + 5.5 * (-F64(index) / 26.0).exp())) * breath
+    radius =
+      (0.8 + gassiness * (0.4 + scatter(index, 6) + 5.5 * (-F64(index) / 26.0).exp())) * breath
     oval(pen, shade, x, y, radius * 1.1, radius)
     oval(pen, inside, x + radius * 0.1, y + radius * 0.28, radius * 0.85, radius * 0.7)
     if radius > 3.0 {

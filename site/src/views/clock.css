@@ -2,7 +2,7 @@
 .clock {
   position: sticky; top: 0; z-index: 2;
   display: flex; flex-wrap: wrap; gap: .3rem 1rem; align-items: center;
-  padding: .5rem 0; background: var(--background);
+  padding: .5rem 0; background: var(--linen);
 }
 
 p { display: flex; gap: .5rem; align-items: center; min-width: 12rem; font: 600 1.25rem var(--font-heading) }

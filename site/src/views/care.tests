@@ -1,0 +1,53 @@
+import test_tabs { css, wait }
+import ../helpers { open_kitchen, vitals }
+
+with test_tabs
+
+test "the vitals follow the chosen jar" {
+  tab = open_kitchen()
+  expect vitals(tab) == ["250 g", "+130%", "3.1 g/kg", "6 h ago"]
+  tab.click("Clover Starving")
+  expect vitals(tab) == ["250 g", "+0%", "16.9 g/kg", "51 h ago"]
+}
+
+test "a feeding does what its plan says" {
+  tab = open_kitchen()
+  tab.click("rye")
+  tab.type("Keep", "25")
+  tab.type("Flour", "60")
+  tab.type("Water", "40")
+  expect tab.texts(css("#plan"))
+    == ["Discards 225 g, then adds 60 g of rye flour and 40 g of water."]
+  tab.click("Feed Agnes")
+
+  // The 25 g that were kept are a fifth of the paste, so it has a fifth of the acid.
+  expect vitals(tab) == ["125 g", "+0%", "0.6 g/kg", "Just now"]
+}
+
+test "each jar has its own habit" {
+  tab = open_kitchen()
+  tab.type("Keep", "10")
+  tab.click("Boris At its peak")
+  expect tab.value("Keep") == "50"
+  tab.click("Agnes Rising")
+  expect tab.value("Keep") == "10"
+}
+
+test "a routine feeds a jar while time passes" {
+  tab = open_kitchen()
+  tab.click("Clover Starving")
+  tab.type("Repeat", "Every 12 hours")
+  expect tab.is_visible("Due now")
+  tab.click("An hour")
+  wait(1s)
+  expect vitals(tab)[3] == "1 h ago" and tab.is_visible("Next in 11 h")
+}
+
+test "a jar in the icebox hardly rises" {
+  tab = open_kitchen()
+  tab.click("Feed Agnes")
+  tab.click("Icebox 4°C")
+  tab.click("6 hours")
+  wait(2s)
+  expect vitals(tab)[1] == "+1%" and tab.is_visible("Agnes Dozing")
+}

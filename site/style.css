@@ -45,3 +45,6 @@ button:not(.primary, .ghost, .plain, .danger, [role=tab], .segmented *, th *, .t
 .choices button { flex: 1; display: block; padding: .3rem .2rem; border-radius: 8px; text-align: center; line-height: 1.25 }
 .choices button[aria-pressed=true] { background: var(--dresser); color: var(--paper) }
 .choices small { display: block; color: inherit; font-size: .72rem }
+
+dialog { background: var(--paper) }
+dialog .outcome { min-height: 2lh; color: var(--muted-foreground) }

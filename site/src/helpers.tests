@@ -26,3 +26,5 @@ pub fn color_in(tab: BrowserTab, canvas: Str, width: F64, x: F64, y: F64) -> (In
 pub fn date(tab: BrowserTab) -> Text { tab.texts(css("#date")).join("") }
 
 pub fn vitals(tab: BrowserTab) -> List<Text> { tab.texts(css(".vitals dd")) }
+
+pub fn choose(tab: BrowserTab, jar: Str) { tab.click(css(".dresser strong", text: jar)) }

@@ -11,3 +11,5 @@
 
 /* It keeps two lines, so that the button doesn't move as the words change. */
 #plan { min-height: 2lh; font-size: .85rem }
+
+.chores { display: grid; grid-auto-flow: column; grid-auto-columns: 1fr; gap: .45rem }

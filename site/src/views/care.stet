@@ -4,6 +4,7 @@ import ../game
 import ../rules/jar { Habit, Jar, Place, Routine, least_added, most_added, most_kept }
 import ../rules/mood { smell }
 import ../rules/paste { Flour }
+import ./scooping { BlendDialog, DiscardDialog }
 import ./slider { Slider }
 
 live habit = game.chosen_jar.habit
@@ -15,6 +16,7 @@ pub view Care() {
     <Vitals jar={game.chosen_jar}/>
     <Places/>
     <Feeding/>
+    <Chores/>
   </section>
 }
 
@@ -129,4 +131,28 @@ fn feeding_plan(jar: Jar) -> Text {
   } else {
     "Discards {jar.surplus()} g, then adds {meal}."
   }
+}
+
+table Chore | label: Str {
+  discard   | "Discard"
+  blend     | "Blend"
+}
+
+view Chores() {
+  var current: Chore? = none
+
+  fn begin(chore: Chore) {
+    game.wait.stop()
+    @current = chore
+  }
+
+  <div class="chores">
+    for chore in Chore.all {
+      <button disabled={game.chosen_jar.batch.is_empty()} on.click={begin(chore)}>
+        {chore.label}
+      </button>
+    }
+  </div>
+  if @current == :discard { <DiscardDialog on.close={@current = none}/> }
+  if @current == :blend { <BlendDialog on.close={@current = none}/> }
 }

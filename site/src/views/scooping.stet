@@ -1,0 +1,70 @@
+// The dialogs for discarding some starter, and for pouring it into another jar.
+import widgets/dialog
+import ../game
+import ../rules/jar { capacity }
+import ../rules/names { JarName }
+import ./slider { Slider }
+
+pub view DiscardDialog(on.close) {
+  live weight = game.chosen_jar.batch.weight()
+  var wanted = game.chosen_jar.batch.weight().ceil_div(2)
+  live grams = min(@wanted, @weight)
+
+  <dialog.Dialog aria-label="Discard" on.close={on.close()}>
+    <form on.submit={if game.take_step(:discard(game.chosen, @grams)) { on.close() }}>
+      <h2>"Discard some of {game.chosen.label}"</h2>
+      <Slider label="Amount" amount={@grams} least={0} most={@weight} on.slide={@wanted = value}/>
+      <p class="outcome">
+        if @grams == @weight {
+          "The jar will be empty, and its culture gone."
+        } else {
+          "{game.chosen.label} keeps {@weight - @grams} g, with the same mix of microbes."
+        }
+      </p>
+      <footer>
+        <button type="button" on.click={on.close()}>"Cancel"</button>
+        <button class="primary" disabled={@grams == 0}>"Discard {@grams} g"</button>
+      </footer>
+    </form>
+  </dialog.Dialog>
+}
+
+pub view BlendDialog(on.close) {
+  var into = JarName.all[(Int(game.chosen) + 1) % JarName.all.size]
+  var wanted = 50
+  live most = min(game.chosen_jar.batch.weight(), game.home.jar(@into).room())
+  live grams = min(@wanted, @most)
+
+  <dialog.Dialog aria-label="Blend" on.close={on.close()}>
+    <form on.submit={if game.take_step(:pour(game.chosen, @into, @grams)) { on.close() }}>
+      <h2>"Pour some of {game.chosen.label} into…"</h2>
+      <div class="choices" role="group" aria-label="Jar to pour into">
+        for name in JarName.all.filter(it => it != game.chosen) {
+          <button type="button" class="plain" aria-pressed={name == @into} on.click={@into = name}>
+            "{name.label} " <small>"room for {game.home.jar(name).room()} g"</small>
+          </button>
+        }
+      </div>
+      <Slider label="Amount" amount={@grams} least={0} most={@most} on.slide={@wanted = value}/>
+      <p class="outcome">{blend_outcome(@into, @grams)}</p>
+      <footer>
+        <button type="button" on.click={on.close()}>"Cancel"</button>
+        <button class="primary" disabled={@grams == 0}>"Pour {@grams} g"</button>
+      </footer>
+    </form>
+  </dialog.Dialog>
+}
+
+fn blend_outcome(into: JarName, grams: Int) -> Text {
+  there = game.home.jar(into).batch.weight()
+  if there == capacity {
+    return "{into.label} is full. Discard some of that jar first."
+  }
+
+  keeps = "{game.chosen.label} keeps {game.chosen_jar.batch.weight() - grams} g"
+  if there == 0 {
+    return "{keeps}, and {into.label} becomes a twin to raise another way."
+  }
+
+  "{keeps}. {into.label} will hold {there + grams} g, with the microbes of both."
+}

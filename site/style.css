@@ -39,6 +39,7 @@ button:not(.primary, .ghost, .plain, .danger, [role=tab], .segmented *, th *, .t
 
 /* A picture with a sheet beside it. */
 .stage { display: grid; grid-template-columns: minmax(0, 1fr) 23rem; gap: 1rem }
+.stage ~ .sheet { margin-top: 1rem }
 @media (width < 60rem) { .stage { grid-template-columns: minmax(0, 1fr) } }
 
 .choices { display: flex; gap: 2px; padding: 3px; border-radius: 10px; background: #efe3c9 }

@@ -3,6 +3,7 @@ import widgets/toasts
 import ./views/care { Care }
 import ./views/clock { ClockBar }
 import ./views/dresser { Dresser }
+import ./views/microscope { Microscope }
 
 view Page() {
   <main class="light">
@@ -17,6 +18,7 @@ view Page() {
       <Dresser/>
       <tabs.Panel id="jars"><Care/></tabs.Panel>
     </div>
+    <Microscope/>
     <toasts.ToastList/>
   </main>
 }

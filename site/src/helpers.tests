@@ -1,13 +1,7 @@
-import test_tabs { BrowserTab, css, open_blank_tab, open_tab, wait }
-
-pub fn open_kitchen() -> BrowserTab {
-  tab = open_tab("/")
-  tab.set_frame_rate(1)
-  tab
-}
+import test_tabs { BrowserTab, css, open_blank_tab, wait }
 
 // Opens the page with its pictures held still, so that each frame shows the true levels.
-pub fn open_still_kitchen() -> BrowserTab {
+pub fn open_kitchen() -> BrowserTab {
   tab = open_blank_tab()
   tab.set_reduced_motion(true)
   tab.visit("/")

@@ -84,6 +84,11 @@ pub fn Batch.crowding(self, kind: Kind) -> F64 {
   Strain.all.sum(strain => if strain.kind == kind { @density(strain) } else { 0.0 })
 }
 
+// A strain's share of all the yeasts, or of all the bacteria.
+pub fn Batch.share(self, strain: Strain) -> F64 {
+  if @culture.has(strain) { @density(strain) / @crowding(strain.kind) } else { 0.0 }
+}
+
 pub fn Batch.leader(self, kind: Kind) -> Strain? {
   Strain.all.filter(it => it.kind == kind and @culture.has(it)).max_by(it => @culture.cells(it))
 }

@@ -1,5 +1,5 @@
 import test_tabs { BrowserTab, css }
-import ../helpers { color_in, open_kitchen, open_still_kitchen }
+import ../helpers { color_in, open_kitchen }
 
 with test_tabs
 
@@ -16,7 +16,7 @@ test "each jar's tab gives its mood" {
 }
 
 test "Agnes is drawn at her 574 ml, above a band at her 250 g" {
-  tab = open_still_kitchen()
+  tab = open_kitchen()
   expect color_at_level(tab, 150.0, 250.0) == (208, 58, 44)
   expect is_wheat_paste(color_at_level(tab, 78.0, 560.0))
   expect not is_wheat_paste(color_at_level(tab, 78.0, 595.0))

@@ -15,6 +15,7 @@
 html, body { background: var(--linen) }
 main { background: none; max-width: 82rem; margin: 0 auto; padding: 1rem clamp(.75rem, 2vw, 1.5rem) 3rem }
 canvas { display: block; width: 100%; height: auto }
+h2, h3 { font-family: var(--font-heading); letter-spacing: 0 }
 h2 { font-size: 1.4rem }
 h2, h3, p, dl { margin: 0 }
 

@@ -2,6 +2,7 @@ import widgets/tabs
 import widgets/toasts
 import ./views/care { Care }
 import ./views/clock { ClockBar }
+import ./views/diary { Diary }
 import ./views/dresser { Dresser }
 import ./views/microscope { Microscope }
 
@@ -19,6 +20,7 @@ view Page() {
       <tabs.Panel id="jars"><Care/></tabs.Panel>
     </div>
     <Microscope/>
+    <Diary/>
     <toasts.ToastList/>
   </main>
 }

@@ -95,7 +95,7 @@ view Feeding() {
       step={5}
       on.slide={adopt(Habit { ..@habit, water: value })}
     />
-    <label class="routine">
+    <div class="routine">
       "Repeat"
       <select
         aria-label="Repeat"
@@ -105,7 +105,7 @@ view Feeding() {
         for routine in Routine.all { <option value={routine.name}>{routine.label}</option> }
       </select>
       <small id="next-feeding">{next_feeding(game.chosen_jar)}</small>
-    </label>
+    </div>
     <p id="plan" class="muted">{feeding_plan(game.chosen_jar)}</p>
     <button class="primary" on.click={game.take_step(:feed(game.chosen))}>
       <Icon name={icons.wheat}/>"Feed {game.chosen.label}"

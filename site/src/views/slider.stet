@@ -8,7 +8,7 @@ pub view Slider(
   unit: Str = "g",
   step: Int = 1,
 ) {
-  <label class="slider">
+  <div class="slider">
     <span>{label}</span>
     <input
       type="range"
@@ -21,5 +21,5 @@ pub view Slider(
       on.input={on.slide(value)}
     />
     <b>"{amount} {unit}"</b>
-  </label>
+  </div>
 }

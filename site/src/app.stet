@@ -1,5 +1,7 @@
 import widgets/tabs
 import widgets/toasts
+import ./game { Room }
+import ./views/bakery { Bakery }
 import ./views/care { Care }
 import ./views/clock { ClockBar }
 import ./views/diary { Diary }
@@ -7,20 +9,40 @@ import ./views/dresser { Dresser }
 import ./views/microscope { Microscope }
 
 view Page() {
-  <main class="light">
+  <main id="top" class="light">
     <header class="masthead">
       <hgroup>
         <h1>"The Jar " <em>"and the"</em> " Loaf"</h1>
-        <p>"Feed three sourdough starters, then slice a loaf to see what you raised."</p>
+        <p>"Feed a sourdough starter, let time pass, then bake it to see what you raised."</p>
       </hgroup>
+      <tabs.Tabs
+        id="rooms"
+        aria-label="Rooms"
+        items={Room.all}
+        selected={game.room}
+        on.select={game.enter(value)}
+      >
+        view label(room) { {room.label} }
+      </tabs.Tabs>
     </header>
-    <ClockBar/>
-    <div class="stage">
-      <Dresser/>
-      <tabs.Panel id="jars"><Care/></tabs.Panel>
-    </div>
-    <Microscope/>
-    <Diary/>
+    <tabs.Panel id="rooms">
+      <div>
+        match game.room {
+          :kitchen => <KitchenRoom/>
+          :bakery => <Bakery/>
+        }
+      </div>
+    </tabs.Panel>
     <toasts.ToastList/>
   </main>
+}
+
+view KitchenRoom() {
+  <ClockBar/>
+  <div class="stage">
+    <Dresser/>
+    <tabs.Panel id="jars"><Care/></tabs.Panel>
+  </div>
+  <Microscope/>
+  <Diary/>
 }

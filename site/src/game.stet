@@ -1,12 +1,47 @@
 // The page's state: the kitchen, which jar is being looked at, and the passing of time.
 import widgets/toasts
 import ./rules/kitchen { Refusal, Step }
+import ./rules/loaf { Recipe }
 import ./rules/names { JarName }
 import ./rules/opening { inherited_kitchen }
 
+pub table Room | label: Str {
+  kitchen      | "Kitchen"
+  bakery       | "Bakery"
+}
+
+const first_recipe = Recipe { order: :country, starter: 100, hours: 6 }
+
+pub var room = Room.kitchen
 pub var home = inherited_kitchen()
 pub var chosen = JarName.agnes
 pub live chosen_jar = @home.jar(@chosen)
+
+// The number of the loaf on the baker's bench. If there's no such loaf, the latest is shown.
+var loaf_number = 0
+
+pub live shown_loaf =
+  @home.loaves.first_where(it => it.number == @loaf_number) else @home.loaves.last()
+
+pub live last_recipe = @home.loaves.last()?.recipe else first_recipe
+
+// Time passes only while the jars are in sight.
+pub fn enter(next: Room) {
+  wait.stop()
+  @room = next
+}
+
+pub fn show_loaf(number: Int) {
+  @loaf_number = number
+  enter(:bakery)
+  Window.scroll_to("top")
+}
+
+pub fn bake(recipe: Recipe) -> Bool {
+  if not take_step(:bake(@chosen, recipe)) { return false }
+  show_loaf(@home.loaves.size)
+  true
+}
 
 pub fn choose(name: JarName) { @chosen = name }
 

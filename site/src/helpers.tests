@@ -22,3 +22,11 @@ pub fn date(tab: BrowserTab) -> Text { tab.texts(css("#date")).join("") }
 pub fn vitals(tab: BrowserTab) -> List<Text> { tab.texts(css(".vitals dd")) }
 
 pub fn choose(tab: BrowserTab, jar: Str) { tab.click(css(".dresser strong", text: jar)) }
+
+// Bakes the chosen jar from the kitchen, and ends in the bakery.
+pub fn bake(tab: BrowserTab, starter: Int, hours: Int) {
+  tab.click("Bake")
+  tab.type("Starter", "{starter}")
+  tab.type("Proof", "{hours}")
+  tab.click("Bake and slice")
+}

@@ -103,26 +103,41 @@ pub fn glow(pen: Pen, color: Color, strength: F64, x: F64, y: F64, radius: F64) 
   pen.fill_rect(x - radius, y - radius, 2.0 * radius, 2.0 * radius)
 }
 
-// `seconds` drives what sways and drifts. `step` is the time since the last frame, for what's on
-// its way somewhere. For someone who has asked for less motion, the first stands still and the
-// second is so long that everything arrives at once.
-pub data Frame { seconds: F64, step: F64 }
+// All three are in seconds. `seconds` drives what sways and drifts, `age` is how long the picture
+// has been showing, and `step` is the time since the last frame.
+pub data Frame { seconds: F64 = 0.0, age: F64 = 0.0, step: F64 = 0.0 }
 
-// Paints every frame on a clean canvas, in units that make it `width` wide.
-pub fn animate(canvas: HTMLCanvasElement, width: F64, paint: fn(Pen, Frame)) {
+// For someone who has asked for less motion, nothing sways, and everything has already arrived.
+const still_frame = Frame { age: 60.0, step: 60.0 }
+
+// Paints every frame on a clean canvas, in units that make it `width` wide. If there's a
+// `duration`, the first frame that's as old is the last.
+pub fn animate(
+  canvas: HTMLCanvasElement,
+  width: F64,
+  duration: F64? = none,
+  paint: fn(Pen, Frame),
+) {
   pen = canvas.get_context("2d") else return
-  var frame = Frame { seconds: 0.0, step: 0.0 }
+  var moving = Frame {}
   loop {
+    frame = if Window.matches_media("(prefers-reduced-motion: reduce)") {
+      still_frame
+    } else {
+      moving
+    }
+
     pen.save()
     pen.clear_rect(0, 0, canvas.width, canvas.height)
     pen.scale(F64(canvas.width) / width, F64(canvas.width) / width)
     pen.line_cap = :round
     pen.line_join = :round
-    is_calm = Window.matches_media("(prefers-reduced-motion: reduce)")
-    paint(pen, if is_calm { Frame { seconds: 0.0, step: 60.0 } } else { frame })
+    paint(pen, frame)
     pen.restore()
+    if duration is some(limit) and frame.age >= limit { return }
 
     seconds = await Window.next_frame() / 1000.0
-    frame = Frame { seconds, step: min(seconds - frame.seconds, 0.25) }
+    step = min(seconds - moving.seconds, 0.2)
+    moving = Frame { seconds, age: moving.age + step, step }
   }
 }

@@ -18,7 +18,8 @@ pub fn jar_at(across: F64) -> JarName { JarName.all[(across * 3.0).to_int_clampe
 pub data Motion { levels: [Levels; 3] = [Levels {}; 3], hour: F64? = none }
 
 pub fn Motion.follow(edit self, kitchen: Kitchen, seconds: F64) {
-  share = 1.0 - (-seconds * 9.0).exp()
+  // The first frame has nothing to glide from.
+  share = if @hour is none { 1.0 } else { 1.0 - (-seconds * 9.0).exp() }
   for index, name in JarName.all { @levels[index].follow(kitchen.jar(name), share) }
 
   // After a leap of days, the sky would flash if it caught up through each of them.

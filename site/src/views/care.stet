@@ -4,6 +4,7 @@ import ../game
 import ../rules/jar { Habit, Jar, Place, Routine, least_added, most_added, most_kept }
 import ../rules/mood { smell }
 import ../rules/paste { Flour }
+import ./baking { BakeDialog }
 import ./scooping { BlendDialog, DiscardDialog }
 import ./slider { Slider }
 
@@ -136,6 +137,7 @@ fn feeding_plan(jar: Jar) -> Text {
 table Chore | label: Str {
   discard   | "Discard"
   blend     | "Blend"
+  bake      | "Bake"
 }
 
 view Chores() {
@@ -154,5 +156,6 @@ view Chores() {
     }
   </div>
   if @current == :discard { <DiscardDialog on.close={@current = none}/> }
+  if @current == :bake { <BakeDialog on.close={@current = none}/> }
   if @current == :blend { <BlendDialog on.close={@current = none}/> }
 }

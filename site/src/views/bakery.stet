@@ -1,0 +1,26 @@
+// The bakery, with a sliced loaf on its bench.
+import browser
+import ../game
+import ../paint/bench
+import ../rules/loaf { Loaf }
+
+pub view Bakery() {
+  if game.shown_loaf is some(loaf) {
+    <div class="stage">
+      <Bench key={loaf.number} loaf={loaf}/>
+    </div>
+  }
+}
+
+view Bench(loaf: Loaf) {
+  <div class="bench">
+    <canvas
+      id="bench"
+      width="1800"
+      height="900"
+      role="img"
+      aria-label="The cut face of a loaf that’s {loaf.measures.height} mm high and {loaf.measures.air}% air"
+      on.mount={await bench.slice(element, loaf)}
+    ></canvas>
+  </div>
+}

@@ -8,7 +8,7 @@ pub type Side = under | over
 pub table Fault | gauge: Gauge | side: Side | cost: Int | label: Str {
   flat          | :height      | :under     | 9         | "Too flat"
   dense         | :air         | :under     | 12        | "Too dense"
-  cavernous     | :hole        | :over      | 20        | "Full of tunnels"
+  cavernous     | :hole        | :over      | 20        | "Too big a hole"
   gummy         | :seam        | :over      | 15        | "Gummy at the base"
   bland         | :sourness    | :under     | 7         | "Too bland"
   sour          | :sourness    | :over      | 7         | "Too sour"

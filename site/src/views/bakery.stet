@@ -3,11 +3,13 @@ import browser
 import ../game
 import ../paint/bench
 import ../rules/loaf { Loaf }
+import ./critique { Remarks, Scorecard }
 
 pub view Bakery() {
   if game.shown_loaf is some(loaf) {
     <div class="stage">
       <Bench key={loaf.number} loaf={loaf}/>
+      <Scorecard loaf={loaf}/>
     </div>
   }
 }
@@ -22,5 +24,6 @@ view Bench(loaf: Loaf) {
       aria-label="The cut face of a loaf that’s {loaf.measures.height} mm high and {loaf.measures.air}% air"
       on.mount={await bench.slice(element, loaf)}
     ></canvas>
+    <Remarks loaf={loaf}/>
   </div>
 }

@@ -1,0 +1,30 @@
+import test_tabs { css }
+import ../helpers { bake, open_kitchen }
+
+with test_tabs
+
+test "a rushed loaf is told its largest fault, and its score adds up" {
+  tab = open_kitchen()
+  bake(tab, 100, 4)
+  expect tab.texts(css(".measured"))
+    == ["67 mm", "26%", "21 mm", "5 mm", "1.2 g/kg", "0.4 g/kg", "86%"]
+
+  // It misses by 28, 16, 2, 3, 28 and 6 units, at 0.9, 1.2, 2, 1.5, 0.7 and 1 point each.
+  expect tab.texts(css(".lost")) == ["−26", "−20", "−4", "−5", "−20", "−6", "✓"]
+  expect tab.texts(css("#score")) == ["19"] and not tab.is_visible("Rosette")
+  expect tab.texts(css("#headline")) == ["“Too flat.”"]
+  expect tab.texts(css(".largest dt span")) == ["Height"]
+  expect tab.has_text(css("#advice"), "Height is 67 mm, and I asked for at least 95 mm.")
+  expect tab.texts(css("#recipe")) == ["100 g of Agnes, proofed 4 h on day 8"]
+  expect tab.texts(css("#leaders")) == ["Led by humble yeast and pioneer beads"]
+}
+
+test "following the advice wins a rosette" {
+  tab = open_kitchen()
+  bake(tab, 100, 13)
+  expect tab.texts(css("#headline")) == ["“Too pale.”"]
+  expect tab.has_text(css("#advice"), "Bake it sooner.")
+  tab.click("Kitchen")
+  bake(tab, 100, 9)
+  expect tab.texts(css("#headline")) == ["“Not a fault in it.”"] and tab.is_visible("Rosette")
+}

@@ -19,7 +19,7 @@ h2, h3 { font-family: var(--font-heading); letter-spacing: 0 }
 h2 { font-size: 1.4rem }
 h2, h3, p, dl { margin: 0 }
 
-button:not(.primary, .ghost, .plain, .danger, [role=tab], .segmented *, th *, .toast *) {
+button:not(.primary, .ghost, .plain, .link, .danger, [role=tab], .segmented *, th *, .toast *) {
   background: var(--paper);
   box-shadow: inset 0 0 0 1px #d5c3a0;
 
@@ -40,7 +40,7 @@ button:not(.primary, .ghost, .plain, .danger, [role=tab], .segmented *, th *, .t
 
 /* A picture with a sheet beside it. */
 .stage { display: grid; grid-template-columns: minmax(0, 1fr) 23rem; gap: 1rem }
-.stage ~ .sheet { margin-top: 1rem }
+:is(.stage, .bare) ~ .sheet { margin-top: 1rem }
 @media (width < 60rem) { .stage { grid-template-columns: minmax(0, 1fr) } }
 
 .choices { display: flex; gap: 2px; padding: 3px; border-radius: 10px; background: #efe3c9 }

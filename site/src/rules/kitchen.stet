@@ -4,6 +4,7 @@ import ./jar { Habit, Jar, Place, capacity }
 import ./ledger { Ledger }
 import ./loaf { Loaf, Recipe }
 import ./names { JarName }
+import ./order { Order }
 import ./paste { Grams, Ingredient, Paste }
 import ./strain { Strain, is_carried }
 
@@ -52,6 +53,10 @@ spec fn in_jars(jars: [Jar; 3], item: Ingredient) -> Int {
 
 spec fn fits_a_jar(paste: Paste) -> Bool {
   paste.white + paste.wheat + paste.rye + paste.water <= capacity
+}
+
+pub fn Kitchen.best_loaf(self, order: Order) -> Loaf? {
+  @loaves.filter(it => it.recipe.order == order).max_by(it => it.score())
 }
 
 pub fn Kitchen.hosts(self, name: JarName, strain: Strain) -> Bool {

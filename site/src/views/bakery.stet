@@ -3,7 +3,9 @@ import browser
 import ../game
 import ../paint/bench
 import ../rules/loaf { Loaf }
+import ./bread_book { BreadBook }
 import ./critique { Remarks, Scorecard }
+import ./orders { Orders }
 
 pub view Bakery() {
   if game.shown_loaf is some(loaf) {
@@ -11,7 +13,16 @@ pub view Bakery() {
       <Bench key={loaf.number} loaf={loaf}/>
       <Scorecard loaf={loaf}/>
     </div>
+  } else {
+    <div class="bench bare">
+      <h2>"The baker’s bench is bare"</h2>
+      <p>
+        "Pick an order below. She’ll bake it with your starter, cut it open, and tell you what’s wrong."
+      </p>
+    </div>
   }
+  <Orders/>
+  if not game.home.loaves.is_empty() { <BreadBook/> }
 }
 
 view Bench(loaf: Loaf) {

@@ -1,0 +1,30 @@
+import test_tabs { css }
+import ../helpers { bake, open_kitchen }
+
+with test_tabs
+
+test "before any baking, the bakery says what to do" {
+  tab = open_kitchen()
+  tab.click("Bakery")
+  expect tab.is_visible("The baker’s bench is bare")
+  expect tab.texts(css(".best")).all(it => it == "Untried")
+  tab.click("Bake a Dark rye")
+  tab.click("Boris 250 g")
+  tab.click("Bake and slice")
+  expect tab.is_visible("No. 1, Dark rye") and not tab.is_visible("The baker’s bench is bare")
+  expect tab.has_text(css("#recipe"), "100 g of Boris")
+}
+
+test "an order keeps its best score, and an earlier loaf can be sliced again" {
+  tab = open_kitchen()
+  bake(tab, 100, 9)
+  tab.click("Kitchen")
+  bake(tab, 20, 2)
+  expect tab.texts(css(".best")) == ["Best: 100", "Untried", "Untried", "Untried", "Untried"]
+  expect tab.has_text(css("#rosettes"), "You have 1 of 5.")
+  expect tab.texts(css("#bread-book tbody tr:last-child td"))
+    == ["Country loaf", "1", "8", "Agnes", "100", "9", "Not a fault in it", "100"]
+  expect tab.texts(css("#score")) == ["0"]
+  tab.click("Slice loaf 1, Country loaf")
+  expect tab.texts(css("#score")) == ["100"]
+}

@@ -1,0 +1,67 @@
+// Every loaf so far. Choosing one puts it back on the bench.
+import fields
+import extra/data_table { column }
+import ../game
+import ../rules/advice { Advice }
+import ../rules/calendar { day_of }
+import ../rules/loaf { Loaf }
+
+pub data Line {
+  number: Int,
+  order: Text,
+  jar: Text,
+  day: Int,
+  starter: Int,
+  hours: Int,
+  verdict: Text,
+  score: Int,
+}
+
+pub Line is fields.Fields
+
+fn Line.new(loaf: Loaf) -> Line {
+  Line {
+    number: loaf.number,
+    order: loaf.recipe.order.label,
+    jar: loaf.jar.label,
+    day: day_of(loaf.hour),
+    starter: loaf.recipe.starter,
+    hours: loaf.recipe.hours,
+    verdict: Advice(loaf).headline,
+    score: loaf.score(),
+  }
+}
+
+pub view BreadBook() {
+  live columns = [
+    column("order", "Loaf"), column("number", "No."), column("day", "Day"), column("jar", "Jar"),
+    column("starter", "Starter (g)"), column("hours", "Proof (h)"),
+    column("verdict", "The baker said"), column("score", "Score"),
+  ]
+  live table = data_table.table(
+    game.home.loaves.map(it => Line(it)),
+    line => "{line.number}",
+    @columns,
+    default_sort: "-number",
+  )
+
+  <section id="bread-book" class="sheet">
+    <h2>"The bread book"</h2>
+    <data_table.Table table={@table} label="Loaves">
+      view cell(line, field) {
+        if field == "order" {
+          <button
+            class="link"
+            aria-label="Slice loaf {line.number}, {line.order}"
+            on.click={game.show_loaf(line.number)}
+          >
+            {line.order}
+          </button>
+        } else {
+          "{@table.cell_text(line, field)}"
+        }
+      }
+    </data_table.Table>
+    <data_table.Footer table={@table}/>
+  </section>
+}

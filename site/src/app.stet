@@ -1,6 +1,7 @@
 import widgets/tabs
 import widgets/toasts
 import ./game { Room }
+import ./views/accounts { Accounts }
 import ./views/bakery { Bakery }
 import ./views/care { Care }
 import ./views/clock { ClockBar }
@@ -30,6 +31,7 @@ view Page() {
         match game.room {
           :kitchen => <KitchenRoom/>
           :bakery => <Bakery/>
+          :ledger => <Accounts/>
         }
       </div>
     </tabs.Panel>

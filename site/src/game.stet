@@ -8,6 +8,7 @@ import ./rules/opening { inherited_kitchen }
 pub table Room | label: Str {
   kitchen      | "Kitchen"
   bakery       | "Bakery"
+  ledger       | "Ledger"
 }
 
 const first_recipe = Recipe { order: :country, starter: 100, hours: 6 }

@@ -1,0 +1,30 @@
+import test_tabs { BrowserTab, css }
+import ../helpers { bake, open_kitchen }
+
+with test_tabs
+
+fn row(tab: BrowserTab, id: Str, number: Int) -> Text {
+  tab.texts(css("#{id} tbody tr:nth-child({number}) td")).join(" | ")
+}
+
+test "the ledger follows a blend, a discard and a loaf to the gram" {
+  tab = open_kitchen()
+  tab.click("Blend")
+  tab.click("Pour 50 g")
+  tab.click("Discard")
+  tab.type("Amount", "31")
+  tab.click("Discard 31 g")
+  bake(tab, 100, 6)
+  tab.click("Ledger")
+
+  // The neighbor gave 6 white, 6 wheat and 9 rye feedings, and left 125 g of flour in each jar.
+  expect row(tab, "balances", 1) == "White flour | 1100 | 0 | 0 | 125 | 475 | 500"
+  expect row(tab, "balances", 2) == "Whole wheat flour | 600 | 35 | 25 | 0 | 490 | 50"
+  expect row(tab, "balances", 3) == "Rye flour | 900 | 0 | 125 | 0 | 775 | 0"
+  expect row(tab, "balances", 4) == "Water | 2450 | 34 | 150 | 125 | 1741 | 400"
+
+  expect row(tab, "movements", 1) == "Fresh dough for loaf 1 | 43 | Day 8, noon | Agnes | 500 | 350"
+  expect row(tab, "movements", 2) == "Starter for loaf 1 | 42 | Day 8, noon | Agnes | 50 | 50"
+  expect row(tab, "movements", 3) == "Discarded | 41 | Day 8, noon | Agnes | 15 | 16"
+  expect row(tab, "movements", 4) == "Poured into Boris | 40 | Day 8, noon | Agnes | 25 | 25"
+}

@@ -50,3 +50,5 @@ button:not(.primary, .ghost, .plain, .link, .danger, [role=tab], .segmented *, t
 
 dialog { background: var(--paper) }
 dialog .outcome { min-height: 2lh; color: var(--muted-foreground) }
+
+.colophon { display: flex; flex-wrap: wrap; gap: .5rem 1rem; align-items: center; justify-content: space-between; margin-top: 1.5rem }

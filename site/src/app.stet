@@ -1,3 +1,4 @@
+import widgets/dialog
 import widgets/tabs
 import widgets/toasts
 import ./game { Room }
@@ -35,6 +36,13 @@ view Page() {
         }
       </div>
     </tabs.Panel>
+    <footer class="colophon">
+      <small>
+        "The species are real and their numbers are invented. Your kitchen is saved in this browser, and waits while you’re away."
+      </small>
+      <button class="small" on.click={await ask_to_start_over()}>"Start over"</button>
+    </footer>
+    <dialog.ConfirmDialog/>
     <toasts.ToastList/>
   </main>
 }
@@ -47,4 +55,18 @@ view KitchenRoom() {
   </div>
   <Microscope/>
   <Diary/>
+}
+
+fn ask_to_start_over() {
+  game.wait.stop()
+  detail =
+    "Your starters, loaves and rosettes will be replaced by the three jars that you began with."
+  if await dialog.confirm(
+    "Start over?",
+    detail: detail,
+    accept: "Clear the kitchen",
+    is_destructive: true,
+  ) {
+    game.start_over()
+  }
 }

@@ -1,4 +1,5 @@
 // The page's state: the kitchen, which jar is being looked at, and the passing of time.
+import storage
 import widgets/toasts
 import ./rules/kitchen { Refusal, Step }
 import ./rules/loaf { Recipe }
@@ -13,8 +14,11 @@ pub table Room | label: Str {
 
 const first_recipe = Recipe { order: :country, starter: 100, hours: 6 }
 
+// If another tab takes over, this one stops its clock, so that the two don't race to save.
+live saved = storage.slot("kitchen", inherited_kitchen(), on.outside_change: wait.stop())
+pub live home = @saved.value
+
 pub var room = Room.kitchen
-pub var home = inherited_kitchen()
 pub var chosen = JarName.agnes
 pub live chosen_jar = @home.jar(@chosen)
 
@@ -48,7 +52,7 @@ pub fn choose(name: JarName) { @chosen = name }
 
 // Returns false, and says why, if the step was refused.
 pub fn take_step(step: Step) -> ignorable Bool {
-  @home.apply(step) catch Refusal(refusal) {
+  @saved.change(it => it.apply(step)) catch Refusal(refusal) {
     toasts.show(refusal.reason, kind: :warning)
     return false
   }
@@ -65,4 +69,10 @@ pub action wait(hours: Int) {
     take_step(:pass_hour)
     await sleep(pause)
   }
+}
+
+pub fn start_over() {
+  enter(:kitchen)
+  @saved.set(inherited_kitchen())
+  @chosen = :agnes
 }

@@ -1,0 +1,48 @@
+import test_tabs { css, wait }
+import ./helpers { bake, date, open_kitchen, vitals }
+
+with test_tabs
+
+test "the jars, the clock and the loaves outlast a reload" {
+  tab = open_kitchen()
+  tab.click("An hour")
+  wait(1s)
+  bake(tab, 100, 8)
+  measured = tab.texts(css(".measured"))
+  tab.reload()
+  expect date(tab) == "Day 8, 1 pm" and vitals(tab)[0] == "150 g"
+  tab.click("Bakery")
+  expect measured.size == 7 and tab.texts(css(".measured")) == measured
+}
+
+test "two tabs share one kitchen, even if both pass time at once" {
+  (first, second) = (open_kitchen(), open_kitchen())
+  first.click("A week")
+  second.click("6 hours")
+  wait(3s)
+
+  // The first tab had passed one hour when the second took over.
+  expect date(first) == "Day 8, 7 pm" and date(second) == "Day 8, 7 pm"
+  expect vitals(first) == vitals(second)
+}
+
+test "a saved kitchen whose grams don't add up isn't loaded" {
+  tab = open_kitchen()
+  tab.click("An hour")
+  wait(1s)
+  honest = tab.stored(:local, "kitchen") else panic("an hour's wait is saved")
+  tab.store(:local, "kitchen", honest.replace(`"drawn":{"white":600`, `"drawn":{"white":601`))
+  tab.reload()
+  expect date(tab) == "Day 8, noon"
+}
+
+test "starting over asks first" {
+  tab = open_kitchen()
+  bake(tab, 100, 6)
+  tab.click("Start over")
+  tab.click("Cancel")
+  expect tab.is_visible("No. 1, Country loaf")
+  tab.click("Start over")
+  tab.click("Clear the kitchen")
+  expect vitals(tab)[0] == "250 g"
+}

@@ -28,8 +28,10 @@ button:not(.primary, .ghost, .plain, .link, .danger, [role=tab], .segmented *, t
 
 [role=tabpanel] { display: grid; grid-template-columns: minmax(0, 1fr); padding: 0; margin: 0 }
 
-.masthead { display: flex; flex-wrap: wrap; gap: .5rem 2rem; align-items: end; justify-content: space-between; margin-bottom: .9rem }
+.masthead { display: flex; flex-wrap: wrap; gap: .5rem 2rem; align-items: center; justify-content: space-between; margin-bottom: .9rem }
 .masthead h1 { font-size: 2.1rem; line-height: 1.1; color: #3b2412 }
+.masthead hgroup { flex: 1 1 24rem }
+.masthead [role=tab] { font: 600 1.25rem var(--font-heading) }
 .masthead em { font-weight: 400; color: var(--primary-text) }
 
 .sheet {

@@ -1,3 +1,4 @@
+import icons { Icon }
 import widgets/dialog
 import widgets/tabs
 import widgets/toasts
@@ -26,6 +27,9 @@ view Page() {
       >
         view label(room) { {room.label} }
       </tabs.Tabs>
+      <button class="small" disabled={not game.can_undo} on.click={game.take_back()}>
+        <Icon name={icons.undo_2}/>"Undo"
+      </button>
     </header>
     <tabs.Panel id="rooms">
       <div>

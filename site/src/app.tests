@@ -46,3 +46,34 @@ test "starting over asks first" {
   tab.click("Clear the kitchen")
   expect vitals(tab)[0] == "250 g"
 }
+
+test "Undo takes back a wait, a feeding and a run of slider moves, one at a time" {
+  tab = open_kitchen()
+  tab.type("Keep", "20")
+  tab.type("Keep", "10")
+  tab.click("Feed Agnes")
+  tab.click("A week")
+  wait(1s)
+  tab.click("Undo")
+  wait(1s)
+  expect date(tab) == "Day 8, noon" and vitals(tab)[0] == "210 g"
+  tab.click("Undo")
+  expect vitals(tab)[0] == "250 g" and tab.value("Keep") == "10"
+  tab.click("Undo")
+  expect tab.value("Keep") == "50" and tab.is_disabled("Undo")
+}
+
+test "undoing a loaf clears it from the bench" {
+  tab = open_kitchen()
+  bake(tab, 100, 6)
+  tab.click("Undo")
+  expect tab.is_visible("The baker’s bench is bare")
+}
+
+test "Undo can't erase another tab's work" {
+  (first, second) = (open_kitchen(), open_kitchen())
+  first.click("Feed Agnes")
+  second.click("An hour")
+  wait(1s)
+  expect first.is_disabled("Undo") and not second.is_disabled("Undo")
+}

@@ -1,7 +1,8 @@
-// The page's state: the kitchen, which jar is being looked at, and the passing of time.
+// The page's state: the saved kitchen, what's being looked at, and the passing of time.
 import storage
+import extra/undo
 import widgets/toasts
-import ./rules/kitchen { Refusal, Step }
+import ./rules/kitchen { Kitchen, Refusal, Step }
 import ./rules/loaf { Recipe }
 import ./rules/names { JarName }
 import ./rules/opening { inherited_kitchen }
@@ -14,9 +15,9 @@ pub table Room | label: Str {
 
 const first_recipe = Recipe { order: :country, starter: 100, hours: 6 }
 
-// If another tab takes over, this one stops its clock, so that the two don't race to save.
-live saved = storage.slot("kitchen", inherited_kitchen(), on.outside_change: wait.stop())
+live saved = storage.slot("kitchen", inherited_kitchen(), on.outside_change: yield_to_other_tab())
 pub live home = @saved.value
+pub live last_recipe = @home.loaves.last()?.recipe else first_recipe
 
 pub var room = Room.kitchen
 pub var chosen = JarName.agnes
@@ -28,7 +29,14 @@ var loaf_number = 0
 pub live shown_loaf =
   @home.loaves.first_where(it => it.number == @loaf_number) else @home.loaves.last()
 
-pub live last_recipe = @home.loaves.last()?.recipe else first_recipe
+var history = undo.History<Kitchen>.new(max_steps: 50)
+pub live can_undo = @history.can_undo()
+
+// The jar whose habit the last step changed. A run of such steps, as from a slider, is undone as
+// one.
+var adjusting: JarName? = none
+
+pub fn choose(name: JarName) { @chosen = name }
 
 // Time passes only while the jars are in sight.
 pub fn enter(next: Room) {
@@ -42,16 +50,18 @@ pub fn show_loaf(number: Int) {
   Window.scroll_to("top")
 }
 
-pub fn bake(recipe: Recipe) -> Bool {
-  if not take_step(:bake(@chosen, recipe)) { return false }
-  show_loaf(@home.loaves.size)
+// Returns false, and says why, if the step was refused.
+pub fn take_step(step: Step) -> ignorable Bool {
+  before = copy @home
+  if not apply(step) { return false }
+
+  adjusted: JarName? = if step is :adopt(name, _) { name } else { none }
+  if adjusted is none or adjusted != @adjusting { @history.record(before) }
+  @adjusting = adjusted
   true
 }
 
-pub fn choose(name: JarName) { @chosen = name }
-
-// Returns false, and says why, if the step was refused.
-pub fn take_step(step: Step) -> ignorable Bool {
+fn apply(step: Step) -> Bool {
   @saved.change(it => it.apply(step)) catch Refusal(refusal) {
     toasts.show(refusal.reason, kind: :warning)
     return false
@@ -60,19 +70,41 @@ pub fn take_step(step: Step) -> ignorable Bool {
   true
 }
 
-// Plays the hours as a time-lapse, which for a long wait runs faster.
+pub fn bake(recipe: Recipe) -> Bool {
+  if not take_step(:bake(@chosen, recipe)) { return false }
+  show_loaf(@home.loaves.size)
+  true
+}
+
+// Plays the hours as a time-lapse, which for a long wait runs faster. It's all undone as one step.
 pub action wait(hours: Int) {
   restart if running
 
   pause = Duration.from_ms((4000 / max(hours, 1)).clamp(40, 220))
-  for _ in 0..hours {
-    take_step(:pass_hour)
+  for hour in 0..hours {
+    _ = if hour == 0 { take_step(:pass_hour) } else { apply(:pass_hour) }
     await sleep(pause)
   }
 }
 
+pub fn take_back() {
+  wait.stop()
+  @adjusting = none
+  var earlier = copy @home
+  if @history.undo(edit earlier) { @saved.set(earlier) }
+}
+
 pub fn start_over() {
   enter(:kitchen)
+  @adjusting = none
+  @history.record(@home)
   @saved.set(inherited_kitchen())
   @chosen = :agnes
+}
+
+// Two clocks would race to save, and an undo here would erase what was done there.
+fn yield_to_other_tab() {
+  wait.stop()
+  @adjusting = none
+  @history.clear()
 }

@@ -43,9 +43,10 @@ fn evidence(loaf: Loaf, fault: Fault) -> Text {
 }
 
 table remedy(fault: Fault, limit: Limit) -> Str {
+  _                         | :little_life => "That starter was barely alive. Bring it back when it can double."
   :flat or :dense or :gummy | :short_proof => "You rushed it. The yeast had more to give, so proof it for longer."
   :flat or :dense or :gummy | :long_proof  => "It rose, and then the acid ate its gluten. Bake it sooner."
-  :flat or :dense or :gummy | :starter     => "Timing won’t mend this. Raise more yeast, with fresher feedings."
+  :flat or :dense or :gummy | :starter     => "Timing won’t mend this. Use more starter, or one with livelier yeast."
   :cavernous                | :short_proof => "That’s fool’s crumb: a few caves in tight dough. Proof it for longer."
   :cavernous                | :long_proof  => "The walls gave way, and the bubbles ran together. Bake it sooner."
   :cavernous                | :starter     => "The gas has pooled. A fresher starter would spread it more evenly."

@@ -84,6 +84,9 @@ pub fn Batch.crowding(self, kind: Kind) -> F64 {
   Strain.all.sum(strain => if strain.kind == kind { @density(strain) } else { 0.0 })
 }
 
+// Whether it has too few microbes to raise a loaf, as when it's new, washed out or long starved.
+pub fn Batch.is_sparse(self) -> Bool { @crowding(:yeast) + @crowding(:bacterium) < 0.02 }
+
 // A strain's share of all the yeasts, or of all the bacteria.
 pub fn Batch.share(self, strain: Strain) -> F64 {
   if @culture.has(strain) { @density(strain) / @crowding(strain.kind) } else { 0.0 }

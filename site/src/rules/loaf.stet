@@ -30,8 +30,9 @@ pub fn Recipe.fresh_paste(self) -> Paste {
   Paste { white: @order.white, rye: @order.rye, water: dough_water }
 }
 
-// What kept a loaf from being taller: too short a proof, too long a one, or the starter itself.
-pub type Limit = short_proof | long_proof | starter
+// What kept a loaf from being taller: too short a proof, too long a one, the mix of microbes in its
+// starter, or there being hardly any.
+pub type Limit = short_proof | long_proof | starter | little_life
 pub Limit is Json
 
 pub data Loaf {
@@ -68,7 +69,7 @@ pub fn bake(starter: Batch, recipe: Recipe, number: Int, jar: JarName, hour: Siz
     dough,
     paste: batch.paste,
     leaders: Kind.all.filter_map(kind => starter.leader(kind)),
-    limit: limit_of(dough, stages),
+    limit: if starter.is_sparse() { :little_life } else { limit_of(dough, stages) },
     measures: Measures(dough, Crumb(dough)),
   }
 }

@@ -37,5 +37,7 @@ test "a loaf knows whether its proof or its starter held it back" {
   lively = raised(:window, Habit { flour: :wheat, routine: :daily })
   expect baked(lively, :country, 3).limit == :short_proof
   expect baked(lively, :country, 16).limit == :long_proof
-  expect baked(raised(:hearth, Habit { routine: :by_hand }), :country, 6).limit == :starter
+  expect baked(raised(:hearth, Habit { routine: :by_hand }), :country, 6).limit == :little_life
+  sluggish = raised(:cellar, Habit { flour: :rye, routine: :daily })
+  expect baked(sluggish, :country, 8).limit == :starter
 }

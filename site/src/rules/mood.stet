@@ -50,6 +50,11 @@ pub fn hooch(jar: Jar) -> F64 {
   ((0.2 - jar.batch.strength()) / 0.2).clamp(0.0, 1.0)
 }
 
+// In the icebox, microbes can't breed as fast as a frequent routine discards them.
+pub fn is_washing_out(jar: Jar) -> Bool {
+  jar.place == :icebox and not jar.batch.is_empty() and jar.habit.routine is :twice_daily | :daily
+}
+
 pub fn smell(batch: Batch) -> Str {
   acidity = batch.acidity()
   if batch.is_empty() { return "clean glass" }

@@ -1,3 +1,4 @@
+import ./jar { Habit, Routine }
 import ./names { JarName }
 import ./opening { inherited_kitchen }
 
@@ -29,3 +30,13 @@ test "the peak comes when it was forecast" {
 }
 
 expect mood_of(Jar {}) == :empty and hours_to_peak(Jar {}) == 0
+
+test "a chilled jar is washed out by daily feedings, but not by weekly ones" {
+  routine = each(Routine.daily, Routine.weekly)
+  var kitchen = inherited_kitchen()
+  kitchen.apply(:adopt(:boris, Habit { flour: :rye, routine }))
+  kitchen.apply(:move(:boris, :icebox))
+  for _ in 0..21 * 24 { kitchen.apply(:pass_hour) }
+  expect kitchen.jar(:boris).batch.is_sparse() == (routine == :daily)
+  expect is_washing_out(kitchen.jar(:boris)) == (routine == :daily)
+}

@@ -10,6 +10,7 @@
 .routine small { text-align: right }
 
 /* It keeps two lines, so that the button doesn't move as the words change. */
-#plan { min-height: 2lh; font-size: .85rem }
+#plan { min-height: 2lh; text-wrap: balance; font-size: .85rem }
 
 .chores { display: grid; grid-auto-flow: column; grid-auto-columns: 1fr; gap: .45rem }
+.caution { font-size: .85rem; font-weight: 600; color: #b02f1c }

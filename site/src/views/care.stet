@@ -2,7 +2,7 @@
 import icons { Icon }
 import ../game
 import ../rules/jar { Habit, Jar, Place, Routine, least_added, most_added, most_kept }
-import ../rules/mood { smell }
+import ../rules/mood { is_washing_out, smell }
 import ../rules/paste { Flour }
 import ./baking { BakeDialog }
 import ./scooping { BlendDialog, DiscardDialog }
@@ -107,6 +107,9 @@ view Feeding() {
       </select>
       <small id="next-feeding">{next_feeding(game.chosen_jar)}</small>
     </div>
+    if is_washing_out(game.chosen_jar) {
+      <p class="caution" role="status">"Cold microbes can’t keep up. Feed it weekly."</p>
+    }
     <p id="plan" class="muted">{feeding_plan(game.chosen_jar)}</p>
     <button class="primary" on.click={game.take_step(:feed(game.chosen))}>
       <Icon name={icons.wheat}/>"Feed {game.chosen.label}"

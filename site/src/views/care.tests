@@ -51,3 +51,11 @@ test "a jar in the icebox hardly rises" {
   wait(2s)
   expect vitals(tab)[1] == "+1%" and tab.is_visible("Agnes Dozing")
 }
+
+test "chilling a jar that's fed daily brings a warning, until it's fed less often" {
+  tab = open_kitchen()
+  tab.click("Icebox 4°C")
+  expect tab.is_visible(css(".caution"))
+  tab.type("Repeat", "Every week")
+  expect not tab.is_visible(css(".caution"))
+}

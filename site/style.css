@@ -54,3 +54,5 @@ dialog { background: var(--paper) }
 dialog .outcome { min-height: 2lh; color: var(--muted-foreground) }
 
 .colophon { display: flex; flex-wrap: wrap; gap: .5rem 1rem; align-items: center; justify-content: space-between; margin-top: 1.5rem }
+
+.sheet tr { --row-background: var(--paper) }

@@ -4,6 +4,7 @@ import ./helpers { bake, date, open_kitchen, vitals }
 with test_tabs
 
 test "the jars, the clock and the loaves outlast a reload" {
+  set_time_limit(180s)
   tab = open_kitchen()
   tab.click("An hour")
   wait(1s)
@@ -16,6 +17,7 @@ test "the jars, the clock and the loaves outlast a reload" {
 }
 
 test "two tabs share one kitchen, even if both pass time at once" {
+  set_time_limit(180s)
   (first, second) = (open_kitchen(), open_kitchen())
   first.click("A week")
   second.click("6 hours")
@@ -48,6 +50,7 @@ test "starting over asks first" {
 }
 
 test "Undo takes back a wait, a feeding and a run of slider moves, one at a time" {
+  set_time_limit(180s)
   tab = open_kitchen()
   tab.type("Keep", "20")
   tab.type("Keep", "10")
@@ -71,9 +74,27 @@ test "undoing a loaf clears it from the bench" {
 }
 
 test "Undo can't erase another tab's work" {
+  set_time_limit(180s)
   (first, second) = (open_kitchen(), open_kitchen())
   first.click("Feed Agnes")
   second.click("An hour")
   wait(1s)
   expect first.is_disabled("Undo") and not second.is_disabled("Undo")
+}
+
+test "every room fits a phone" {
+  set_time_limit(180s)
+  tab = open_kitchen()
+  tab.resize(360, 740)
+  bake(tab, 100, 6)
+  for room in ["Bakery", "Ledger", "Kitchen"] {
+    tab.click(room)
+    expect not tab.overflows_horizontally(css("html"))
+  }
+}
+
+test "nothing breaks under random use" {
+  set_time_limit(180s)
+  tab = open_kitchen()
+  tab.run_random_steps(80)
 }

@@ -119,6 +119,7 @@ pub fn animate(
   paint: fn(Pen, Frame),
 ) {
   pen = canvas.get_context("2d") else return
+  tallness = F64(canvas.height) / F64(canvas.width)
   var moving = Frame {}
   loop {
     frame = if Window.matches_media("(prefers-reduced-motion: reduce)") {
@@ -127,6 +128,7 @@ pub fn animate(
       moving
     }
 
+    fit_to_screen(canvas, width, tallness)
     pen.save()
     pen.clear_rect(0, 0, canvas.width, canvas.height)
     pen.scale(F64(canvas.width) / width, F64(canvas.width) / width)
@@ -140,4 +142,13 @@ pub fn animate(
     step = min(seconds - moving.seconds, 0.2)
     moving = Frame { seconds, age: moving.age + step, step }
   }
+}
+
+// Gives a canvas a pixel for each of the screen's, and at least one for each of its picture's
+// units.
+fn fit_to_screen(canvas: HTMLCanvasElement, width: F64, tallness: F64) {
+  pixels = max(F64(canvas.client_width) * window.device_pixel_ratio, width).to_int_clamped(1, 4000)
+  if canvas.width == pixels { return }
+  canvas.width = pixels
+  canvas.height = (F64(pixels) * tallness).round().to_int_clamped(1, 4000)
 }

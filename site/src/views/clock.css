@@ -7,3 +7,9 @@
 
 p { display: flex; gap: .5rem; align-items: center; min-width: 12rem; font: 600 1.25rem var(--font-heading) }
 .row { --gap: .4rem }
+
+@media (width < 46rem) {
+  .clock { justify-content: space-between }
+  .row { --gap: .25rem; order: 1; flex-basis: 100% }
+  .row button { flex: auto; padding-inline: .3rem }
+}

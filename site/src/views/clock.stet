@@ -27,9 +27,9 @@ pub view ClockBar() {
       <button class="small" disabled={@to_peak == 0} on.click={game.wait(@to_peak)}>
         "For the peak"
       </button>
-      <button class="small" disabled={not game.wait.running} on.click={game.wait.stop()}>
-        <Icon name={icons.pause}/>"Stop"
-      </button>
     </div>
+    <button class="small" disabled={not game.wait.running} on.click={game.wait.stop()}>
+      <Icon name={icons.pause}/>"Stop"
+    </button>
   </div>
 }

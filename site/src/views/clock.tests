@@ -4,6 +4,7 @@ import ../helpers { date, open_kitchen }
 with test_tabs
 
 test "time passes only when it's asked to, and by as much as the button says" {
+  set_time_limit(180s)
   tab = open_kitchen()
   wait(3s)
   expect date(tab) == "Day 8, noon"

@@ -19,7 +19,7 @@ Time passes only when you ask. The kitchen is saved in your browser, and Undo ta
 
 **Flour and water are accounted for to the gram.** It's proved that:
 - For each flour, and for water, all that was ever used equals what's in the jars, plus what was discarded, plus what was baked. A saved kitchen that doesn't balance isn't loaded.
-- A feeding, a discard, a pour or a loaf changes a jar's weight by just the grams asked for, and no jar holds over 350 g.
+- A feeding, a discard, a pour or a loaf changes a jar's weight by just the grams asked for, and nothing else changes it. No jar holds over 350 g.
 - A scoop's water is within half a gram of its fair share.
 - A discard, a pour or a loaf is refused only if the jar has too little, or a pour has no room or goes into the same jar. A refused step changes nothing.
 

@@ -74,6 +74,21 @@ spec fn brings(before: Kitchen, step: Step, name: JarName, strain: Strain) -> Bo
   }
 }
 
+// What a jar should weigh once a step has been taken.
+spec fn weight_after(before: Kitchen, step: Step, name: JarName) -> Int {
+  (weight, habit) = (before.weight(name), before.jar(name).habit)
+  once_fed = min(weight, habit.keep) + habit.flour_grams + habit.water
+  match step {
+    :feed(fed) if fed == name => once_fed
+    :pass_hour if before.jar(name).is_due() => once_fed
+    :discard(from, grams) if from == name => weight - grams
+    :pour(from, _, grams) if from == name => weight - grams
+    :pour(_, into, grams) if into == name => weight + grams
+    :bake(from, recipe) if from == name => weight - recipe.starter
+    else => weight
+  }
+}
+
 pub fn Kitchen.apply(edit self, step: Step) {
   claim every name: JarName {
     every strain: Strain {
@@ -81,6 +96,10 @@ pub fn Kitchen.apply(edit self, step: Step) {
         (old self).hosts(name, strain) or brings(old self, step, name, strain)
       }
     }
+  }
+
+  claim if succeeds {
+    every name: JarName { @weight(name) == weight_after(old self, step, name) }
   }
 
   claim if fails { identical(self, old self) }
@@ -179,6 +198,7 @@ fn Kitchen.pass_hour(edit self) {
 
 // A routine feeding comes at the start of an hour, so a wait of whole days ends with ripe jars.
 fn Kitchen.tend(edit self, name: JarName) {
+  claim @weight(name) == weight_after(old self, :pass_hour, name)
   claim every other: JarName {
     other == name or identical(@jar(other), (old self).jar(other))
   }

@@ -17,6 +17,10 @@ const units_a_millimeter = 2.9
 const middle = 440.0
 const base = 404.0
 
+// The millimeters that have room for the cut face of any loaf.
+const face_width = 240
+const face_height = 140
+
 const slicing_seconds = 2.4
 const chalk = "#f4ecd8"
 const red_chalk = "#f0593f"
@@ -24,15 +28,29 @@ const red_chalk = "#f0593f"
 pub fn slice(canvas: HTMLCanvasElement, loaf: Loaf) {
   crumb = Crumb(loaf.dough)
   bread = Bread(loaf, crumb)
+  face = painted_face(bread)
   await brush.animate(canvas, width, duration: slicing_seconds, (pen, frame) => {
     progress = min(frame.age / slicing_seconds, 1.0)
     paint_room(pen)
     paint_ruler(pen, loaf)
     pen.translate(middle, base)
     pen.scale(units_a_millimeter, -units_a_millimeter)
-    paint_slicing(pen, bread, progress)
+    paint_slicing(pen, bread, face, progress)
     if progress == 1.0 { mark_fault(pen, loaf, crumb) }
   })
+}
+
+// Its bubbles are too slow to fill in every frame.
+fn painted_face(bread: Bread) -> HTMLCanvasElement {
+  detail = 6
+  face = document.create_element("canvas")
+  face.width = face_width * detail
+  face.height = face_height * detail
+  pen = face.get_context("2d") else return face
+  pen.scale(detail, detail)
+  pen.translate(face_width / 2, 0)
+  bread.paint_face(pen)
+  face
 }
 
 fn paint_room(pen: Pen) {
@@ -71,13 +89,17 @@ fn paint_ruler(pen: Pen, loaf: Loaf) {
 }
 
 // The knife saws down for the first half, and then the near end is drawn aside.
-fn paint_slicing(pen: Pen, bread: Bread, progress: F64) {
+fn paint_slicing(pen: Pen, bread: Bread, face: HTMLCanvasElement, progress: F64) {
   for blur in 0..5 {
     oval(pen, "rgb(40 18 0 / 0.09)", 16.0, 5.0, 90.0 + 4.0 * F64(blur), 8.0 + F64(blur), tilt: 0.04)
   }
 
   bread.paint_end(pen, Point { x: 84.0, y: 24.0 })
-  if progress > 0.5 { bread.paint_face(pen) }
+  pen.image_smoothing_quality = :high
+  if progress > 0.5 {
+    pen.draw_image(face, -face_width / 2, 0, face_width, face_height)
+  }
+
   if progress == 1.0 { return }
 
   aside = max(2.0 * progress - 1.0, 0.0).powi(2)

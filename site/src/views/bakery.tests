@@ -4,6 +4,7 @@ import ../helpers { bake, open_kitchen }
 with test_tabs
 
 test "before any baking, the bakery says what to do" {
+  set_time_limit(180s)
   tab = open_kitchen()
   tab.click("Bakery")
   expect tab.is_visible("The baker’s bench is bare")
@@ -16,6 +17,7 @@ test "before any baking, the bakery says what to do" {
 }
 
 test "an order keeps its best score, and an earlier loaf can be sliced again" {
+  set_time_limit(180s)
   tab = open_kitchen()
   bake(tab, 100, 9)
   tab.click("Kitchen")

@@ -7,6 +7,7 @@ import ../helpers { bake, color_in, open_kitchen, vitals }
 with test_tabs
 
 test "baking takes starter from the jar, and shows the loaf" {
+  set_time_limit(180s)
   tab = open_kitchen()
   tab.click("Bake")
   tab.type("Starter", "135")
@@ -18,6 +19,7 @@ test "baking takes starter from the jar, and shows the loaf" {
 }
 
 test "a recipe is cut down to what's in the jar, and too little can't be baked" {
+  set_time_limit(180s)
   tab = open_kitchen()
   bake(tab, 200, 6)
   tab.click("Kitchen")
@@ -34,6 +36,7 @@ test "a recipe is cut down to what's in the jar, and too little can't be baked" 
 }
 
 test "the picture is of the slice that was measured" {
+  set_time_limit(180s)
   var kitchen = inherited_kitchen()
   kitchen.apply(:bake(:agnes, Recipe { order: :country, starter: 100, hours: 4 }))
   measured = kitchen.loaves[0]

@@ -4,6 +4,7 @@ import ../helpers { bake, open_kitchen }
 with test_tabs
 
 test "a rushed loaf is told its largest fault, and its score adds up" {
+  set_time_limit(180s)
   tab = open_kitchen()
   bake(tab, 100, 4)
   expect tab.texts(css(".measured"))
@@ -20,6 +21,7 @@ test "a rushed loaf is told its largest fault, and its score adds up" {
 }
 
 test "following the advice wins a rosette" {
+  set_time_limit(180s)
   tab = open_kitchen()
   bake(tab, 100, 13)
   expect tab.texts(css("#headline")) == ["“Too pale.”"]

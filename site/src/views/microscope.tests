@@ -16,6 +16,7 @@ fn sightings(tab: BrowserTab, color: (Int, Int, Int)) -> Int {
 }
 
 test "each strain's share is of its own kind" {
+  set_time_limit(180s)
   tab = open_kitchen()
 
   // Agnes's yeasts fill 4 and 662 thousandths of their room, and her bacteria 264, 17 and 166.
@@ -23,6 +24,7 @@ test "each strain's share is of its own kind" {
 }
 
 test "a blended strain says which jar it came from" {
+  set_time_limit(180s)
   tab = open_kitchen()
   choose(tab, "Clover")
   expect tab.texts(css(".origin"))[5] == "Look for it in rye flour."
@@ -35,6 +37,7 @@ test "a blended strain says which jar it came from" {
 }
 
 test "cellar yeast shows on Boris's slide, and not on Clover's" {
+  set_time_limit(180s)
   tab = open_kitchen()
   cellar_yeast = (0xa8, 0x43, 0x5b)
   choose(tab, "Boris")

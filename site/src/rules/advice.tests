@@ -1,11 +1,13 @@
+import random { Rng }
 import ./dough { Dough }
 import ./gauge { Measures }
-import ./jar { Habit }
+import ./jar { Habit, Place, Routine }
 import ./kitchen { Kitchen }
 import ./loaf { ProofHours, Recipe, StarterGrams }
 import ./names { JarName }
 import ./opening { inherited_kitchen }
-import ./paste { Paste }
+import ./order { Order }
+import ./paste { Flour, Paste }
 
 const sound = Measures {
   height: 99,
@@ -113,4 +115,79 @@ test "she steers toward the right proof from either side" {
   expect judged(early) == ("Too flat", 19) and says(early, "longer")
   expect judged(late) == ("Too pale", 80) and says(late, "sooner")
   expect judged(baked(kitchen, :agnes, country(100, 9))) == ("Not a fault in it", 100)
+}
+
+fn draw(edit rng: Rng, least: Int, most: Int) -> Int { least + rng.below(most - least + 1) }
+
+fn one_of<T: Copy>(edit rng: Rng, choices: [T]) -> T { choices[rng.below(choices.size)] }
+
+// Keeps a jar to some habit for up to a week, and may leave it with too little for some recipes.
+fn drawn_kitchen(edit rng: Rng, name: JarName) -> Kitchen {
+  var kitchen = inherited_kitchen()
+  kitchen.apply(:move(name, one_of(edit rng, Place.all)))
+  kitchen.apply(:adopt(name, Habit {
+    keep: draw(edit rng, 0, 100),
+    flour: one_of(edit rng, Flour.all),
+    flour_grams: draw(edit rng, 10, 125),
+    water: draw(edit rng, 10, 125),
+    routine: one_of(edit rng, Routine.all),
+  }))
+
+  pass(edit kitchen, draw(edit rng, 0, 7 * 24))
+  if rng.below(3) == 0 {
+    kitchen.apply(:discard(name, draw(edit rng, 0, kitchen.jar(name).batch.weight() - 20)))
+  }
+
+  kitchen
+}
+
+// This reads her words and follows them, as someone would with Undo. It draws from a seed, since
+// generated numbers lean to the ends of their ranges, where few loaves are near a rosette.
+test "whatever she says of the recipe is borne out by baking it" (seed: Int) {
+  set_time_limit(180s)
+  var rng = random.new(seed)
+  name = one_of(edit rng, JarName.all)
+  kitchen = drawn_kitchen(edit rng, name)
+  most = min(kitchen.jar(name).batch.weight(), 200)
+  (order, grams, hours) =
+    (one_of(edit rng, Order.all), draw(edit rng, 20, most), draw(edit rng, 2, 16))
+  recipe = Recipe { order, starter: grams, hours }
+  proofs = List.filled_by(15, index => baked(kitchen, name, Recipe { ..recipe, hours: index + 2 }))
+
+  for loaf in proofs {
+    fault = loaf.largest_fault() else continue
+    longer = proofs.filter(it => it.recipe.hours > loaf.recipe.hours and is_better(it, loaf))
+    sooner = proofs.filter(it => it.recipe.hours < loaf.recipe.hours and is_better(it, loaf))
+    if says(loaf, "longer") { expect not longer.is_empty() }
+    if says(loaf, "sooner") { expect not sooner.is_empty() }
+    if says(loaf, "timing") { expect proofs.all(it => fault.size(order, it.measures) > 0) }
+    if (longer + sooner).any(it => it.score() >= 95) {
+      expect (says(loaf, "longer") and longer.any(it => it.score() >= 95))
+        or (says(loaf, "sooner") and sooner.any(it => it.score() >= 95))
+    }
+  }
+
+  // There are too many weights to try them for every proof.
+  mine = proofs[hours - 2]
+  if says(mine, "more starter") { expect some_weight_helps(kitchen, mine, grams + 1, most) }
+  if says(mine, "less starter") { expect some_weight_helps(kitchen, mine, 20, grams - 1) }
+  half = max(grams / 2, 20)
+  if not proofs.any(it => is_better(it, mine)) and some_weight_helps(kitchen, mine, half, half) {
+    expect says(mine, "less starter")
+  }
+}
+
+fn is_better(other: Loaf, mine: Loaf) -> Bool {
+  fault = mine.largest_fault() else return false
+  order = mine.recipe.order
+  fault.size(order, other.measures) < fault.size(order, mine.measures)
+    and other.score() >= mine.score()
+}
+
+fn some_weight_helps(kitchen: Kitchen, mine: Loaf, least: Int, most: Int) -> Bool {
+  for starter in least..=most {
+    if is_better(baked(kitchen, mine.jar, Recipe { ..mine.recipe, starter }), mine) { return true }
+  }
+
+  false
 }

@@ -16,6 +16,27 @@ test "the jars, the clock and the loaves outlast a reload" {
   expect measured.size == 7 and tab.texts(css(".measured")) == measured
 }
 
+test "a kitchen that was saved before remedies were tried out still loads" {
+  set_time_limit(180s)
+  tab = open_kitchen()
+  bake(tab, 100, 13)
+  saved = tab.stored(:local, "kitchen") else panic("a loaf is saved")
+  (before, some(rest)) = saved.cut_text(`"loaves":`) else panic("the loaves are saved")
+  (_, some(ledger)) = rest.cut_text(`"ledger":`) else panic("the ledger comes next")
+  tab.store(:local, "kitchen", "{before}\"loaves\":[{old_loaf}],\"ledger\":{ledger}")
+  tab.reload()
+  expect vitals(tab)[0] == "150 g"
+  tab.click("Bakery")
+  expect tab.texts(css("#score")) == ["80"] and tab.has_text(css("#advice"), "Bake it sooner.")
+}
+
+const old_loaf = `{"number":1,"jar":"agnes","hour":180,`
+  + `"recipe":{"order":"country","starter":100,"hours":13},`
+  + `"paste":{"white":500,"wheat":50,"rye":0,"water":400},"leaders":["humble","pioneer"],`
+  + `"dough":{"seed":1,"rise":162,"strength":76,"sugar":48,"acid":59,"vinegar":20},`
+  + `"limit":"long_proof","measures":{"height":104,"air":50,"hole":19,"seam":1,`
+  + `"sourness":59,"vinegar":20,"browning":27}}`
+
 test "two tabs share one kitchen, even if both pass time at once" {
   set_time_limit(180s)
   (first, second) = (open_kitchen(), open_kitchen())

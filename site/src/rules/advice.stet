@@ -1,6 +1,7 @@
 // What the baker says about a loaf.
-import ./loaf { Limit, Loaf }
+import ./loaf { Loaf }
 import ./order { target }
+import ./remedy { Change, Remedy }
 import ./verdict { Fault }
 
 pub data Advice { headline: Text, evidence: Text, remedy: Text }
@@ -24,7 +25,7 @@ pub fn Advice.new(loaf: Loaf) -> Advice {
   Advice {
     headline: fault.label,
     evidence: evidence(loaf, fault),
-    remedy: remedy(fault, loaf.limit),
+    remedy: remedy_text(fault, loaf.remedy),
   }
 }
 
@@ -42,20 +43,46 @@ fn evidence(loaf: Loaf, fault: Fault) -> Text {
   "{gauge.label} is {gauge.show(loaf.measures.on(gauge))}, and I asked for {wanted.show(gauge)}."
 }
 
-table remedy(fault: Fault, limit: Limit) -> Str {
-  _                         | :little_life => "That starter was barely alive. Bring it back when it can double."
-  :flat or :dense or :gummy | :short_proof => "You rushed it. The yeast had more to give, so proof it for longer."
-  :flat or :dense or :gummy | :long_proof  => "It rose, and then the acid ate its gluten. Bake it sooner."
-  :flat or :dense or :gummy | :starter     => "Timing won’t mend this. Use more starter, or one with livelier yeast."
-  :cavernous                | :short_proof => "That’s fool’s crumb: a few caves in tight dough. Proof it for longer."
-  :cavernous                | :long_proof  => "The walls gave way, and the bubbles ran together. Bake it sooner."
-  :cavernous                | :starter     => "The gas has pooled. A fresher starter would spread it more evenly."
-  :bland                    | :short_proof => "Sourness takes time. Proof it for longer, or use a riper starter."
-  :bland                    | _            => "It needs more rods, and they like acid. Keep more at each feeding."
-  :sour                     | :long_proof  => "The bacteria had all night at it. Bake it sooner."
-  :sour                     | _            => "The rods are running that jar. Keep less, and feed it more often."
-  :blunt                    | :short_proof => "Vinegar comes late, so proof it for longer. Its rods come in rye."
-  :blunt                    | _            => "It needs vinegar rods. They come in rye, and can’t stand the hearth."
-  :vinegary                 | _            => "Vinegar comes from cool, stiff jars. Keep yours warmer and wetter."
-  :pale                     | _            => "Your microbes ate the sugar that browns a crust. Bake it sooner."
+fn remedy_text(fault: Fault, remedy: Remedy) -> Text {
+  if remedy.is_barely_alive {
+    revive = "That starter was barely alive. Bring it back when it can double."
+    change = remedy.change else return revive
+    return "{revive} Until then, {instruction(change).lower_ascii()}"
+  }
+
+  words = if remedy.change is some(change) { explained(fault, change) } else { starter_tip(fault) }
+  if remedy.is_beyond_timing { "Timing won’t mend this. {words}" } else { words }
+}
+
+table instruction(change: Change) -> Str {
+  :longer       => "Proof it for longer."
+  :sooner       => "Bake it sooner."
+  :more_starter => "Use more starter."
+  :less_starter => "Use less starter."
+}
+
+table explained(fault: Fault, change: Change) -> Str {
+  :flat or :dense or :gummy | :longer       => "You rushed it. The yeast had more to give, so proof it for longer."
+  :flat or :dense or :gummy | :sooner       => "It rose, and then the acid ate its gluten. Bake it sooner."
+  :flat or :dense or :gummy | :more_starter => "Use more starter, or one with livelier yeast."
+  :flat or :dense or :gummy | :less_starter => "Old paste weakens a dough. Use less starter."
+  :cavernous                | :longer       => "That’s fool’s crumb: a few caves in tight dough. Proof it for longer."
+  :cavernous                | :sooner       => "The walls gave way, and the bubbles ran together. Bake it sooner."
+  :bland                    | :longer       => "Sourness takes time. Proof it for longer, or use a riper starter."
+  :sour                     | :sooner       => "The bacteria had all night at it. Bake it sooner."
+  :blunt                    | :longer       => "Vinegar comes late, so proof it for longer. Its rods come in rye."
+  :vinegary                 | :sooner       => "Vinegar comes late. Bake it sooner."
+  :pale                     | :sooner       => "Your microbes ate the sugar that browns a crust. Bake it sooner."
+  _                         | _             => instruction(change)
+}
+
+// These are rules of thumb, so none of them may ask for a change of recipe.
+table starter_tip(fault: Fault) -> Str {
+  :flat or :dense or :gummy => "It needs a starter with livelier yeast. Feed yours often, and keep it out of the cold."
+  :cavernous                => "The gas has pooled. A fresher starter would spread it more evenly."
+  :bland                    => "It needs more rods, and they like acid. Keep more at each feeding."
+  :sour                     => "The rods are running that jar. Keep less, and feed it more often."
+  :blunt                    => "It needs vinegar rods. They come in rye, and can’t stand the hearth."
+  :vinegary                 => "Vinegar comes from cool, stiff jars. Keep yours warmer and wetter."
+  :pale                     => "Your microbes ate the sugar that browns a crust. Raise a starter by my hint for this order."
 }

@@ -19,34 +19,48 @@ const sound = Measures {
   browning: 70,
 }
 
-fn advice_for(measures: Measures, limit: Limit) -> Advice {
+fn advice_for(measures: Measures, remedy: Remedy) -> Advice {
   Advice(Loaf {
     number: 1,
     jar: :agnes,
     hour: 0,
     paste: Paste {},
     leaders: [],
-    limit,
+    remedy,
     measures,
     recipe: Recipe { order: :country, starter: 100, hours: 6 },
     dough: Dough { seed: 1, rise: 100, strength: 80, sugar: 200, acid: 50, vinegar: 15 },
   })
 }
 
-expect advice_for(sound, :starter).headline == "Not a fault in it"
+expect advice_for(sound, Remedy {}).headline == "Not a fault in it"
 
 test "the advice is all about the largest fault" {
-  expect advice_for(Measures { ..sound, height: 90, sourness: 88 }, :long_proof) == Advice {
-    headline: "Too sour",
-    evidence: "Sourness is 8.8 g/kg, and I asked for 4.0 to 6.5 g/kg.",
-    remedy: "The bacteria had all night at it. Bake it sooner.",
-  }
+  expect advice_for(Measures { ..sound, height: 90, sourness: 88 }, Remedy { change: :sooner })
+    == Advice {
+      headline: "Too sour",
+      evidence: "Sourness is 8.8 g/kg, and I asked for 4.0 to 6.5 g/kg.",
+      remedy: "The bacteria had all night at it. Bake it sooner.",
+    }
 }
 
 test "the same fault gets opposite remedies from opposite causes" {
   low = Measures { ..sound, height: 70 }
-  expect advice_for(low, :short_proof).remedy.contains("for longer")
-  expect advice_for(low, :long_proof).remedy.contains("sooner")
+  expect advice_for(low, Remedy { change: :longer }).remedy.contains("for longer")
+  expect advice_for(low, Remedy { change: :sooner }).remedy.contains("sooner")
+}
+
+test "her words ask for the change that she found, and for no other" (
+  fault: Fault,
+  remedy: Remedy,
+) {
+  words = remedy_text(fault, remedy).lower_ascii()
+  for change in Change.all {
+    expect words.contains(change.name.replace("_", " ")) == (remedy.change == change)
+  }
+
+  if words.contains("timing") { expect remedy.is_beyond_timing }
+  expect words.contains("barely alive") == remedy.is_barely_alive
 }
 
 fn baked(take kitchen: Kitchen, name: JarName, recipe: Recipe) -> Loaf {
@@ -115,6 +129,14 @@ test "she steers toward the right proof from either side" {
   expect judged(early) == ("Too flat", 19) and says(early, "longer")
   expect judged(late) == ("Too pale", 80) and says(late, "sooner")
   expect judged(baked(kitchen, :agnes, country(100, 9))) == ("Not a fault in it", 100)
+}
+
+test "she asks for more starter only while the jar has more" {
+  var kitchen = inherited_kitchen()
+  recipe = Recipe { order: :dairy, starter: 119, hours: 8 }
+  expect says(baked(kitchen, :boris, recipe), "more starter")
+  kitchen.apply(:discard(:boris, 250 - 119))
+  expect not says(baked(kitchen, :boris, recipe), "more starter")
 }
 
 fn draw(edit rng: Rng, least: Int, most: Int) -> Int { least + rng.below(most - least + 1) }

@@ -36,11 +36,11 @@ fn spring(dough: Dough) -> F64 { firmness(dough) * min(rise(dough), 1.0) }
 fn tallness(dough: Dough) -> F64 { 0.27 + 0.1 * firmness(dough) + 0.24 * spring(dough) }
 
 // The height of its dome, which fills about four fifths of the box round it.
-pub fn stature(dough: Dough) -> F64 {
+fn stature(dough: Dough) -> F64 {
   ((solid_area + gas_area(dough)) / 0.82 * tallness(dough)).sqrt()
 }
 
-fn outline_of(dough: Dough) -> List<Point> {
+pub fn outline_of(dough: Dough) -> List<Point> {
   height = stature(dough)
   width = height / tallness(dough)
 

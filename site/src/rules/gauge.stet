@@ -1,7 +1,7 @@
 // What the baker measures. The first four are read off the very slice that the page draws.
 import json { Json }
 import ./bubbles { crust_thickness }
-import ./crumb { Crumb }
+import ./crumb { Crumb, outline_of }
 import ./dough { Dough }
 import ./shape
 
@@ -46,6 +46,14 @@ pub fn Measures.new(dough: Dough, crumb: Crumb) -> Measures {
     // It's the sugar that the microbes left that browns.
     browning: rounded(100.0 * (1.0 - (-F64(dough.sugar) / 150.0).exp())),
   }
+}
+
+pub fn measure(dough: Dough) -> Measures { Measures(dough, Crumb(dough)) }
+
+// How a dough would measure if its bubbles fell perfectly. It's quick, since it blows none.
+pub fn measure_at_best(dough: Dough) -> Measures {
+  solid = Measures(dough, Crumb { outline: outline_of(dough), bubbles: [] })
+  Measures { ..solid, air: 100, hole: 0, seam: 0 }
 }
 
 pub fn Measures.on(self, gauge: Gauge) -> Measure {

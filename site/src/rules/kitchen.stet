@@ -39,7 +39,7 @@ pub type Kitchen {
   }
   claim every jar in @jars { fits_a_jar(jar.batch.paste) }
 
-pub Kitchen is Json
+pub Kitchen is Json { is_saved = true }
 
 pub fn Kitchen.new() -> Kitchen { Kitchen {} }
 
@@ -180,8 +180,8 @@ fn Kitchen.bake(edit self, name: JarName, recipe: Recipe) {
   }
 
   if recipe.starter > @weight(name) { fail Refusal.too_little }
+  bread = loaf.bake(@jar(name).batch, recipe, @loaves.size + 1, name, @hour)
   scoop = @jars[Int(name)].scoop(recipe.starter)
-  bread = loaf.bake(scoop, recipe, @loaves.size + 1, name, @hour)
   @drawn.add(recipe.fresh_paste())
   @baked.add(bread.paste)
   @ledger.write(@hour, name, :leavened(bread.number), scoop.paste)

@@ -1,13 +1,14 @@
 // From a scoop of starter to a measured loaf. The dough ferments by the same rules as a jar does.
 import json { Json }
 import ./batch { Batch }
-import ./crumb { Crumb, stature }
 import ./dough { Dough }
 import ./ferment { ferment }
-import ./gauge { Measures }
+import ./gauge { Measures, measure }
 import ./names { JarName }
+import ./old_loaf { LoafV1 }
 import ./order { Order }
 import ./paste { Ingredient, Paste }
+import ./remedy { Remedy }
 import ./strain { Kind, Strain }
 import ./verdict { Fault }
 
@@ -30,11 +31,6 @@ pub fn Recipe.fresh_paste(self) -> Paste {
   Paste { white: @order.white, rye: @order.rye, water: dough_water }
 }
 
-// What kept a loaf from being taller: too short a proof, too long a one, the mix of microbes in its
-// starter, or there being hardly any.
-pub type Limit = short_proof | long_proof | starter | little_life
-pub Limit is Json
-
 pub data Loaf {
   number: Int,
   jar: JarName,
@@ -44,53 +40,54 @@ pub data Loaf {
   // The starter's commonest yeast and commonest bacterium, if it had any.
   leaders: List<Strain>,
   dough: Dough,
-  limit: Limit,
   measures: Measures,
+  remedy: Remedy,
 }
 
-pub Loaf is Json
+pub Loaf is Json {
+  version = 2
+  fn upgrade(take old: LoafV1) -> Loaf { old.upgraded() }
+}
 
-pub fn bake(starter: Batch, recipe: Recipe, number: Int, jar: JarName, hour: Size) -> Loaf {
+// `source` is all that's in the jar, from which the caller still has to take the starter.
+pub fn bake(source: Batch, recipe: Recipe, number: Int, jar: JarName, hour: Size) -> Loaf {
+  require recipe.starter <= source.weight()
   claim every item: Ingredient {
-    result.paste.grams(item) == starter.paste.grams(item) + recipe.fresh_paste().grams(item)
+    result.paste.grams(item)
+      == starter_for(source, recipe).paste.grams(item) + recipe.fresh_paste().grams(item)
   }
 
-  var batch = starter
-
-  // The bakery's flour brings no microbes, so that a loaf is all its starter's own work.
-  batch.stir_in(recipe.fresh_paste())
-  stages = proof_stages(batch, number)
-  dough = stages[recipe.hours - 1]
-  Loaf {
+  starter = starter_for(source, recipe)
+  dough = proofed(source, recipe, number)
+  loaf = Loaf {
     number,
     jar,
     hour,
     recipe,
     dough,
-    paste: batch.paste,
+    paste: kneaded(source, recipe).paste,
     leaders: Kind.all.filter_map(kind => starter.leader(kind)),
-    limit: if starter.is_sparse() { :little_life } else { limit_of(dough, stages) },
-    measures: Measures(dough, Crumb(dough)),
-  }
-}
-
-// The dough after each hour of the longest proof, so that the baker can tell what might have been.
-fn proof_stages(take batch: Batch, seed: Int) -> List<Dough> {
-  var stages = List<Dough>()
-  for _ in 0..longest_proof {
-    ferment(edit batch, F64(bakery_celsius))
-    stages.push(Dough(batch, seed))
+    measures: measure(dough),
+    remedy: Remedy {},
   }
 
-  stages
+  Loaf { ..loaf, remedy: Remedy(loaf, source) }
 }
 
-fn limit_of(dough: Dough, stages: [Dough]) -> Limit {
-  best = stages.max_by(stage => stature(stage).to_int_clamped()) else panic("a proof has stages")
-  if best.rise < 60 or stature(best) - stature(dough) < 2.0 { return :starter }
+fn starter_for(take source: Batch, recipe: Recipe) -> Batch { source.scoop(recipe.starter) }
 
-  // Gluten only ever weakens, so the stronger dough is the earlier one.
-  if dough.strength > best.strength { :short_proof } else { :long_proof }
+fn kneaded(source: Batch, recipe: Recipe) -> Batch {
+  var batch = starter_for(source, recipe)
+
+  // The bakery's flour brings no microbes, so that a loaf is all its starter's own work.
+  batch.stir_in(recipe.fresh_paste())
+  batch
+}
+
+pub fn proofed(source: Batch, recipe: Recipe, seed: Int) -> Dough {
+  var batch = kneaded(source, recipe)
+  for _ in 0..recipe.hours { ferment(edit batch, F64(bakery_celsius)) }
+  Dough(batch, seed)
 }
 
 pub fn Loaf.score(self) -> Int { verdict.score(@recipe.order, @measures) }

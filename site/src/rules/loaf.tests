@@ -14,8 +14,7 @@ fn raised(place: Place, habit: Habit) -> Batch {
 }
 
 fn baked(starter: Batch, order: Order, hours: ProofHours) -> Loaf {
-  var jar = copy starter
-  bake(jar.scoop(150), Recipe { order, starter: 150, hours }, 1, :agnes, 0)
+  bake(starter, Recipe { order, starter: 150, hours }, 1, :agnes, 0)
 }
 
 test "each order can be won by following its hint" {
@@ -35,9 +34,9 @@ test "no proof makes the wrong culture win" {
 
 test "a loaf knows whether its proof or its starter held it back" {
   lively = raised(:window, Habit { flour: :wheat, routine: :daily })
-  expect baked(lively, :country, 3).limit == :short_proof
-  expect baked(lively, :country, 16).limit == :long_proof
-  expect baked(raised(:hearth, Habit { routine: :by_hand }), :country, 6).limit == :little_life
+  expect baked(lively, :country, 3).remedy.change == :longer
+  expect baked(lively, :country, 16).remedy.change == :sooner
+  expect baked(raised(:hearth, Habit { routine: :by_hand }), :country, 6).remedy.is_barely_alive
   sluggish = raised(:cellar, Habit { flour: :rye, routine: :daily })
-  expect baked(sluggish, :country, 8).limit == :starter
+  expect baked(sluggish, :country, 8).remedy.is_beyond_timing
 }

@@ -1,5 +1,5 @@
 import test_tabs { css }
-import ../helpers { bake, open_kitchen }
+import ../helpers { bake, choose, open_kitchen }
 
 with test_tabs
 
@@ -29,4 +29,17 @@ test "following the advice wins a rosette" {
   tab.click("Kitchen")
   bake(tab, 100, 9)
   expect tab.texts(css("#headline")) == ["“Not a fault in it.”"] and tab.is_visible("Rosette")
+}
+
+test "undoing a loaf and using less starter, as she says, makes it taller" {
+  set_time_limit(180s)
+  tab = open_kitchen()
+  choose(tab, "Clover")
+  bake(tab, 100, 12)
+  expect tab.texts(css("#score")) == ["66"] and tab.texts(css(".measured"))[0] == "75 mm"
+  expect tab.has_text(css("#advice"), "Use less starter.")
+  tab.click("Undo")
+  tab.click("Kitchen")
+  bake(tab, 50, 12)
+  expect tab.texts(css("#score")) == ["88"] and tab.texts(css(".measured"))[0] == "91 mm"
 }

@@ -1,11 +1,15 @@
 // Packs bubbles into an outline, and lets them swell until they press against each other.
 import math { pi, tau }
 import random { Rng }
+import ./grid { Grid }
 import ./shape { Point }
 
 // Lengths here are in millimeters.
 pub const crust_thickness = 3.0
 const wall_thickness = 0.45
+
+// A wall that's this many radii from a bubble's center is too far off to stop it.
+const farthest_wall = 3.0
 
 const tries_for_a_place = 60
 
@@ -19,52 +23,67 @@ data Wall { normal: Point, distance: F64 }
 
 // Returns each bubble's shape. The pockets come largest first, and one that finds no room is lost.
 pub fn blow(outline: [Point], pockets: [Pocket], edit rng: Rng) -> List<List<Point>> {
-  var placed = List<Placed>()
+  var placed = List<Placed>(), grid = Grid.around(outline)
   for pocket in pockets {
-    center = find_place(outline, placed, pocket, edit rng) else continue
+    center = find_place(outline, placed, grid, pocket, edit rng) else continue
+
+    // No later bubble is larger, so none that's farther off than this shares a wall with it.
+    grid.add(placed.size, center, 2.0 * farthest_wall * pocket.radius + wall_thickness)
     placed.push(Placed { center, pocket })
   }
 
-  placed.map(bubble => swell(bubble, walls_around(bubble, placed, outline), edit rng))
+  walls = walls_around(placed, grid, outline)
+  List.filled_by(placed.size, index => swell(placed[index], walls[index], edit rng))
 }
 
-fn find_place(outline: [Point], placed: [Placed], pocket: Pocket, edit rng: Rng) -> Point? {
-  var right = 0.0, top = 0.0
-  for corner in outline {
-    (right, top) = (max(right, corner.x.abs()), max(top, corner.y))
-  }
-
+fn find_place(
+  outline: [Point],
+  placed: [Placed],
+  grid: Grid,
+  pocket: Pocket,
+  edit rng: Rng,
+) -> Point? {
   for _ in 0..tries_for_a_place {
-    spot = Point { x: (2.0 * rng.float() - 1.0) * right, y: rng.float() * top }
+    spot = Point { x: (2.0 * rng.float() - 1.0) * grid.right, y: rng.float() * grid.top }
     is_free = spot.y - pocket.radius >= pocket.lowest
-      and placed.all(
-        it => it.center.distance(spot) > 0.9 * (it.pocket.radius + pocket.radius) + wall_thickness
-      )
+      and grid.near(spot).all(index => placed[index].leaves_room(spot, pocket.radius))
       and shape.contains(outline, spot)
-      and shape.nearest_points(outline, spot)
-        .all(edge => edge.distance(spot) > pocket.radius + crust_thickness)
+      and shape.nearest_points(outline, spot, within: pocket.radius + crust_thickness).is_empty()
     if is_free { return spot }
   }
 
   none
 }
 
-// Two neighbors share the gap between them by their sizes, so they can never overlap.
-fn walls_around(bubble: Placed, placed: [Placed], outline: [Point]) -> List<Wall> {
-  (center, radius) = (bubble.center, bubble.pocket.radius)
-  var walls = List<Wall>()
-  for other in placed {
-    gap = center.distance(other.center)
-    share = (gap - wall_thickness) * radius / (radius + other.pocket.radius)
-    if gap > 0.0 and share < 3.0 * radius { walls.push(wall_toward(center, other.center, share)) }
+fn Placed.leaves_room(self, spot: Point, radius: F64) -> Bool {
+  @center.distance(spot) > 0.9 * (@pocket.radius + radius) + wall_thickness
+}
+
+fn walls_around(placed: [Placed], grid: Grid, outline: [Point]) -> List<List<Wall>> {
+  var walls = List.filled(placed.size, List<Wall>())
+  for later, bubble in placed {
+    for earlier in grid.near(bubble.center) {
+      if earlier >= later { break }
+      if wall_between(bubble, placed[earlier]) is some(wall) { walls[later].push(wall) }
+      if wall_between(placed[earlier], bubble) is some(wall) { walls[earlier].push(wall) }
+    }
   }
 
-  for edge in shape.nearest_points(outline, center) {
-    room = center.distance(edge) - crust_thickness
-    if room < 3.0 * radius { walls.push(wall_toward(center, edge, room)) }
+  for index, bubble in placed {
+    (center, within) = (bubble.center, farthest_wall * bubble.pocket.radius + crust_thickness)
+    for edge in shape.nearest_points(outline, center, within) {
+      walls[index].push(wall_toward(center, edge, center.distance(edge) - crust_thickness))
+    }
   }
 
   walls
+}
+
+// Two neighbors share the gap between them by their sizes, so they can never overlap.
+fn wall_between(bubble: Placed, other: Placed) -> Wall? {
+  (center, radius) = (bubble.center, bubble.pocket.radius)
+  share = (center.distance(other.center) - wall_thickness) * radius / (radius + other.pocket.radius)
+  if share < farthest_wall * radius { wall_toward(center, other.center, share) } else { none }
 }
 
 fn wall_toward(from: Point, to: Point, distance: F64) -> Wall {

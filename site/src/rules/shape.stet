@@ -60,12 +60,21 @@ pub fn width_at(shape: [Point], y: F64) -> F64 {
   width
 }
 
-// The point on each of its edges that's nearest to `point`.
-pub fn nearest_points(shape: [Point], point: Point) -> List<Point> {
-  List.filled_by(shape.size, index => {
-    (from, to) = (shape[index], shape[(index + 1) % shape.size])
+// The point on each of its edges that's nearest to `point`, if it's `within` that distance.
+pub fn nearest_points(shape: [Point], point: Point, within: F64) -> List<Point> {
+  var found = List<Point>()
+  for index, from in shape {
+    to = shape[(index + 1) % shape.size]
+    if min(from.y, to.y) > point.y + within or max(from.y, to.y) < point.y - within { continue }
     (dx, dy) = (to.x - from.x, to.y - from.y)
     along = ((point.x - from.x) * dx + (point.y - from.y) * dy) / (dx * dx + dy * dy)
-    Point { x: from.x + dx * along.clamp(0.0, 1.0), y: from.y + dy * along.clamp(0.0, 1.0) }
-  })
+    nearest = Point {
+      x: from.x + dx * along.clamp(0.0, 1.0),
+      y: from.y + dy * along.clamp(0.0, 1.0),
+    }
+
+    if nearest.distance(point) <= within { found.push(nearest) }
+  }
+
+  found
 }

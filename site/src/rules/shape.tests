@@ -11,4 +11,6 @@ expect width_at(notched, 4.5) == 4.0
 expect width_at(notched, 7.0) == 0.0
 expect contains(notched, Point { x: 7.0, y: 4.5 })
 expect not contains(notched, Point { x: 4.0, y: 4.5 })
-expect nearest_points(notched, Point { x: 2.0, y: 1.0 })[0] == Point { x: 2.0, y: 0.0 }
+expect nearest_points(notched, Point { x: 2.0, y: 1.0 }, 1.0) == [Point { x: 2.0, y: 0.0 }]
+expect nearest_points(notched, Point { x: 2.0, y: 1.0 }, 0.9).is_empty()
+expect nearest_points(notched, Point { x: 2.0, y: 1.0 }, 6.0).size == 5

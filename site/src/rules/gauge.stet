@@ -3,7 +3,7 @@ import json { Json }
 import ./bubbles { crust_thickness }
 import ./crumb { Crumb, outline_of }
 import ./dough { Dough }
-import ./shape
+import ./shape { Point }
 
 pub table Gauge | label: Str         | unit: Str | is_in_tenths: Bool {
   height        | "Height"           | " mm"     | false
@@ -37,7 +37,7 @@ pub Measures is Json
 
 pub fn Measures.new(dough: Dough, crumb: Crumb) -> Measures {
   Measures {
-    height: rounded(height(crumb)),
+    height: rounded(height(crumb.outline)),
     air: rounded(100.0 * crumb.bubbles.sum(it => shape.area(it)) / shape.area(crumb.outline)),
     hole: crumb.bubbles.map(it => rounded(shape.span(it))).max() else 0,
     seam: rounded(seam(crumb)),
@@ -52,6 +52,8 @@ pub fn measure(dough: Dough) -> Measures { Measures(dough, Crumb(dough)) }
 
 // How a dough would measure if its bubbles fell perfectly. It's quick, since it blows none.
 pub fn measure_at_best(dough: Dough) -> Measures {
+  claim if measure(dough) returns real { result == Measures { ..real, air: 100, hole: 0, seam: 0 } }
+
   solid = Measures(dough, Crumb { outline: outline_of(dough), bubbles: [] })
   Measures { ..solid, air: 100, hole: 0, seam: 0 }
 }
@@ -68,16 +70,16 @@ pub fn Measures.on(self, gauge: Gauge) -> Measure {
   }
 }
 
-fn height(crumb: Crumb) -> F64 {
+fn height(outline: [Point]) -> F64 {
   var top = 0.0
-  for corner in crumb.outline { top = max(top, corner.y) }
+  for corner in outline { top = max(top, corner.y) }
   top
 }
 
 // How far above the bottom crust the crumb first gets to be a tenth air. It's a seam only in the
 // lower third, and a loaf that's solid beyond that is simply dense.
 fn seam(crumb: Crumb) -> F64 {
-  deepest = height(crumb) / 3.0
+  deepest = height(crumb.outline) / 3.0
   var depth = 0.0
   while depth < deepest {
     y = crust_thickness + depth + 0.5

@@ -57,6 +57,9 @@ pub fn bake(source: Batch, recipe: Recipe, number: Int, jar: JarName, hour: Size
       == starter_for(source, recipe).paste.grams(item) + recipe.fresh_paste().grams(item)
   }
 
+  // The baker's trials are measured just as a real loaf is.
+  claim result.measures == measure(proofed(source, recipe, number))
+
   starter = starter_for(source, recipe)
   dough = proofed(source, recipe, number)
   loaf = Loaf {

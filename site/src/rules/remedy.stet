@@ -2,9 +2,11 @@
 // copy of the jar, and suggests only a change that worked.
 import json { Json }
 import ./batch { Batch }
-import ./dough { Dough }
 import ./gauge { Measures, measure, measure_at_best }
-import ./loaf { Loaf, Recipe, least_starter, longest_proof, most_starter, proofed, shortest_proof }
+import ./loaf {
+  Loaf, ProofHours, Recipe, StarterGrams, least_starter, longest_proof, most_starter, proofed,
+  shortest_proof,
+}
 import ./verdict { rosette_score, score }
 
 pub type Change = longer | sooner | more_starter | less_starter
@@ -21,18 +23,60 @@ pub data Remedy {
 pub Remedy is Json
 
 // Another recipe, proofed but not yet sliced.
-data Trial { recipe: Recipe, dough: Dough, at_best: Measures }
+data Trial { recipe: Recipe, at_best: Measures }
 
-// `source` is all that was in the jar before the loaf was baked.
+// Whether baking `other` instead lessens the loaf's largest fault, with a score no lower. Here and
+// below, `source` is all that was in the jar before the loaf was baked.
+spec fn helps(loaf: Loaf, source: Batch, other: Recipe) -> Bool {
+  opaque
+  fault = loaf.largest_fault() else return false
+  (order, instead) = (loaf.recipe.order, measure(proofed(source, other, loaf.number)))
+  fault.size(order, instead) < fault.size(order, loaf.measures)
+    and score(order, instead) >= loaf.score()
+}
+
+spec fn leads(change: Change, from: Recipe, to: Recipe) -> Bool {
+  match change {
+    :longer => to.hours > from.hours and to.starter == from.starter
+    :sooner => to.hours < from.hours and to.starter == from.starter
+    :more_starter => to.starter > from.starter and to.hours == from.hours
+    :less_starter => to.starter < from.starter and to.hours == from.hours
+  }
+}
+
+spec fn works(change: Change, loaf: Loaf, source: Batch) -> Bool {
+  any other: Recipe {
+    other.order == loaf.recipe.order
+      and other.starter <= source.weight()
+      and leads(change, loaf.recipe, other)
+      and helps(loaf, source, other)
+  }
+}
+
 pub fn Remedy.new(loaf: Loaf, source: Batch) -> Remedy {
-  fault = loaf.largest_fault() else return Remedy {}
-  recipe = loaf.recipe
-  var proofs = List<Trial>()
-  for hours in shortest_proof..=longest_proof {
-    proofs.push(Trial(loaf, source, Recipe { ..recipe, hours }))
+  require loaf.recipe.starter <= source.weight()
+  claim if result.change is some(change) { works(change, loaf, source) }
+
+  claim if result.is_beyond_timing and loaf.largest_fault() is some(named) {
+    every hours: ProofHours {
+      if measure(proofed(source, Recipe { ..loaf.recipe, hours }, loaf.number)) returns instead {
+        named.size(loaf.recipe.order, instead) > 0
+      }
+    }
   }
 
-  timing = change_of_proof(loaf, proofs)
+  fault = loaf.largest_fault() else return Remedy {}
+  recipe = loaf.recipe
+  proofs = List.filled_by(longest_proof - shortest_proof + 1, index => Trial(loaf, source, Recipe {
+    ..recipe,
+    hours: shortest_proof + index,
+  }))
+
+  prove every hours: ProofHours {
+    proofs[hours - shortest_proof] == Trial(loaf, source, Recipe { ..recipe, hours })
+  }
+
+  timing = change_of_proof(loaf, source, proofs)
   Remedy {
     change: if timing is none { change_of_starter(loaf, source) } else { timing },
     is_beyond_timing: timing is none and proofs.all(it => fault.size(recipe.order, it.at_best) > 0),
@@ -41,38 +85,52 @@ pub fn Remedy.new(loaf: Loaf, source: Batch) -> Remedy {
 }
 
 fn Trial.new(loaf: Loaf, source: Batch, recipe: Recipe) -> Trial {
-  dough = proofed(source, recipe, loaf.number)
-  Trial { recipe, dough, at_best: measure_at_best(dough) }
+  claim result.recipe == recipe
+
+  Trial { recipe, at_best: measure_at_best(proofed(source, recipe, loaf.number)) }
 }
 
-fn change_of_proof(loaf: Loaf, proofs: [Trial]) -> Change? {
-  helpful = try find_help(loaf, proofs)
-  hours = (find_help(loaf, proofs, least_score: rosette_score) else helpful).hours
-  if hours > loaf.recipe.hours { :longer } else { :sooner }
+fn change_of_proof(loaf: Loaf, source: Batch, proofs: [Trial]) -> Change? {
+  proved require loaf.recipe.starter <= source.weight()
+  proved require every it in proofs {
+    it.recipe == Recipe { ..loaf.recipe, hours: it.recipe.hours }
+  }
+
+  claim if result is some(change) { works(change, loaf, source) }
+
+  helpful = try find_help(loaf, source, proofs)
+  chosen = find_help(loaf, source, proofs, least_score: rosette_score) else helpful
+  if chosen.hours > loaf.recipe.hours { :longer } else { :sooner }
 }
 
 fn change_of_starter(loaf: Loaf, source: Batch) -> Change? {
-  grams = loaf.recipe.starter
-  if is_help_toward(loaf, source, max(grams / 2, least_starter)) { return :less_starter }
-  if is_help_toward(loaf, source, min(source.weight(), most_starter)) { return :more_starter }
+  proved require loaf.recipe.starter <= source.weight()
+  claim if result is some(change) { works(change, loaf, source) }
+
+  half = max(loaf.recipe.starter / 2, least_starter)
+  most = min(source.weight(), most_starter)
+  if find_weight(loaf, source, half) is not none { return :less_starter }
+  if find_weight(loaf, source, most) is not none { return :more_starter }
   none
 }
 
 // Tries this much starter, and halfway to it.
-fn is_help_toward(loaf: Loaf, source: Batch, grams: Int) -> Bool {
-  trials = [grams, (grams + loaf.recipe.starter) / 2].map(starter => Trial(loaf, source, Recipe {
-    ..loaf.recipe,
-    starter,
-  }))
-
-  find_help(loaf, trials) is not none
+fn find_weight(loaf: Loaf, source: Batch, grams: StarterGrams) -> Recipe? {
+  far = Recipe { ..loaf.recipe, starter: grams }
+  near = Recipe { ..loaf.recipe, starter: (grams + loaf.recipe.starter) / 2 }
+  find_help(loaf, source, [Trial(loaf, source, far), Trial(loaf, source, near)])
 }
 
 // Slicing is slow, so this begins with the most promising trial, and skips those that can't help.
-fn find_help(loaf: Loaf, trials: [Trial], least_score: Int = 0) -> Recipe? {
+fn find_help(loaf: Loaf, source: Batch, trials: [Trial], least_score: Int = 0) -> Recipe? {
+  claim if result is some(found) {
+    found != loaf.recipe and helps(loaf, source, found) and trials.any(it => it.recipe == found)
+  }
+
   for trial in trials.sorted_by(it => -score(loaf.recipe.order, it.at_best)) {
     if trial.recipe == loaf.recipe or not is_better(trial.at_best, loaf, least_score) { continue }
-    if is_better(measure(trial.dough), loaf, least_score) { return trial.recipe }
+    measures = measure(proofed(source, trial.recipe, loaf.number))
+    if is_better(measures, loaf, least_score) { return trial.recipe }
   }
 
   none

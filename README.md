@@ -29,13 +29,15 @@ The ledger's separate lines are only tested.
 
 **The baker's advice names the largest measured fault.** A fault's size is the points that it costs, which the scorecard shows, and a tie goes to the one that's higher on the card. It's proved that her headline names a fault that the loaf has, that no other is larger, and that she names none only if every measurement meets the order. Taking the measurements and what each miss costs are only tested.
 
-**A change of recipe that she suggests can be made, and lessens the fault that she named.** A recipe *helps* if it differs from yours in just the proof or just the starter, the jar had enough for it, and baking it instead, as after Undo, makes that fault cost fewer points, with a score no lower.
+**A change of recipe that she suggests can be made, and lessens the fault that she named.** A recipe *helps* if it differs from yours in just the proof or just the starter, the jar had enough for it, and baking it instead, as after Undo, makes that fault cost fewer points, with a score no lower. She tries recipes on a copy of the jar, and of the remedy that she chooses, it's proved that:
 - She says to proof longer, bake sooner, use more starter or use less only if some recipe in that direction helps. She doesn't say how far to go, and not every step that way need help.
 - She says that timing won't mend a fault only if no proof time removes it.
 - If any proof time helps, she says which way to move it, and that's toward a rosette if one that helps wins it.
 - If no proof time helps, but half the starter does (rounded down, and at least 20 g), she says to use less.
 
-She tries only four weights: half, the most that you could have used, and halfway to each. When nothing helps, she says how to raise a better starter. Those tips, and the causes that she gives, are rules of thumb. Loaves that were saved before she made these promises keep their old remedies, which may be wrong. All of this is only tested.
+Putting that remedy into words, and that her copy is the jar that Undo gives back, are only tested.
+
+She tries only four weights: half, the most that you could have used, and halfway to each. When nothing helps, she says how to raise a better starter. Those tips, and the causes that she gives, are rules of thumb. Loaves that were saved before she made these promises keep their old remedies, which may be wrong.
 
 ## What's only tested
 

@@ -7,7 +7,7 @@ import ./loaf {
   Loaf, ProofHours, Recipe, StarterGrams, least_starter, longest_proof, most_starter, proofed,
   shortest_proof,
 }
-import ./verdict { rosette_score, score }
+import ./verdict { Fault, rosette_score, score }
 
 pub type Change = longer | sooner | more_starter | less_starter
 pub Change is Json
@@ -25,14 +25,22 @@ pub Remedy is Json
 // Another recipe, proofed but not yet sliced.
 data Trial { recipe: Recipe, at_best: Measures }
 
-// Whether baking `other` instead lessens the loaf's largest fault, with a score no lower. Here and
-// below, `source` is all that was in the jar before the loaf was baked.
-spec fn helps(loaf: Loaf, source: Batch, other: Recipe) -> Bool {
+// How the loaf would have measured by another recipe. Here and below, `source` is all that was in
+// the jar before the loaf was baked.
+fn instead(loaf: Loaf, source: Batch, other: Recipe) -> Measures {
+  measure(proofed(source, other, loaf.number))
+}
+
+// Whether `other` lessens the loaf's largest fault, with a score no lower than the loaf's, nor than
+// `least_score`.
+spec fn helps(loaf: Loaf, source: Batch, other: Recipe, least_score: Int) -> Bool {
   opaque
   fault = loaf.largest_fault() else return false
-  (order, instead) = (loaf.recipe.order, measure(proofed(source, other, loaf.number)))
-  fault.size(order, instead) < fault.size(order, loaf.measures)
-    and score(order, instead) >= loaf.score()
+  order = loaf.recipe.order
+  other != loaf.recipe
+    and instead(loaf, source, other) returns _
+    and fault.size(order, instead(loaf, source, other)) < fault.size(order, loaf.measures)
+    and score(order, instead(loaf, source, other)) >= max(loaf.score(), least_score)
 }
 
 spec fn leads(change: Change, from: Recipe, to: Recipe) -> Bool {
@@ -44,36 +52,59 @@ spec fn leads(change: Change, from: Recipe, to: Recipe) -> Bool {
   }
 }
 
-spec fn works(change: Change, loaf: Loaf, source: Batch) -> Bool {
+// Whether some recipe in that direction, for which the jar had enough, helps.
+spec fn works(change: Change, loaf: Loaf, source: Batch, least_score: Int) -> Bool {
   any other: Recipe {
     other.order == loaf.recipe.order
       and other.starter <= source.weight()
       and leads(change, loaf.recipe, other)
-      and helps(loaf, source, other)
+      and helps(loaf, source, other, least_score)
   }
 }
 
 pub fn Remedy.new(loaf: Loaf, source: Batch) -> Remedy {
   require loaf.recipe.starter <= source.weight()
-  claim if result.change is some(change) { works(change, loaf, source) }
 
+  // A change that she suggests can be made, and lessens the fault that she named.
+  claim if result.change is some(change) { works(change, loaf, source, 0) }
+
+  // She rules out timing only if every proof leaves some of the fault.
   claim if result.is_beyond_timing and loaf.largest_fault() is some(named) {
     every hours: ProofHours {
-      if measure(proofed(source, Recipe { ..loaf.recipe, hours }, loaf.number)) returns instead {
-        named.size(loaf.recipe.order, instead) > 0
+      if instead(loaf, source, Recipe { ..loaf.recipe, hours }) returns measures {
+        named.size(loaf.recipe.order, measures) > 0
       }
     }
   }
 
+  // She overlooks no proof that helps, and steers toward a rosette if one of those wins it.
+  claim every hours: ProofHours {
+    if helps(loaf, source, Recipe { ..loaf.recipe, hours }, 0) {
+      result.change is some(:longer | :sooner)
+    }
+  }
+
+  claim every hours: ProofHours {
+    if helps(loaf, source, Recipe { ..loaf.recipe, hours }, rosette_score) {
+      result.change is some(change) and works(change, loaf, source, rosette_score)
+    }
+  }
+
+  // Nor does she overlook half the starter, unless she has a better proof to offer.
+  spec halved = Recipe { ..loaf.recipe, starter: max(loaf.recipe.starter / 2, 20) }
+  claim if helps(loaf, source, halved, 0) {
+    result.change is some(:longer | :sooner | :less_starter)
+  }
+
   fault = loaf.largest_fault() else return Remedy {}
   recipe = loaf.recipe
-  proofs = List.filled_by(longest_proof - shortest_proof + 1, index => Trial(loaf, source, Recipe {
-    ..recipe,
-    hours: shortest_proof + index,
-  }))
+  count = longest_proof - shortest_proof + 1
+  proofs = List.filled_by(count, index => {
+    Trial(loaf, source, Recipe { ..recipe, hours: shortest_proof + index })
+  })
 
   prove every hours: ProofHours {
-    proofs[hours - shortest_proof] == Trial(loaf, source, Recipe { ..recipe, hours })
+    proofs[hours - shortest_proof].recipe == Recipe { ..recipe, hours }
   }
 
   timing = change_of_proof(loaf, source, proofs)
@@ -84,19 +115,45 @@ pub fn Remedy.new(loaf: Loaf, source: Batch) -> Remedy {
   }
 }
 
-fn Trial.new(loaf: Loaf, source: Batch, recipe: Recipe) -> Trial {
-  claim result.recipe == recipe
+// Slicing can only make a trial look worse.
+spec fn flatters(trial: Trial, loaf: Loaf, source: Batch) -> Bool {
+  order = loaf.recipe.order
+  if instead(loaf, source, trial.recipe) returns real {
+    score(order, trial.at_best) >= score(order, real)
+      and every fault: Fault { fault.size(order, trial.at_best) <= fault.size(order, real) }
+  }
+}
 
-  Trial { recipe, at_best: measure_at_best(proofed(source, recipe, loaf.number)) }
+fn Trial.new(loaf: Loaf, source: Batch, recipe: Recipe) -> Trial {
+  claim result.recipe == recipe and flatters(result, loaf, source)
+
+  at_best = measure_at_best(proofed(source, recipe, loaf.number))
+  proof {
+    if instead(loaf, source, recipe) returns real {
+      verdict.smaller_faults_score_no_lower(loaf.recipe.order, at_best, real)
+    }
+  }
+
+  Trial { recipe, at_best }
 }
 
 fn change_of_proof(loaf: Loaf, source: Batch, proofs: [Trial]) -> Change? {
   proved require loaf.recipe.starter <= source.weight()
   proved require every it in proofs {
-    it.recipe == Recipe { ..loaf.recipe, hours: it.recipe.hours }
+    it.recipe == Recipe { ..loaf.recipe, hours: it.recipe.hours } and flatters(it, loaf, source)
   }
 
-  claim if result is some(change) { works(change, loaf, source) }
+  claim if result is some(change) { works(change, loaf, source, 0) }
+
+  claim every it in proofs {
+    if helps(loaf, source, it.recipe, 0) { result is not none }
+  }
+
+  claim every it in proofs {
+    if helps(loaf, source, it.recipe, rosette_score) {
+      result is some(change) and works(change, loaf, source, rosette_score)
+    }
+  }
 
   helpful = try find_help(loaf, source, proofs)
   chosen = find_help(loaf, source, proofs, least_score: rosette_score) else helpful
@@ -105,7 +162,9 @@ fn change_of_proof(loaf: Loaf, source: Batch, proofs: [Trial]) -> Change? {
 
 fn change_of_starter(loaf: Loaf, source: Batch) -> Change? {
   proved require loaf.recipe.starter <= source.weight()
-  claim if result is some(change) { works(change, loaf, source) }
+  claim if result is some(change) { works(change, loaf, source, 0) }
+  spec halved = Recipe { ..loaf.recipe, starter: max(loaf.recipe.starter / 2, 20) }
+  claim if helps(loaf, source, halved, 0) { result == :less_starter }
 
   half = max(loaf.recipe.starter / 2, least_starter)
   most = min(source.weight(), most_starter)
@@ -123,14 +182,18 @@ fn find_weight(loaf: Loaf, source: Batch, grams: StarterGrams) -> Recipe? {
 
 // Slicing is slow, so this begins with the most promising trial, and skips those that can't help.
 fn find_help(loaf: Loaf, source: Batch, trials: [Trial], least_score: Int = 0) -> Recipe? {
-  claim if result is some(found) {
-    found != loaf.recipe and helps(loaf, source, found) and trials.any(it => it.recipe == found)
+  proved require every it in trials { flatters(it, loaf, source) }
+  claim match result {
+    some(found) => helps(loaf, source, found, least_score) and trials.any(it => it.recipe == found)
+    none => every it in trials { not helps(loaf, source, it.recipe, least_score) }
   }
 
-  for trial in trials.sorted_by(it => -score(loaf.recipe.order, it.at_best)) {
+  ranked = trials.sorted_by(it => -score(loaf.recipe.order, it.at_best))
+  for index, trial in ranked {
+    invariant every it in ranked[..index] { not helps(loaf, source, it.recipe, least_score) }
+
     if trial.recipe == loaf.recipe or not is_better(trial.at_best, loaf, least_score) { continue }
-    measures = measure(proofed(source, trial.recipe, loaf.number))
-    if is_better(measures, loaf, least_score) { return trial.recipe }
+    if is_better(instead(loaf, source, trial.recipe), loaf, least_score) { return trial.recipe }
   }
 
   none

@@ -58,3 +58,8 @@ pub fn points_lost(order: Order, measures: Measures, gauge: Gauge) -> Int {
 pub fn score(order: Order, measures: Measures) -> Int {
   max(100 - Fault.all.sum(fault => fault.size(order, measures)), 0)
 }
+
+pub proof fn smaller_faults_score_no_lower(order: Order, better: Measures, worse: Measures) {
+  require every fault: Fault { fault.size(order, better) <= fault.size(order, worse) }
+  claim score(order, better) >= score(order, worse)
+}

@@ -188,10 +188,7 @@ fn find_help(loaf: Loaf, source: Batch, trials: [Trial], least_score: Int = 0) -
     none => every it in trials { not helps(loaf, source, it.recipe, least_score) }
   }
 
-  ranked = trials.sorted_by(it => -score(loaf.recipe.order, it.at_best))
-  for index, trial in ranked {
-    invariant every it in ranked[..index] { not helps(loaf, source, it.recipe, least_score) }
-
+  for trial in trials.sorted_by(it => -score(loaf.recipe.order, it.at_best)) {
     if trial.recipe == loaf.recipe or not is_better(trial.at_best, loaf, least_score) { continue }
     if is_better(instead(loaf, source, trial.recipe), loaf, least_score) { return trial.recipe }
   }

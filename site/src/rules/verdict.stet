@@ -37,11 +37,27 @@ spec fn is_on_target(order: Order, measures: Measures, gauge: Gauge) -> Bool {
   (wanted.least else measured) <= measured <= (wanted.most else measured)
 }
 
-// Of faults that tie, this is the first in their table.
+// Whether this row of the scorecard loses most, and is the highest of any that tie. The card's rows
+// are in the order of Gauge.all.
+pub spec fn is_worst_row(order: Order, measures: Measures, gauge: Gauge) -> Bool {
+  lost = points_lost(order, measures, gauge)
+  every other: Gauge {
+    if Int(other) < Int(gauge) {
+      points_lost(order, measures, other) < lost
+    } else {
+      points_lost(order, measures, other) <= lost
+    }
+  }
+}
+
 pub fn largest_fault(order: Order, measures: Measures) -> Fault? {
   claim if result is some(named) {
     every other: Fault { other.size(order, measures) <= named.size(order, measures) }
   }
+
+  // `max_by` takes the first of a tie, so this holds only while faults are listed in the card's
+  // order.
+  claim if result is some(named) { is_worst_row(order, measures, named.gauge) }
 
   // The baker never invents a fault, and never overlooks one.
   claim if result is some(named) { not is_on_target(order, measures, named.gauge) }
@@ -52,10 +68,20 @@ pub fn largest_fault(order: Order, measures: Measures) -> Fault? {
 }
 
 pub fn points_lost(order: Order, measures: Measures, gauge: Gauge) -> Int {
+  // A row of the card loses nothing if it's on target, and otherwise just what its one fault costs.
+  claim (result == 0) == is_on_target(order, measures, gauge)
+  claim every fault: Fault {
+    if fault.gauge == gauge and fault.size(order, measures) > 0 {
+      result == fault.size(order, measures)
+    }
+  }
+
   Fault.all.sum(fault => if fault.gauge == gauge { fault.size(order, measures) } else { 0 })
 }
 
 pub fn score(order: Order, measures: Measures) -> Int {
+  claim result == max(100 - Gauge.all.sum(gauge => points_lost(order, measures, gauge)), 0)
+
   max(100 - Fault.all.sum(fault => fault.size(order, measures)), 0)
 }
 

@@ -27,6 +27,35 @@ test "the smallest miss is still a fault, and a tie goes to the first" {
   expect largest_fault(:country, Measures { ..borderline, browning: 54, height: 94 }) == :flat
 }
 
+test "a tie of every row goes down the card, as each in turn is mended" {
+  // Each of these costs 6 points, with the acids either both short or both over.
+  (sourness, vinegar) = each((32, 4), (73, 32))
+  var measures = Measures {
+    height: 89,
+    air: 37,
+    hole: 22,
+    seam: 6,
+    sourness,
+    vinegar,
+    browning: 47,
+  }
+
+  expect Gauge.all.all(gauge => points_lost(:country, measures, gauge) == 6)
+  expect largest_fault(:country, measures) == :flat
+  measures.height = 95
+  expect largest_fault(:country, measures) == :dense
+  measures.air = 42
+  expect largest_fault(:country, measures) == :cavernous
+  measures.hole = 19
+  expect largest_fault(:country, measures) == :gummy
+  measures.seam = 2
+  expect largest_fault(:country, measures) is some(:bland | :sour)
+  measures.sourness = 50
+  expect largest_fault(:country, measures) is some(:blunt | :vinegary)
+  measures.vinegar = 15
+  expect largest_fault(:country, measures) == :pale
+}
+
 test "one customer's sour is another's bland" {
   measures = Measures { ..borderline, height: 115, air: 50, sourness: 50, vinegar: 5 }
   expect largest_fault(:nursery, measures) == :sour

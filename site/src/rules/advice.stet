@@ -1,10 +1,40 @@
 // What the baker says about a loaf.
+import ./gauge { Gauge, Measures }
 import ./loaf { Loaf }
-import ./order { target }
+import ./order { Order, target }
 import ./remedy { Change, Remedy }
-import ./verdict { Fault }
+import ./verdict { Fault, Side, is_worst_row }
 
 pub data Advice { headline: Text, evidence: Text, remedy: Text }
+
+// What a reader takes a headline to say: that this row of the card, with this reading, is under or
+// over its target.
+spec data Complaint { row: Gauge, reading: Int, side: Side }
+
+// This is kept apart from the table of faults and from `Measures.on`, so that it can't share a slip
+// with them.
+spec fn complaint_in(headline: Str, measures: Measures) -> Complaint? {
+  match headline {
+    "Too flat" => Complaint { row: :height, reading: measures.height, side: :under }
+    "Too dense" => Complaint { row: :air, reading: measures.air, side: :under }
+    "Too big a hole" => Complaint { row: :hole, reading: measures.hole, side: :over }
+    "Gummy at the base" => Complaint { row: :seam, reading: measures.seam, side: :over }
+    "Too bland" => Complaint { row: :sourness, reading: measures.sourness, side: :under }
+    "Too sour" => Complaint { row: :sourness, reading: measures.sourness, side: :over }
+    "No bite" => Complaint { row: :vinegar, reading: measures.vinegar, side: :under }
+    "Too vinegary" => Complaint { row: :vinegar, reading: measures.vinegar, side: :over }
+    "Too pale" => Complaint { row: :browning, reading: measures.browning, side: :under }
+    else => none
+  }
+}
+
+spec fn is_deserved(complaint: Complaint, order: Order) -> Bool {
+  wanted = target(order, complaint.row)
+  match complaint.side {
+    :under => wanted.least is some(least) and complaint.reading < least
+    :over => wanted.most is some(most) and complaint.reading > most
+  }
+}
 
 pub fn Advice.new(loaf: Loaf) -> Advice {
   spec order = loaf.recipe.order
@@ -20,6 +50,13 @@ pub fn Advice.new(loaf: Loaf) -> Advice {
 
   claim (any fault: Fault { fault.size(order, measures) > 0 })
     == (any named: Fault { result.headline == named.label })
+
+  // Her very words are true of the loaf, and are about the worst row of its card.
+  claim match complaint_in(result.headline, measures) {
+    some(complaint) =>
+      is_deserved(complaint, order) and is_worst_row(order, measures, complaint.row)
+    none => result.headline == "Not a fault in it" and loaf.score() == 100
+  }
 
   fault = loaf.largest_fault() else return praise()
   Advice {

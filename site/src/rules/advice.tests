@@ -44,6 +44,32 @@ test "the advice is all about the largest fault" {
     }
 }
 
+fn complaint(measures: Measures) -> Text {
+  advice = advice_for(measures, Remedy {})
+  "{advice.headline}. {advice.evidence}"
+}
+
+test "each fault has its own headline, with the measurement that shows it" {
+  expect complaint(Measures { ..sound, height: 80 })
+    == "Too flat. Height is 80 mm, and I asked for at least 95 mm."
+  expect complaint(Measures { ..sound, air: 30 })
+    == "Too dense. Air in the crumb is 30%, and I asked for at least 42%."
+  expect complaint(Measures { ..sound, hole: 31 })
+    == "Too big a hole. Widest hole is 31 mm, and I asked for at most 19 mm."
+  expect complaint(Measures { ..sound, seam: 7 })
+    == "Gummy at the base. Gummy seam is 7 mm, and I asked for at most 2 mm."
+  expect complaint(Measures { ..sound, sourness: 21 })
+    == "Too bland. Sourness is 2.1 g/kg, and I asked for 4.0 to 6.5 g/kg."
+  expect complaint(Measures { ..sound, sourness: 104 })
+    == "Too sour. Sourness is 10.4 g/kg, and I asked for 4.0 to 6.5 g/kg."
+  expect complaint(Measures { ..sound, vinegar: 3 })
+    == "No bite. Vinegar is 0.3 g/kg, and I asked for 1.0 to 2.6 g/kg."
+  expect complaint(Measures { ..sound, vinegar: 35 })
+    == "Too vinegary. Vinegar is 3.5 g/kg, and I asked for 1.0 to 2.6 g/kg."
+  expect complaint(Measures { ..sound, browning: 40 })
+    == "Too pale. Crust color is 40%, and I asked for at least 55%."
+}
+
 test "the same fault gets opposite remedies from opposite causes" {
   low = Measures { ..sound, height: 70 }
   expect advice_for(low, Remedy { change: :longer }).remedy.contains("for longer")

@@ -67,20 +67,44 @@ pub fn Paste.add(edit self, other: Paste) {
   @water += other.water
 }
 
-// Takes out exactly `grams`, as evenly mixed as whole grams allow.
+// Whether a scoop of `whole` has about its fair share of everything: water to within half a gram,
+// white flour a gram, and the other flours a gram and a half.
+pub spec fn is_fair(scoop: Paste, whole: Paste) -> Bool {
+  opaque
+  is_near_share(scoop, whole, :water, 1)
+    and is_near_share(scoop, whole, :white, 2)
+    and is_near_share(scoop, whole, :wheat, 3)
+    and is_near_share(scoop, whole, :rye, 3)
+}
+
+spec fn is_near_share(scoop: Paste, whole: Paste, item: Ingredient, half_grams: Int) -> Bool {
+  gap = scoop.grams(item) * mass(whole) - whole.grams(item) * mass(scoop)
+  2 * gap.abs() <= half_grams * mass(whole)
+}
+
+// A paste's weight, in a sum that can't overflow.
+pub spec fn mass(paste: Paste) -> Int { paste.white + paste.wheat + paste.rye + paste.water }
+
+// Takes out exactly `grams`.
 pub fn Paste.scoop(edit self, grams: Grams) -> Paste {
   require grams <= @weight()
   claim result.weight() == grams
   claim every item: Ingredient { result.grams(item) + @grams(item) == (old self).grams(item) }
+  claim is_fair(result, old self)
 
-  // The scoop's water, and so its flour, is within half a gram of its fair share.
-  claim 2 * (result.water * old @weight() - old @water * grams).abs() <= old @weight()
-
-  // Each ingredient gets its share of what's still wanted, so the roundings can't add up.
+  // Each ingredient gets its share of what's still wanted. That makes the weight exact, and passes
+  // each rounding on to the ingredients that come later.
   water = share(@water, @weight(), grams)
   white = share(@white, @flour(), grams - water)
   wheat = share(@wheat, @wheat + @rye, grams - water - white)
   rye = grams - water - white - wheat
+  proof {
+    dark = @wheat + @rye
+    roundings_add_up(mass(self), grams, @white + dark, grams - water, @white, white, 1)
+    roundings_add_up(mass(self), grams, @white + dark, grams - water, dark, wheat + rye, 1)
+    roundings_add_up(mass(self), grams, dark, wheat + rye, @wheat, wheat, 2)
+    roundings_add_up(mass(self), grams, dark, wheat + rye, @rye, rye, 2)
+  }
 
   @water -= water
   @white -= white
@@ -96,4 +120,29 @@ fn share(part: Grams, whole: Grams, taken: Grams) -> Grams {
   claim 2 * (result * whole - part * taken).abs() <= whole
 
   if whole == 0 { 0 } else { (2 * part * taken + whole) / (2 * whole) }
+}
+
+// If a scoop has its share of some group of ingredients to within `half_grams`, then it has its
+// share of a part of that group to within half a gram more.
+proof fn roundings_add_up(
+  whole: Int,
+  taken: Int,
+  group: Int,
+  of_group: Int,
+  part: Int,
+  of_part: Int,
+  half_grams: Int,
+) {
+  require 0 <= of_part <= part <= group <= whole and half_grams >= 0
+  require 2 * (of_group * whole - group * taken).abs() <= half_grams * whole
+  require 2 * (of_part * group - part * of_group).abs() <= group
+  claim 2 * (of_part * whole - part * taken).abs() <= (half_grams + 1) * whole
+
+  own = of_part * group - part * of_group
+  inherited = of_group * whole - group * taken
+  gap = of_part * whole - part * taken
+  prove group * gap == whole * own + part * inherited
+  prove 2 * (whole * own).abs() <= whole * group
+  prove 2 * (part * inherited).abs() <= group * half_grams * whole
+  prove group * (2 * gap.abs()) <= group * ((half_grams + 1) * whole)
 }

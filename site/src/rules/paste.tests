@@ -10,6 +10,12 @@ test "shares that would all round up still make an exact scoop" {
   expect paste == Paste { white: 1, rye: 1 }
 }
 
+test "three roundings the same way put a flour nearly a gram and a half from its share" {
+  // The wheat's share is 49.52 g.
+  var paste = Paste { white: 1, wheat: 101, rye: 1, water: 52 }
+  expect paste.scoop(76) == Paste { wheat: 51, water: 25 }
+}
+
 test "any scoop can be stirred back in" (white: u8, wheat: u8, rye: u8, water: u8, wanted: u16) {
   before = Paste { white, wheat, rye, water }
   var paste = copy before

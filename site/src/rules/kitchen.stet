@@ -89,6 +89,18 @@ spec fn weight_after(before: Kitchen, step: Step, name: JarName) -> Int {
   }
 }
 
+// Whether a reason for refusing a step is true.
+spec fn is_grounded(refusal: Refusal, before: Kitchen, step: Step) -> Bool {
+  match (refusal, step) {
+    (:too_little, :discard(from, grams)) => grams > before.weight(from)
+    (:too_little, :pour(from, _, grams)) => grams > before.weight(from)
+    (:too_little, :bake(from, recipe)) => recipe.starter > before.weight(from)
+    (:too_full, :pour(_, into, grams)) => before.weight(into) + grams > capacity
+    (:same_jar, :pour(from, into, _)) => from == into
+    else => false
+  }
+}
+
 pub fn Kitchen.apply(edit self, step: Step) {
   claim every name: JarName {
     every strain: Strain {
@@ -102,6 +114,9 @@ pub fn Kitchen.apply(edit self, step: Step) {
     every name: JarName { @weight(name) == weight_after(old self, step, name) }
   }
 
+  // A step is refused just when there's a reason to, and the reason that's given is a true one.
+  claim fails == (any refusal: Refusal { is_grounded(refusal, old self, step) })
+  claim if fails refusal { is_grounded(refusal, old self, step) }
   claim if fails { identical(self, old self) }
 
   match step {

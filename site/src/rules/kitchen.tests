@@ -56,6 +56,17 @@ test "steps that can't be done are refused" {
   expect kitchen.apply(:pour(:agnes, :agnes, 1)) fails Refusal.same_jar
 }
 
+test "a jar can be filled to just 350 g, and give up its last gram" {
+  kitchen = after([:feed(:agnes), :feed(:boris), :pour(:agnes, :boris, 150), :discard(:agnes, 50)])
+  expect kitchen.weight(:boris) == 350 and kitchen.weight(:agnes) == 0
+}
+
+test "each refusal is put in its own words" {
+  expect Refusal.too_little.reason == "There isn’t that much in the jar."
+  expect Refusal.too_full.reason == "The other jar hasn’t room for that much."
+  expect Refusal.same_jar.reason == "A jar can’t be poured into itself."
+}
+
 test "no jar overflows, and an empty one is lifeless" (turns: List<(Step, u8)>) {
   set_time_limit(180s)
   var kitchen = after([:feed(:agnes), :feed(:boris)])

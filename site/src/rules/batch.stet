@@ -93,6 +93,13 @@ pub fn Batch.share(self, strain: Strain) -> F64 {
 }
 
 pub fn Batch.leader(self, kind: Kind) -> Strain? {
+  claim if result is some(leader) { leader.kind == kind and @culture.has(leader) }
+  claim every rival: Strain {
+    if rival.kind == kind and @culture.has(rival) {
+      result is some(leader) and @culture.cells(leader) >= @culture.cells(rival)
+    }
+  }
+
   Strain.all.filter(it => it.kind == kind and @culture.has(it)).max_by(it => @culture.cells(it))
 }
 

@@ -114,6 +114,15 @@ pub fn Kitchen.apply(edit self, step: Step) {
     every name: JarName { @weight(name) == weight_after(old self, step, name) }
   }
 
+  // Only a bake adds a loaf, which is made from that jar as it stood. No step alters an older one.
+  claim if succeeds and step is :bake(name, recipe) {
+    bread = loaf.bake((old self).jar(name).batch, recipe, old @loaves.size + 1, name, old @hour)
+    @loaves == old @loaves + [bread]
+      and every leader in bread.leaders { (old self).hosts(name, leader) }
+  } else {
+    @loaves == old @loaves
+  }
+
   // A step is refused just when there's a reason to, and the reason that's given is a true one.
   claim fails == (any refusal: Refusal { is_grounded(refusal, old self, step) })
   claim if fails refusal { is_grounded(refusal, old self, step) }

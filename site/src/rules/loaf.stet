@@ -57,6 +57,24 @@ pub fn bake(source: Batch, recipe: Recipe, number: Int, jar: JarName, hour: Size
       == starter_for(source, recipe).paste.grams(item) + recipe.fresh_paste().grams(item)
   }
 
+  claim result.number == number and result.jar == jar and result.hour == hour
+  claim result.recipe == recipe
+
+  // It's led only by strains that were in the jar, and by the starter's commonest of each kind.
+  spec microbes = starter_for(source, recipe).culture
+  claim every leader in result.leaders { source.culture.has(leader) }
+  claim every kind: Kind { result.leaders.count(it => it.kind == kind) <= 1 }
+  claim every rival: Strain {
+    if microbes.has(rival) {
+      any leader in result.leaders {
+        leader.kind == rival.kind and microbes.cells(leader) >= microbes.cells(rival)
+      }
+    }
+  }
+
+  // What's measured is the dough that the loaf keeps, from which its slice is drawn.
+  claim result.dough == proofed(source, recipe, number)
+
   // The baker's trials are measured just as a real loaf is.
   claim result.measures == measure(proofed(source, recipe, number))
 
@@ -88,6 +106,13 @@ fn kneaded(source: Batch, recipe: Recipe) -> Batch {
 }
 
 pub fn proofed(source: Batch, recipe: Recipe, seed: Int) -> Dough {
+  // No strain is ever at work in a dough unless it was in the jar.
+  claim before ferment(dough, _) {
+    every strain: Strain {
+      if dough.culture.has(strain) { source.culture.has(strain) }
+    }
+  }
+
   var batch = kneaded(source, recipe)
   for _ in 0..recipe.hours { ferment(edit batch, F64(bakery_celsius)) }
   Dough(batch, seed)

@@ -32,6 +32,22 @@ test "no proof makes the wrong culture win" {
   expect baked(sharp, each(:nursery, :dairy), each(3, 6, 9)).score() < 80
 }
 
+test "a sparse starter's loaf is led only by what's left in it" {
+  var starter = Batch {}
+  starter.feed(:rye, 100, 100, 0)
+
+  // It has a few pioneer beads, a few more vinegar rods, and no yeast.
+  starter.culture = starter.culture.recounted([0, 0, 0, 4000, 0, 5000])
+  expect starter.is_sparse() and baked(starter, :country, 6).leaders == [:vinegar]
+}
+
+test "a dead starter's loaf has no leader, no gas and no acid, whatever the bakery's flour" {
+  var starter = Batch {}
+  starter.stir_in(Paste { white: 100, water: 100 })
+  loaf = baked(starter, each(:country, :dark), 16)
+  expect loaf.leaders.is_empty() and loaf.dough.rise == 0 and loaf.dough.acid == 0
+}
+
 test "a loaf knows whether its proof or its starter held it back" {
   lively = raised(:window, Habit { flour: :wheat, routine: :daily })
   expect baked(lively, :country, 3).remedy.change == :longer

@@ -26,10 +26,16 @@ pub fn Culture.has(self, strain: Strain) -> Bool { @colonies.has(strain) }
 
 pub fn Culture.cells(self, strain: Strain) -> Int { @colonies.get(strain)?.cells else 0 }
 
+pub fn Culture.origin(self, strain: Strain) -> Origin? { @colonies.get(strain)?.origin }
+
 // Adds the wild microbes that come with some flour.
 pub fn Culture.seed(edit self, flour: Flour, grams: Grams, hour: Size) {
   claim every strain: Strain {
     @has(strain) == ((old self).has(strain) or (grams > 0 and is_carried(strain, flour)))
+  }
+
+  claim every strain: Strain {
+    if @has(strain) { @origin(strain) == ((old self).origin(strain) else Origin { flour, hour }) }
   }
 
   if grams == 0 { return }
@@ -44,6 +50,14 @@ pub fn Culture.seed(edit self, flour: Flour, grams: Grams, hour: Size) {
 pub fn Culture.absorb(edit self, other: Culture, parent: JarName, hour: Size) {
   claim every strain: Strain {
     @has(strain) == ((old self).has(strain) or other.has(strain))
+  }
+
+  claim every strain: Strain {
+    if other.origin(strain) is some(theirs) and not (old self).has(strain) {
+      @origin(strain) == Origin { flour: theirs.flour, hour, parent }
+    } else {
+      @origin(strain) == (old self).origin(strain)
+    }
   }
 
   for strain, colony in other.colonies {
@@ -73,6 +87,10 @@ pub fn Culture.recounted(self, counts: [Int]) -> Culture {
     result.has(strain) == (@has(strain) and counts[Int(strain)] > 0)
   }
 
+  claim every strain: Strain {
+    if result.has(strain) { result.origin(strain) == @origin(strain) }
+  }
+
   var colonies = Map<Strain, Colony>()
   for strain, colony in @colonies {
     cells = counts[Int(strain)]
@@ -91,6 +109,15 @@ pub fn Culture.scoop(edit self, grams: Grams, whole: Grams) -> Culture {
 
   claim if grams == whole {
     every strain: Strain { not @has(strain) }
+  }
+
+  claim every strain: Strain {
+    if result.has(strain) { result.origin(strain) == (old self).origin(strain) }
+  }
+
+  // Whatever is left behind still has every strain.
+  claim if grams < whole {
+    every strain: Strain { @origin(strain) == (old self).origin(strain) }
   }
 
   taken = Strain.all.map(strain => @cells(strain) * grams / whole)

@@ -1,11 +1,12 @@
 // The whole kitchen. `Kitchen.apply` is the only way to change one, so its claims cover the page.
 import json { Json }
+import ./culture { Origin }
 import ./jar { Habit, Jar, Place, capacity }
 import ./ledger { Ledger }
 import ./loaf { Loaf, Recipe }
 import ./names { JarName }
 import ./order { Order }
-import ./paste { Grams, Ingredient, Paste }
+import ./paste { Grams, Ingredient, Paste, mass }
 import ./strain { Strain, is_carried }
 
 pub type Step =
@@ -38,6 +39,12 @@ pub type Kitchen {
     @drawn.grams(item) == in_jars(@jars, item) + @discarded.grams(item) + @baked.grams(item)
   }
   claim every jar in @jars { fits_a_jar(jar.batch.paste) }
+  // Nothing clings to an emptied jar, to turn up in the next starter that's raised there.
+  claim every jar in @jars {
+    every strain in Strain.all {
+      mass(jar.batch.paste) > 0 or not jar.batch.culture.has(strain)
+    }
+  }
 
 pub Kitchen is Json { is_saved = true }
 
@@ -74,6 +81,27 @@ spec fn brings(before: Kitchen, step: Step, name: JarName, strain: Strain) -> Bo
   }
 }
 
+spec fn is_fed(before: Kitchen, step: Step, name: JarName) -> Bool {
+  step == :feed(name) or (step == :pass_hour and before.jar(name).is_due())
+}
+
+// Where a strain came from, if it's in this jar once a step has been taken. A feeding that keeps
+// nothing starts afresh.
+spec fn origin_after(before: Kitchen, step: Step, name: JarName, strain: Strain) -> Origin? {
+  habit = before.jar(name).habit
+  is_afresh = is_fed(before, step, name) and habit.keep == 0
+  if before.hosts(name, strain) and not is_afresh { return before.origin(name, strain) }
+  if step is :pour(from, _, _) {
+    Origin { flour: (try before.origin(from, strain)).flour, hour: before.hour, parent: from }
+  } else {
+    Origin { flour: habit.flour, hour: before.hour }
+  }
+}
+
+spec fn Kitchen.origin(self, name: JarName, strain: Strain) -> Origin? {
+  @jar(name).batch.culture.origin(strain)
+}
+
 // What a jar should weigh once a step has been taken.
 spec fn weight_after(before: Kitchen, step: Step, name: JarName) -> Int {
   (weight, habit) = (before.weight(name), before.jar(name).habit)
@@ -106,6 +134,14 @@ pub fn Kitchen.apply(edit self, step: Step) {
     every strain: Strain {
       if @hosts(name, strain) {
         (old self).hosts(name, strain) or brings(old self, step, name, strain)
+      }
+    }
+  }
+
+  claim every name: JarName {
+    every strain: Strain {
+      if @hosts(name, strain) {
+        @origin(name, strain) == origin_after(old self, step, name, strain)
       }
     }
   }
@@ -147,6 +183,11 @@ fn Kitchen.feed(edit self, name: JarName) {
   claim @drawn.of_flour(usual.flour) == (old @drawn).of_flour(usual.flour) + usual.flour_grams
   claim @drawn.weight() == old @drawn.weight() + usual.flour_grams + usual.water
   claim @drawn.water == old @drawn.water + usual.water
+  claim every strain: Strain {
+    if @hosts(name, strain) {
+      @origin(name, strain) == origin_after(old self, :feed(name), name, strain)
+    }
+  }
 
   @compost(name, @jar(name).surplus())
   edit jar = @jars[Int(name)]
@@ -180,6 +221,11 @@ fn Kitchen.pour(edit self, from: JarName, into: JarName, grams: Grams) {
   claim if succeeds { @weight(from) == old @weight(from) - grams }
   claim if succeeds { @weight(into) == old @weight(into) + grams }
   claim @drawn == old @drawn and @discarded == old @discarded
+  claim every strain: Strain {
+    if @hosts(into, strain) {
+      @origin(into, strain) == origin_after(old self, :pour(from, into, grams), into, strain)
+    }
+  }
 
   if from == into { fail Refusal.same_jar }
   if grams > @weight(from) { fail Refusal.too_little }
@@ -230,6 +276,12 @@ fn Kitchen.tend(edit self, name: JarName) {
   claim every strain: Strain {
     if @hosts(name, strain) {
       (old self).hosts(name, strain) or brings(old self, :pass_hour, name, strain)
+    }
+  }
+
+  claim every strain: Strain {
+    if @hosts(name, strain) {
+      @origin(name, strain) == origin_after(old self, :pass_hour, name, strain)
     }
   }
 

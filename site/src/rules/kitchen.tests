@@ -30,6 +30,22 @@ test "a white starter gets vinegar rods from a rye one, and never from the air" 
   expect kitchen.hosts(:agnes, :vinegar) and not kitchen.hosts(:clover, :vinegar)
 }
 
+test "keeping nothing at a feeding ends the old strains, and keeping a gram saves them all" {
+  keep = each(0, 1)
+  var kitchen = after([:adopt(:agnes, Habit { flour: :rye }), :feed(:agnes)])
+  pass(edit kitchen, 5)
+  kitchen.apply(:adopt(:agnes, Habit { keep }))
+  kitchen.apply(:feed(:agnes))
+  culture = kitchen.jar(:agnes).batch.culture
+  if keep == 0 {
+    expect Strain.all.filter(it => culture.has(it)) == [:bakers, :pioneer, :yogurt]
+    expect culture.origin(:pioneer) == Origin { flour: :white, hour: 5 }
+  } else {
+    expect Strain.all.all(it => culture.has(it))
+    expect culture.origin(:pioneer) == Origin { flour: :rye, hour: 0 }
+  }
+}
+
 test "a routine feeds on time, and leaves an empty jar alone" {
   habit = Habit { routine: :twice_daily }
   var kitchen = after([:adopt(:agnes, habit), :adopt(:boris, habit), :feed(:agnes)])

@@ -82,7 +82,7 @@ fn likes(strain: Strain) -> Text {
 }
 
 fn origin_text(batch: Batch, strain: Strain) -> Text {
-  origin = batch.culture.colonies.get(strain)?.origin else {
+  origin = batch.culture.origin(strain) else {
     carriers = Flour.all.filter(flour => is_carried(strain, flour))
     return "Look for it in {carriers.map(flour => flour.label).join(" or ")} flour."
   }

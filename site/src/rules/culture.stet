@@ -35,7 +35,9 @@ pub fn Culture.seed(edit self, flour: Flour, grams: Grams, hour: Size) {
   }
 
   claim every strain: Strain {
-    if @has(strain) { @origin(strain) == ((old self).origin(strain) else Origin { flour, hour }) }
+    if @has(strain) {
+      @origin(strain) == ((old self).origin(strain) else Origin { flour, hour })
+    }
   }
 
   if grams == 0 { return }

@@ -32,7 +32,7 @@ pub type Kitchen {
   pub readonly discarded: Paste = Paste {},
   pub readonly baked: Paste = Paste {},
   pub readonly loaves: List<Loaf> = [],
-  pub readonly ledger: Ledger = Ledger {},
+  pub readonly ledger: Ledger = Ledger(),
 }
   // Every gram of each flour, and of water, is in a jar, on the compost heap or in a loaf.
   claim every item in Ingredient.all {

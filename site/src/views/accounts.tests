@@ -1,5 +1,5 @@
-import test_tabs { BrowserTab, css }
-import ../helpers { bake, open_kitchen }
+import test_tabs { BrowserTab, css, wait }
+import ../helpers { bake, choose, open_kitchen }
 
 with test_tabs
 
@@ -27,4 +27,25 @@ test "the ledger follows a blend, a discard and a loaf to the gram" {
   expect row(tab, "movements", 2) == "Starter for loaf 1 | 42 | Day 8, noon | Agnes | 50 | 50"
   expect row(tab, "movements", 3) == "Discarded | 41 | Day 8, noon | Agnes | 15 | 16"
   expect row(tab, "movements", 4) == "Poured into Boris | 40 | Day 8, noon | Agnes | 25 | 25"
+}
+
+test "after more than 100 lines, the newest is still on top, and the totals count them all" {
+  set_time_limit(180s)
+  tab = open_kitchen()
+  for jar in ["Agnes", "Boris", "Clover"] {
+    choose(tab, jar)
+    tab.type("Repeat", "Every 12 hours")
+  }
+
+  tab.click("A week")
+  wait(7s)
+  tab.click("Discard")
+  tab.type("Amount", "30")
+  tab.click("Discard 30 g")
+  tab.reload()
+  tab.click("Ledger")
+
+  // The neighbor wrote 39 lines, and each jar has since had 14 feedings of two lines each.
+  expect row(tab, "movements", 1) == "Discarded | 124 | Day 15, noon | Clover | 15 | 15"
+  expect row(tab, "balances", 4) == "Water | 6300 | 125 | 125 | 110 | 5940 | 0"
 }

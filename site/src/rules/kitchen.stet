@@ -1,5 +1,6 @@
 // The whole kitchen. `Kitchen.apply` is the only way to change one, so its claims cover the page.
 import json { Json }
+import ./audit { is_booked, lines_add_up }
 import ./culture { Origin }
 import ./jar { Habit, Jar, Place, capacity }
 import ./ledger { Ledger }
@@ -150,6 +151,11 @@ pub fn Kitchen.apply(edit self, step: Step) {
     every name: JarName { @weight(name) == weight_after(old self, step, name) }
   }
 
+  // Its lines explain every change in a total or a jar, and it rewrites none of the older ones.
+  claim lines_add_up(old self, self) and @ledger.continues(old @ledger) by {
+    audit.booked_lines_add_up(old self, self)
+  }
+
   // Only a bake adds a loaf, which is made from that jar as it stood. No step alters an older one.
   claim if succeeds and step is :bake(name, recipe) {
     bread = loaf.bake((old self).jar(name).batch, recipe, old @loaves.size + 1, name, old @hour)
@@ -182,6 +188,7 @@ fn Kitchen.feed(edit self, name: JarName) {
   claim @weight(name) == min(old @weight(name), usual.keep) + usual.flour_grams + usual.water
   claim @drawn.of_flour(usual.flour) == (old @drawn).of_flour(usual.flour) + usual.flour_grams
   claim @drawn.weight() == old @drawn.weight() + usual.flour_grams + usual.water
+  claim is_booked(old self, self, 2)
   claim @drawn.water == old @drawn.water + usual.water
   claim every strain: Strain {
     if @hosts(name, strain) {
@@ -200,6 +207,7 @@ fn Kitchen.feed(edit self, name: JarName) {
 }
 
 fn Kitchen.discard(edit self, name: JarName, grams: Grams) {
+  claim is_booked(old self, self, 2)
   claim succeeds == (grams <= old @weight(name))
   claim if succeeds { @weight(name) == old @weight(name) - grams }
   claim if succeeds { @discarded.weight() == old @discarded.weight() + grams }
@@ -220,6 +228,7 @@ fn Kitchen.pour(edit self, from: JarName, into: JarName, grams: Grams) {
     == (from != into and grams <= old @weight(from) and old @weight(into) + grams <= capacity)
   claim if succeeds { @weight(from) == old @weight(from) - grams }
   claim if succeeds { @weight(into) == old @weight(into) + grams }
+  claim is_booked(old self, self, 2)
   claim @drawn == old @drawn and @discarded == old @discarded
   claim every strain: Strain {
     if @hosts(into, strain) {
@@ -241,6 +250,7 @@ fn Kitchen.pour(edit self, from: JarName, into: JarName, grams: Grams) {
 
 // The dough proofs at the bakery, and the kitchen's clock doesn't wait for it.
 fn Kitchen.bake(edit self, name: JarName, recipe: Recipe) {
+  claim is_booked(old self, self, 2)
   claim succeeds == (recipe.starter <= old @weight(name))
   claim if succeeds { @weight(name) == old @weight(name) - recipe.starter }
   claim if succeeds {
@@ -260,6 +270,8 @@ fn Kitchen.bake(edit self, name: JarName, recipe: Recipe) {
 }
 
 fn Kitchen.pass_hour(edit self) {
+  claim is_booked(old self, self, 6)
+
   @tend(:agnes)
   @tend(:boris)
   @tend(:clover)
@@ -269,6 +281,7 @@ fn Kitchen.pass_hour(edit self) {
 // A routine feeding comes at the start of an hour, so a wait of whole days ends with ripe jars.
 fn Kitchen.tend(edit self, name: JarName) {
   claim @weight(name) == weight_after(old self, :pass_hour, name)
+  claim is_booked(old self, self, 2)
   claim every other: JarName {
     other == name or identical(@jar(other), (old self).jar(other))
   }

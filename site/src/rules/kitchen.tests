@@ -64,6 +64,26 @@ test "a loaf takes its starter from the jar, and the rest from the sacks" {
   expect kitchen.apply(:bake(:agnes, recipe)) fails Refusal.too_little
 }
 
+test "an hour that feeds all three jars writes six lines, which add up to the totals" {
+  var kitchen = Kitchen()
+  for (name, flour) in [(JarName.agnes, paste.Flour.white), (:boris, :wheat), (:clover, :rye)] {
+    kitchen.apply(:adopt(name, Habit { flour, water: 50, keep: 30, routine: :twice_daily }))
+    kitchen.apply(:feed(name))
+  }
+
+  pass(edit kitchen, 13)
+  expect kitchen.ledger.entries[3..].map(it => (it.hour, it.jar, it.movement, it.paste)) == [
+    (12, :agnes, :discarded, Paste { white: 80, water: 40 }),
+    (12, :agnes, :fed, Paste { white: 100, water: 50 }),
+    (12, :boris, :discarded, Paste { wheat: 80, water: 40 }),
+    (12, :boris, :fed, Paste { wheat: 100, water: 50 }),
+    (12, :clover, :discarded, Paste { rye: 80, water: 40 }),
+    (12, :clover, :fed, Paste { rye: 100, water: 50 }),
+  ]
+  expect kitchen.discarded == Paste { white: 80, wheat: 80, rye: 80, water: 120 }
+  expect kitchen.drawn == Paste { white: 200, wheat: 200, rye: 200, water: 300 }
+}
+
 test "steps that can't be done are refused" {
   var kitchen = after([:feed(:agnes), :feed(:boris)])
   expect kitchen.apply(:discard(:agnes, 201)) fails Refusal.too_little

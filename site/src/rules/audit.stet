@@ -1,0 +1,54 @@
+// What an auditor would ask of a step, given the kitchen before it and the kitchen after it. These
+// are words for the claims in kitchen.stet, and none of them runs.
+import ./kitchen { Kitchen }
+import ./ledger { Account }
+import ./paste { Ingredient, Paste }
+
+pub spec fn total(kitchen: Kitchen, account: Account) -> Paste {
+  match account {
+    :drawn => kitchen.drawn
+    :in_jar(name) => kitchen.jar(name).batch.paste
+    :discarded => kitchen.discarded
+    :baked => kitchen.baked
+  }
+}
+
+// Whether each total has changed by just what the new lines add up to.
+pub spec fn lines_add_up(before: Kitchen, after: Kitchen) -> Bool {
+  opaque
+  every account: Account {
+    every item: Ingredient {
+      total(after, account).grams(item) - total(before, account).grams(item)
+        == after.ledger.added_after(before.ledger.last_number(), account, item)
+    }
+  }
+}
+
+// Takes the lines after `line` back out of a total, to find what it was when that line was written.
+spec fn total_at(kitchen: Kitchen, line: Int, account: Account, item: Ingredient) -> Int {
+  total(kitchen, account).grams(item) - kitchen.ledger.added_after(line, account, item)
+}
+
+// Whether both kitchens give the same totals for every line that both can work back to. Unlike
+// `lines_add_up`, this carries from one step to the next.
+pub spec fn books_agree(before: Kitchen, after: Kitchen) -> Bool {
+  opaque
+  every line in after.ledger.last_number() - 100..=before.ledger.last_number() {
+    every account: Account {
+      every item: Ingredient {
+        total_at(after, line, account, item) == total_at(before, line, account, item)
+      }
+    }
+  }
+}
+
+pub spec fn is_booked(before: Kitchen, after: Kitchen, most_lines: Int) -> Bool {
+  0 <= after.ledger.last_number() - before.ledger.last_number() <= most_lines
+    and after.ledger.continues(before.ledger)
+    and books_agree(before, after)
+}
+
+pub proof fn booked_lines_add_up(before: Kitchen, after: Kitchen) {
+  require is_booked(before, after, 100)
+  claim lines_add_up(before, after)
+}

@@ -1,10 +1,40 @@
 // What an auditor would ask of a step, given the kitchen before it and the kitchen after it. These
 // are words for the claims in kitchen.stet, and none of them runs.
-import ./kitchen { Kitchen }
-import ./ledger { Account }
-import ./paste { Ingredient, Paste }
+import ./kitchen { Kitchen, Step, is_fed }
+import ./ledger { Account, Entry }
+import ./paste { Ingredient, Paste, is_fair, mass }
 
-pub spec fn total(kitchen: Kitchen, account: Account) -> Paste {
+// Whether a line has the hour, the jar, the loaf and the grams that a step asked for, and whatever
+// it took from a jar was a fair scoop.
+pub spec fn is_called_for(line: Entry, before: Kitchen, step: Step) -> Bool {
+  (paste, jar) = (line.paste, before.jar(line.jar))
+  is_feeding = is_fed(before, step, line.jar)
+  is_as_asked = match (line.movement, step) {
+    (:fed, _) =>
+      is_feeding and paste == Paste.mixed(jar.habit.flour, jar.habit.flour_grams, jar.habit.water)
+    (:discarded, :discard(from, grams)) => line.jar == from and mass(paste) == grams
+    (:discarded, _) => is_feeding and mass(paste) == mass(jar.batch.paste) - jar.habit.keep
+    (:poured(to), :pour(from, into, grams)) =>
+      line.jar == from and to == into and mass(paste) == grams
+    (:leavened(_), :bake(from, recipe)) => line.jar == from and mass(paste) == recipe.starter
+    (:kneaded(_), :bake(from, recipe)) => line.jar == from and paste == recipe.fresh_paste()
+    else => false
+  }
+
+  is_as_asked
+    and line.hour == before.hour
+    and (if line.movement is :leavened(loaf) | :kneaded(loaf) { loaf == before.loaves.size + 1 })
+    and (line.movement is :fed | :kneaded(_) or is_fair(paste, jar.batch.paste))
+}
+
+pub spec fn lines_are_called_for(before: Kitchen, step: Step, after: Kitchen) -> Bool {
+  opaque
+  every line in after.ledger.entries {
+    before.ledger.entries.has(line) or is_called_for(line, before, step)
+  }
+}
+
+spec fn total(kitchen: Kitchen, account: Account) -> Paste {
   match account {
     :drawn => kitchen.drawn
     :in_jar(name) => kitchen.jar(name).batch.paste

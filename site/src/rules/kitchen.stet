@@ -1,6 +1,6 @@
 // The whole kitchen. `Kitchen.apply` is the only way to change one, so its claims cover the page.
 import json { Json }
-import ./audit { is_booked, lines_add_up }
+import ./audit { is_booked, is_called_for, lines_add_up, lines_are_called_for }
 import ./culture { Origin }
 import ./jar { Habit, Jar, Place, capacity }
 import ./ledger { Ledger }
@@ -82,7 +82,7 @@ spec fn brings(before: Kitchen, step: Step, name: JarName, strain: Strain) -> Bo
   }
 }
 
-spec fn is_fed(before: Kitchen, step: Step, name: JarName) -> Bool {
+pub spec fn is_fed(before: Kitchen, step: Step, name: JarName) -> Bool {
   step == :feed(name) or (step == :pass_hour and before.jar(name).is_due())
 }
 
@@ -151,6 +151,8 @@ pub fn Kitchen.apply(edit self, step: Step) {
     every name: JarName { @weight(name) == weight_after(old self, step, name) }
   }
 
+  claim lines_are_called_for(old self, step, self)
+
   // Its lines explain every change in a total or a jar, and it rewrites none of the older ones.
   claim lines_add_up(old self, self) and @ledger.continues(old @ledger) by {
     audit.booked_lines_add_up(old self, self)
@@ -189,6 +191,7 @@ fn Kitchen.feed(edit self, name: JarName) {
   claim @drawn.of_flour(usual.flour) == (old @drawn).of_flour(usual.flour) + usual.flour_grams
   claim @drawn.weight() == old @drawn.weight() + usual.flour_grams + usual.water
   claim is_booked(old self, self, 2)
+  claim lines_are_called_for(old self, :feed(name), self)
   claim @drawn.water == old @drawn.water + usual.water
   claim every strain: Strain {
     if @hosts(name, strain) {
@@ -208,6 +211,7 @@ fn Kitchen.feed(edit self, name: JarName) {
 
 fn Kitchen.discard(edit self, name: JarName, grams: Grams) {
   claim is_booked(old self, self, 2)
+  claim lines_are_called_for(old self, :discard(name, grams), self)
   claim succeeds == (grams <= old @weight(name))
   claim if succeeds { @weight(name) == old @weight(name) - grams }
   claim if succeeds { @discarded.weight() == old @discarded.weight() + grams }
@@ -229,6 +233,7 @@ fn Kitchen.pour(edit self, from: JarName, into: JarName, grams: Grams) {
   claim if succeeds { @weight(from) == old @weight(from) - grams }
   claim if succeeds { @weight(into) == old @weight(into) + grams }
   claim is_booked(old self, self, 2)
+  claim lines_are_called_for(old self, :pour(from, into, grams), self)
   claim @drawn == old @drawn and @discarded == old @discarded
   claim every strain: Strain {
     if @hosts(into, strain) {
@@ -251,6 +256,7 @@ fn Kitchen.pour(edit self, from: JarName, into: JarName, grams: Grams) {
 // The dough proofs at the bakery, and the kitchen's clock doesn't wait for it.
 fn Kitchen.bake(edit self, name: JarName, recipe: Recipe) {
   claim is_booked(old self, self, 2)
+  claim lines_are_called_for(old self, :bake(name, recipe), self)
   claim succeeds == (recipe.starter <= old @weight(name))
   claim if succeeds { @weight(name) == old @weight(name) - recipe.starter }
   claim if succeeds {
@@ -270,6 +276,7 @@ fn Kitchen.bake(edit self, name: JarName, recipe: Recipe) {
 }
 
 fn Kitchen.pass_hour(edit self) {
+  claim lines_are_called_for(old self, :pass_hour, self)
   claim is_booked(old self, self, 6)
 
   @tend(:agnes)
@@ -282,6 +289,11 @@ fn Kitchen.pass_hour(edit self) {
 fn Kitchen.tend(edit self, name: JarName) {
   claim @weight(name) == weight_after(old self, :pass_hour, name)
   claim is_booked(old self, self, 2)
+  claim every line in @ledger.entries {
+    (old @ledger.entries).has(line)
+      or (line.jar == name and is_called_for(line, old self, :pass_hour))
+  }
+
   claim every other: JarName {
     other == name or identical(@jar(other), (old self).jar(other))
   }

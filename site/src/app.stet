@@ -11,6 +11,11 @@ import ./views/diary { Diary }
 import ./views/dresser { Dresser }
 import ./views/microscope { Microscope }
 
+// The kitchen's claims are about steps. So the saved kitchen changes only by a step, by Undo, or by
+// starting over, which has to be agreed to.
+claim never uses Storage.set except [game.apply, game.take_back, game.start_over]
+claim before game.start_over() { dialog.confirm returned true }
+
 view Page() {
   <main id="top" class="light">
     <header class="masthead">

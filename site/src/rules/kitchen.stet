@@ -46,6 +46,8 @@ pub type Kitchen {
       mass(jar.batch.paste) > 0 or not jar.batch.culture.has(strain)
     }
   }
+  // No method, even one that's added later, moves a gram without a line.
+  claim every pub method { lines_add_up(old self, self) }
 
 pub Kitchen is Json { is_saved = true }
 
@@ -165,6 +167,14 @@ pub fn Kitchen.apply(edit self, step: Step) {
       and every leader in bread.leaders { (old self).hosts(name, leader) }
   } else {
     @loaves == old @loaves
+  }
+
+  // Time passes only when it's asked to, and a jar keeps its habit and its place until it's told.
+  claim @hour == old @hour + (if step == :pass_hour { 1 } else { 0 })
+  claim every name: JarName {
+    (was, now) = ((old self).jar(name), @jar(name))
+    now.habit == (if step is :adopt(jar, habit) and jar == name { habit } else { was.habit })
+      and now.place == (if step is :move(jar, place) and jar == name { place } else { was.place })
   }
 
   // A step is refused just when there's a reason to, and the reason that's given is a true one.

@@ -78,6 +78,9 @@ pub fn bake(source: Batch, recipe: Recipe, number: Int, jar: JarName, hour: Size
   // The baker's trials are measured just as a real loaf is.
   claim result.measures == measure(proofed(source, recipe, number))
 
+  // Its remedy is the one that she chose for this loaf and this jar, so it keeps her promises.
+  claim result.remedy == Remedy(Loaf { ..result, remedy: Remedy {} }, source)
+
   starter = starter_for(source, recipe)
   dough = proofed(source, recipe, number)
   loaf = Loaf {

@@ -27,6 +27,23 @@ test "each order can be won by following its hint" {
   expect baked(raised(:window, Habit { ..often, flour: :rye }), :dark, 8).score() >= 95
 }
 
+test "95 wins a rosette, and 94 doesn't" {
+  var loaf = baked(raised(:window, Habit { flour: :wheat, routine: :daily }), :country, 6)
+  loaf.measures = Measures {
+    height: 90,
+    air: 45,
+    hole: 15,
+    seam: 0,
+    sourness: 50,
+    vinegar: 15,
+    browning: 70,
+  }
+
+  expect loaf.score() == 95 and loaf.has_rosette()
+  loaf.measures.height = 89
+  expect loaf.score() == 94 and not loaf.has_rosette()
+}
+
 test "no proof makes the wrong culture win" {
   sharp = raised(:window, Habit { keep: 100, routine: :twice_daily })
   expect baked(sharp, each(:nursery, :dairy), each(3, 6, 9)).score() < 80

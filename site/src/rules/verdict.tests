@@ -22,6 +22,21 @@ test "the largest fault is the one that costs most, and not the one that misses 
   expect score(:country, measures) == 81
 }
 
+test "a miss of ten units costs each fault its own points, and costs no other fault any" {
+  (fault, measures, points) = each(
+    (Fault.flat, Measures { ..borderline, height: 85 }, 9),
+    (Fault.dense, Measures { ..borderline, air: 32 }, 12),
+    (Fault.cavernous, Measures { ..borderline, hole: 29 }, 20),
+    (Fault.gummy, Measures { ..borderline, seam: 12 }, 15),
+    (Fault.bland, Measures { ..borderline, sourness: 30 }, 7),
+    (Fault.sour, Measures { ..borderline, sourness: 75 }, 7),
+    (Fault.blunt, Measures { ..borderline, vinegar: 0 }, 10),
+    (Fault.vinegary, Measures { ..borderline, vinegar: 36 }, 10),
+    (Fault.pale, Measures { ..borderline, browning: 45 }, 7),
+  )
+  expect fault.size(:country, measures) == points and score(:country, measures) == 100 - points
+}
+
 test "the smallest miss is still a fault, and a tie goes to the first" {
   expect largest_fault(:country, Measures { ..borderline, browning: 54 }) == :pale
   expect largest_fault(:country, Measures { ..borderline, browning: 54, height: 94 }) == :flat

@@ -20,6 +20,30 @@ test "a rushed loaf is told its largest fault, and its score adds up" {
   expect tab.texts(css("#leaders")) == ["Led by humble yeast and pioneer beads"]
 }
 
+test "of two rows that lose the same, she names the one that's drawn higher" {
+  set_time_limit(180s)
+  tab = open_kitchen()
+  bake(tab, 50, 7)
+  expect tab.texts(css(".measurement dt span")) == [
+    "Height", "Air in the crumb", "Widest hole", "Gummy seam", "Sourness", "Vinegar", "Crust color",
+  ]
+  expect tab.texts(css(".lost")) == ["−14", "−6", "✓", "✓", "−14", "−4", "✓"]
+  expect tab.texts(css("#headline")) == ["“Too flat.”"]
+  expect tab.texts(css(".largest dt span")) == ["Height"]
+}
+
+test "the card has the targets of the loaf's own order" {
+  set_time_limit(180s)
+  tab = open_kitchen()
+  tab.click("Bakery")
+  tab.click("Bake a Dark rye")
+  tab.click("Bake and slice")
+  expect tab.texts(css(".measurement dt small")) == [
+    "at least 70 mm", "at least 35%", "at most 19 mm", "at most 2 mm", "6.0 to 9.0 g/kg",
+    "at least 2.8 g/kg", "at least 76%",
+  ]
+}
+
 test "following the advice wins a rosette" {
   set_time_limit(180s)
   tab = open_kitchen()

@@ -87,6 +87,28 @@ test "Undo takes back a wait, a feeding and a run of slider moves, one at a time
   expect tab.value("Keep") == "50" and tab.is_disabled("Undo")
 }
 
+test "Undo gives back the very kitchen that a loaf was baked from" {
+  set_time_limit(180s)
+  tab = open_kitchen()
+  tab.click("6 hours")
+  wait(2s)
+  before = tab.stored(:local, "kitchen") else panic("a wait is saved")
+  bake(tab, 100, 6)
+  expect tab.stored(:local, "kitchen") != before
+  tab.click("Undo")
+  expect tab.stored(:local, "kitchen") == before
+}
+
+test "Undo goes back 50 steps, and no further" {
+  set_time_limit(180s)
+  tab = open_kitchen()
+  for _ in 0..51 { tab.click("An hour") }
+  tab.click("Ledger")
+  for _ in 0..50 { tab.click("Undo") }
+  tab.click("Kitchen")
+  expect date(tab) == "Day 8, 1 pm" and tab.is_disabled("Undo")
+}
+
 test "undoing a loaf clears it from the bench" {
   tab = open_kitchen()
   bake(tab, 100, 6)

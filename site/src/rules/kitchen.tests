@@ -47,9 +47,11 @@ test "keeping nothing at a feeding ends the old strains, and keeping a gram save
 }
 
 test "a routine feeds on time, and leaves an empty jar alone" {
-  habit = Habit { routine: :twice_daily }
+  (routine, hours) =
+    each((jar.Routine.twice_daily, 12), (:daily, 24), (:third_day, 72), (:weekly, 168))
+  habit = Habit { routine }
   var kitchen = after([:adopt(:agnes, habit), :adopt(:boris, habit), :feed(:agnes)])
-  pass(edit kitchen, 12)
+  pass(edit kitchen, hours)
   expect kitchen.drawn.white == 100
   pass(edit kitchen, 1)
   expect kitchen.drawn.white == 200 and kitchen.weight(:boris) == 0
@@ -113,5 +115,38 @@ test "no jar overflows, and an empty one is lifeless" (turns: List<(Step, u8)>) 
       expect jar.batch.volume() <= 3 * capacity
       if jar.batch.is_empty() { expect jar.batch.culture.colonies.size == 0 }
     }
+  }
+}
+
+// Whether a kitchen would still load, once some of its saved text has been replaced.
+fn loads_with(kitchen: Kitchen, honest: Str, forged: Str) -> Bool {
+  saved = json.encode(kitchen)
+  if not saved.contains(honest) { panic("there's nothing to replace") }
+  json.try_decode<Kitchen>(saved.replace(honest, forged)) is not none
+}
+
+test "a saved kitchen that breaks a rule isn't loaded, and one that just keeps it is" {
+  kitchen = after([:feed(:agnes)])
+  expect loads_with(kitchen, `"white":100`, `"white":250`)
+  expect not loads_with(kitchen, `"white":100`, `"white":251`)
+
+  // Baker's yeast comes in wheat too, but not in rye.
+  expect loads_with(kitchen, `{"flour":"white"`, `{"flour":"wheat"`)
+  expect not loads_with(kitchen, `{"flour":"white"`, `{"flour":"rye"`)
+
+  stowaway = `"colonies":[["pioneer",{"cells":1,"origin":{"flour":"white","hour":0}}]]`
+  expect not loads_with(kitchen, `"colonies":[]`, stowaway)
+  expect not loads_with(after([:feed(:agnes), :feed(:boris)]), `"number":2`, `"number":3`)
+}
+
+// A kitchen that can't be read is replaced, so a rule that's too strict would lose someone's jars.
+test "any kitchen that steps can make loads as it was saved" (steps: List<Step>) {
+  set_time_limit(180s)
+
+  // The ledger begins two lines short of full.
+  var kitchen = after(List.filled(49, Step.feed(:agnes)) + [Step.feed(:boris)])
+  for step in steps {
+    kitchen.apply(step) catch Refusal(_) { continue }
+    expect json.try_decode<Kitchen>(json.encode(kitchen)) == kitchen
   }
 }

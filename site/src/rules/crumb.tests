@@ -22,3 +22,12 @@ test "bubbles stay inside the crust, and out of each other" {
     }
   }
 }
+
+test "no dough's bubbles break through the crust" (dough: Dough) {
+  set_time_limit(180s)
+  crumb = Crumb(dough)
+  expect not crumb.bubbles.is_empty()
+  for bubble in crumb.bubbles {
+    expect bubble.all(corner => shape.contains(crumb.outline, corner))
+  }
+}

@@ -61,7 +61,7 @@ spec fn total_at(kitchen: Kitchen, line: Int, account: Account, item: Ingredient
 
 // Whether both kitchens give the same totals for every line that both can work back to. Unlike
 // `lines_add_up`, this carries from one step to the next.
-pub spec fn books_agree(before: Kitchen, after: Kitchen) -> Bool {
+spec fn books_agree(before: Kitchen, after: Kitchen) -> Bool {
   opaque
   every line in after.ledger.last_number() - 100..=before.ledger.last_number() {
     every account: Account {

@@ -200,9 +200,9 @@ fn Kitchen.feed(edit self, name: JarName) {
   claim @weight(name) == min(old @weight(name), usual.keep) + usual.flour_grams + usual.water
   claim @drawn.of_flour(usual.flour) == (old @drawn).of_flour(usual.flour) + usual.flour_grams
   claim @drawn.weight() == old @drawn.weight() + usual.flour_grams + usual.water
+  claim @drawn.water == old @drawn.water + usual.water
   claim is_booked(old self, self, 2)
   claim lines_are_called_for(old self, :feed(name), self)
-  claim @drawn.water == old @drawn.water + usual.water
   claim every strain: Strain {
     if @hosts(name, strain) {
       @origin(name, strain) == origin_after(old self, :feed(name), name, strain)

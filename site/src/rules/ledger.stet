@@ -37,8 +37,8 @@ spec fn added(jar: JarName, movement: Movement, grams: Int, account: Account) ->
 pub const lines_kept = 100
 
 pub type Ledger { pub readonly entries: List<Entry> = [] }
-  // Its lines are numbered in order, with none missing between the first and the last.
   claim @entries.size <= lines_kept
+  // Its lines are numbered in order, with none missing between the first and the last.
   claim every index in 0..@entries.size {
     @entries[index].number == last_number(@entries) - (@entries.size - 1 - index)
   }
@@ -83,6 +83,8 @@ pub fn Ledger.write(edit self, hour: Size, jar: JarName, movement: Movement, pas
   }
 
   claim @continues(old self)
+
+  // A sum that goes back no further than the lines that are kept loses nothing by the drop.
   claim every earlier in last - 99..=last {
     every account: Account {
       every item: Ingredient {

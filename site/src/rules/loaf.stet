@@ -62,7 +62,7 @@ pub fn bake(source: Batch, recipe: Recipe, number: Int, jar: JarName, hour: Size
 
   // It's led only by strains that were in the jar, and by the starter's commonest of each kind.
   spec microbes = starter_for(source, recipe).culture
-  claim every leader in result.leaders { source.culture.has(leader) }
+  claim every leader in result.leaders { source.culture.has(leader) and microbes.has(leader) }
   claim every kind: Kind { result.leaders.count(it => it.kind == kind) <= 1 }
   claim every rival: Strain {
     if microbes.has(rival) {

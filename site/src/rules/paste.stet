@@ -141,6 +141,8 @@ proof fn roundings_add_up(
   own = of_part * group - part * of_group
   inherited = of_group * whole - group * taken
   gap = of_part * whole - part * taken
+
+  // The part's gap is its own rounding, plus its share of the group's.
   prove group * gap == whole * own + part * inherited
   prove 2 * (whole * own).abs() <= whole * group
   prove 2 * (part * inherited).abs() <= group * half_grams * whole

@@ -17,27 +17,50 @@ Time passes only when you ask. The kitchen is saved in your browser, and Undo ta
 
 ## The rules, and what's proved
 
+A *step* is a feeding, a discard, a pour, a loaf, a move, a change of habit or an hour's wait. What's said here of steps is proved of `Kitchen.apply`, which takes them all. The proofs cover calls that return, so they don't rule out a panic, and none covers what the page draws.
+
 **Flour and water are accounted for to the gram.** It's proved that:
-- For each flour, and for water, all that was ever used equals what's in the jars, plus what was discarded, plus what was baked. A saved kitchen that doesn't balance isn't loaded.
-- A feeding, a discard, a pour or a loaf changes a jar's weight by just the grams asked for, and nothing else changes it. No jar holds over 350 g.
-- A scoop's water is within half a gram of its fair share.
-- A discard, a pour or a loaf is refused only if the jar has too little, or a pour has no room or goes into the same jar. A refused step changes nothing.
+- For each flour, and for water, all that was ever used equals what's in the jars, plus what was discarded, plus what was baked.
+- A feeding, a discard, a pour or a loaf changes a jar's weight by just the grams asked for, and no other step changes it. No jar holds over 350 g.
+- Whatever is taken from a jar has its fair share of the water to within half a gram, of the white flour to within a gram, and of the whole wheat and the rye to within a gram and a half.
+- For each flour, and for water, a step changes every total and every jar by just what its new lines in the ledger add up to. Each of those lines has the hour, the jars, the loaf and the grams that the step called for.
+- The ledger keeps its latest 100 lines, numbered in order. No step rewrites one, and only the oldest are dropped.
+- A step is refused just when the jar has too little, or a pour has no room or goes into the same jar. The reason that's given is a true one, and a refused step changes nothing.
+- No step changes the clock, a habit or a jar's place unless it's asked to.
 
-The ledger's separate lines are only tested.
+When a routine's feeding is due, what the bakery adds to a dough, and the wording of a refusal are only tested.
 
-**A strain appears only if it came from a parent jar or added flour.** It's proved that after any step, each strain in a jar was there before, or lives in the flour that the jar was just fed, or was in the jar that was just poured into it. The three jars that you begin with were raised from empty by those same steps. Which flours carry which strains, and the day and the parent that the microscope gives, are only tested.
+**A strain appears only if it came from a parent jar or added flour.** It's proved that:
+- After any step, each strain in a jar was there before, or lives in the flour that the jar was just fed, or was in the jar that was just poured into it. An empty jar has none.
+- A jar's record of a strain has the hour when it arrived, the jar that it was poured from if there was one, and a flour that carries it.
+- A loaf is made from the jar that was named, as it stood. No strain ferments its dough unless it was in that jar.
+- A loaf is "led by" only strains that were in its starter, and so in its jar: the commonest yeast and the commonest bacterium, where it had any. No later step alters a loaf.
 
-**The baker's advice names the largest measured fault.** A fault's size is the points that it costs, which the scorecard shows, and a tie goes to the one that's higher on the card. It's proved that her headline names a fault that the loaf has, that no other is larger, and that she names none only if every measurement meets the order. Taking the measurements and what each miss costs are only tested.
+The three jars that you begin with were raised from empty by those same steps. Which flours carry which strains, and how many cells come along in a scoop, are only tested.
 
-**A change of recipe that she suggests can be made, and lessens the fault that she named.** A recipe *helps* if it differs from yours in just the proof or just the starter, the jar had enough for it, and baking it instead, as after Undo, makes that fault cost fewer points, with a score no lower. She tries recipes on a copy of the jar, and of the remedy that she chooses, it's proved that:
+**The baker's advice names the largest measured fault.** A fault's size is the points that it costs, which the scorecard shows. It's proved that:
+- Her headline is true of the loaf. For instance, she says "Too dense" only if it has less air than the order asks for. What each headline means is written out apart from the table that she takes it from.
+- It's about the row of the card that loses most, and a tie goes to the higher row.
+- She says "Not a fault in it" just when every measurement meets the order.
+- A row loses points just when it misses its target, and the score is 100 less what the rows lose, down to 0.
+
+Taking the measurements, each order's targets, what each miss costs, the sentence that quotes the measurement, and that the page draws the card's rows in their order, are only tested.
+
+**A change of recipe that she suggests can be made, and lessens the fault that she named.** A recipe *helps* if it differs from yours in just the proof or just the starter, the jar had enough for it, and baking it instead, as after Undo, makes that fault cost fewer points, with a score no lower. She tries recipes on a copy of the jar as it was before the bake. Of the remedy that a new loaf is given, it's proved that:
 - She says to proof longer, bake sooner, use more starter or use less only if some recipe in that direction helps. She doesn't say how far to go, and not every step that way need help.
 - She says that timing won't mend a fault only if no proof time removes it.
 - If any proof time helps, she says which way to move it, and that's toward a rosette if one that helps wins it.
 - If no proof time helps, but half the starter does (rounded down, and at least 20 g), she says to use less.
 
-Putting that remedy into words, and that her copy is the jar that Undo gives back, are only tested.
+Putting that remedy into words, and that Undo gives that jar back, are only tested.
 
 She tries only four weights: half, the most that you could have used, and halfway to each. When nothing helps, she says how to raise a better starter. Those tips, and the causes that she gives, are rules of thumb. Loaves that were saved before she made these promises keep their old remedies, which may be wrong.
+
+**Your kitchen isn't replaced by accident.** It's proved that the page starts over only after you've agreed, and the compiler checks that only three functions save anything: those for a step, for Undo and for starting over. Both rest on Stet's experimental model of a page. What those three save is only tested.
+
+## What's checked at run time
+
+A saved kitchen is checked as it's read. It isn't loaded if its grams don't balance, a jar is overfull, an empty jar has a strain, a strain traces to a flour that doesn't carry it, or the ledger has over 100 lines or a gap in their numbers. You then get the three jars that you began with. What its lines and its loaves say is taken on trust.
 
 ## What's only tested
 
@@ -54,6 +77,6 @@ She tries only four weights: half, the most that you could have used, and halfwa
 
 ## The code
 
-In site/src, rules/ has the model and its claims, with no vars or views. Start at kitchen.stet. paint/ draws on the canvases, views/ has the markup, and game.stet holds the page's state.
+In site/src, rules/ has the model and its claims, with no vars or views. Start at kitchen.stet, whose claims about the ledger are spelled out in audit.stet. paint/ draws on the canvases, views/ has the markup, and game.stet holds the page's state.
 
 The page uses Stet's look, tabs, dialogs, toasts, icons, undo and data tables. The scorecard is a description list and not a data table, since it describes one loaf and its order settles ties. Tooltips were left out because a finger can't hover, so hints are written on the page. Shortcuts were left out because there are few commands, and each has a button.

@@ -87,6 +87,18 @@ test "Undo takes back a wait, a feeding and a run of slider moves, one at a time
   expect tab.value("Keep") == "50" and tab.is_disabled("Undo")
 }
 
+test "undoing a slider doesn't take back a week that had already passed" {
+  set_time_limit(180s)
+  tab = open_kitchen()
+  tab.click("A week")
+  tab.type("Keep", "20")
+  wait(8s)
+  expect date(tab) == "Day 15, noon"
+  tab.type("Keep", "10")
+  tab.click("Undo")
+  expect date(tab) == "Day 15, noon" and tab.value("Keep") == "20"
+}
+
 test "Undo gives back the very kitchen that a loaf was baked from" {
   set_time_limit(180s)
   tab = open_kitchen()

@@ -99,6 +99,19 @@ test "undoing a slider doesn't take back a week that had already passed" {
   expect date(tab) == "Day 15, noon" and tab.value("Keep") == "20"
 }
 
+test "a slider that's dragged during a wait is still undone as one step" {
+  set_time_limit(180s)
+  tab = open_kitchen()
+  tab.click("A day")
+  for grams in ["40", "30", "20"] {
+    tab.type("Keep", grams)
+    wait(500ms)
+  }
+
+  tab.click("Undo")
+  expect date(tab) == "Day 8, 1 pm" and tab.value("Keep") == "50"
+}
+
 test "Undo gives back the very kitchen that a loaf was baked from" {
   set_time_limit(180s)
   tab = open_kitchen()

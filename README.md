@@ -13,7 +13,7 @@ Keep three sourdough starters whose microbes shift with your feeding habits, the
 - **In the bakery,** your starter raises a loaf, which is cut open and measured. Five villagers want five different loaves, and a score of 95 wins that order's rosette.
 - **The ledger** shows where every gram went.
 
-Time passes only when you ask. The kitchen is saved in your browser, and Undo takes back up to 50 steps, until you reload or use another tab. The species are real, but their numbers are invented, so don't bake by them.
+Time passes only when you ask. The kitchen is saved in your browser, and Undo takes back up to 50 steps, until you reload or use another tab. It takes a whole wait as one step, and likewise a run of changes to one jar's habit. A step that you took during a wait goes back with the rest of that wait. The species are real, but their numbers are invented, so don't bake by them.
 
 ## The rules, and what's proved
 

@@ -32,9 +32,12 @@ pub live shown_loaf =
 var history = undo.History<Kitchen>.new(max_steps: 50)
 pub live can_undo = @history.can_undo()
 
-// The jar whose habit the last step changed. A run of such steps, as from a slider, is undone as
-// one.
-var adjusting: JarName? = none
+// A run of changes to one jar's habit, as from a slider, is undone as one. A run that's made during
+// a wait ends with it, or undoing a later change would take back those hours too.
+data Run { jar: JarName, is_during_wait: Bool }
+
+// The run that the last step was part of.
+var adjusting: Run? = none
 
 pub fn choose(name: JarName) { @chosen = name }
 
@@ -55,7 +58,12 @@ pub fn take_step(step: Step) -> ignorable Bool {
   before = copy @home
   if not apply(step) { return false }
 
-  adjusted: JarName? = if step is :adopt(name, _) { name } else { none }
+  adjusted: Run? = if step is :adopt(jar, _) {
+    Run { jar, is_during_wait: wait.running }
+  } else {
+    none
+  }
+
   if adjusted is none or adjusted != @adjusting { @history.record(before) }
   @adjusting = adjusted
   true

@@ -1,5 +1,8 @@
-import test_tabs { css }
-import ../helpers { bake, open_kitchen }
+import json
+import test_tabs { css, wait }
+import ../rules/loaf { Recipe }
+import ../rules/opening { inherited_kitchen }
+import ../helpers { bake, color_in, open_kitchen }
 
 with test_tabs
 
@@ -29,4 +32,21 @@ test "an order keeps its best score, and an earlier loaf can be sliced again" {
   expect tab.texts(css("#score")) == ["0"]
   tab.click("Slice loaf 1, Country loaf")
   expect tab.texts(css("#score")) == ["100"]
+}
+
+// A tab that the browser has put to sleep hears only where another tab ended up.
+test "a loaf that another tab undid and baked again is sliced afresh" {
+  set_time_limit(180s)
+  var elsewhere = inherited_kitchen()
+  elsewhere.apply(:bake(:agnes, Recipe { order: :country, starter: 100, hours: 9 }))
+  tab = open_kitchen()
+  bake(tab, 100, 2)
+  wait(1s)
+
+  // This is 85 mm up, where a flat loaf leaves the dark green wall in sight.
+  expect color_in(tab, css("#bench"), 900.0, 440.0, 158.0).0 < 100
+  tab.store(:local, "kitchen", json.encode(elsewhere))
+  wait(1s)
+  expect tab.texts(css(".measured"))[0] == "113 mm"
+  expect color_in(tab, css("#bench"), 900.0, 440.0, 158.0).0 > 130
 }

@@ -1,8 +1,10 @@
 import json
-import test_tabs { BrowserTab, wait }
+import random { Rng }
+import test_tabs { BrowserTab, TestColor, css, wait }
 import ./helpers { open_kitchen }
-import ./rules/jar { Habit, Jar }
+import ./rules/jar { Habit, Jar, Place }
 import ./rules/ledger { Ledger }
+import ./rules/order { Order }
 
 with test_tabs
 
@@ -42,4 +44,58 @@ test "undoing a chore takes back no time and no other chore, whatever was done d
     tab.click("Undo")
     expect all_but_habits(stored_kitchen(tab)) == all_but_habits(before)
   }
+}
+
+// Each of these has one loaf, so only what's in it tells it from another's.
+fn drawn_kitchen(edit rng: Rng) -> Kitchen {
+  var kitchen = inherited_kitchen()
+  kitchen.apply(:move(:agnes, Place.all[rng.below(Place.all.size)]))
+  for _ in 0..rng.below(48) { kitchen.apply(:pass_hour) }
+  kitchen.apply(:bake(:agnes, Recipe {
+    order: Order.all[rng.below(Order.all.size)],
+    starter: 20 + rng.below(181),
+    hours: 2 + rng.below(15),
+  }))
+
+  kitchen
+}
+
+// The colors at a grid of points on each of a room's canvases.
+fn pictures(tab: BrowserTab, shown: Room) -> List<TestColor> {
+  canvases: List<Text> = match shown {
+    :kitchen => ["#shelf", "#slide", "#diary"]
+    :bakery => ["#bench", ".remarks canvas"]
+    :ledger => []
+  }
+
+  if tab.count(css("canvas")) != canvases.size { panic("a canvas isn't listed") }
+  var colors = List<TestColor>()
+  for canvas in canvases {
+    box = tab.bounding_box(css(canvas))
+    for point in 0..25 {
+      (across, down) = (F64(point % 5 + 1) / 6.0, F64(point / 5 + 1) / 6.0)
+      colors.push(tab.color_at(css(canvas), across * box.width, down * box.height))
+    }
+  }
+
+  colors
+}
+
+test "after another tab's change, a room has the words and the pictures that a reload gives it" {
+  set_time_limit(180s)
+  (shown, seed) = (each(Room.all), each(0..2))
+  var rng = random.new(seed)
+  tab = open_kitchen()
+  tab.click(shown.label)
+  for _ in 0..2 {
+    tab.store(:local, "kitchen", json.encode(drawn_kitchen(edit rng)))
+    wait(2s)
+  }
+
+  (words, colors) = (tab.screen(), pictures(tab, shown))
+  tab.reload()
+  tab.click(shown.label)
+  wait(2s)
+  expect words == tab.screen()
+  expect colors == pictures(tab, shown)
 }

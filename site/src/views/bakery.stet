@@ -10,7 +10,8 @@ import ./orders { Orders }
 pub view Bakery() {
   if game.shown_loaf is some(loaf) {
     <div class="stage">
-      <Bench key={loaf.number} loaf={loaf}/>
+      // Its pictures are painted once, and after an Undo another loaf may have the same number.
+      <Bench key={loaf} loaf={loaf}/>
       <Scorecard loaf={loaf}/>
     </div>
   } else {

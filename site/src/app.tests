@@ -59,6 +59,22 @@ test "a saved kitchen whose grams don't add up isn't loaded" {
   expect date(tab) == "Day 8, noon"
 }
 
+test "a kitchen that a later version saved is reported, and kept until you start over" {
+  set_time_limit(180s)
+  tab = open_kitchen()
+  bake(tab, 100, 9)
+  saved = tab.stored(:local, "kitchen") else panic("a loaf is saved")
+  later = saved.replace(`"order":"country"`, `"order":"baguette"`)
+  tab.store(:local, "kitchen", later)
+  tab.reload()
+  expect tab.is_visible("Your saved kitchen can’t be read")
+  expect tab.stored(:local, "kitchen") == later
+  tab.click("Start over")
+  tab.click("Clear the kitchen")
+  tab.click("An hour")
+  expect date(tab) == "Day 8, 1 pm" and tab.stored(:local, "kitchen.unread") == later
+}
+
 test "starting over asks first" {
   tab = open_kitchen()
   bake(tab, 100, 6)

@@ -99,3 +99,31 @@ test "after another tab's change, a room has the words and the pictures that a r
   expect words == tab.screen()
   expect colors == pictures(tab, shown)
 }
+
+type Damage = cut_short | unknown_case | broken_rule
+
+fn damaged(saved: Str, damage: Damage) -> Text {
+  match damage {
+    :cut_short => saved[..saved.size / 2]
+    :unknown_case => saved.replace(`"place":"cellar"`, `"place":"attic"`)
+    :broken_rule => saved.replace(`"drawn":{"white":600`, `"drawn":{"white":601`)
+  }
+}
+
+test "short of agreeing to start over, no control saves over a kitchen that can't be read" {
+  set_time_limit(180s)
+  unreadable = damaged(json.encode(inherited_kitchen()), each(Damage.all))
+  tab = open_kitchen()
+
+  // Unless the page is reloaded, it arrives while there's a wait to finish and a step to undo.
+  tab.click("A day")
+  tab.store(:local, "kitchen", unreadable)
+  if each(false, true) { tab.reload() }
+
+  // This works each control in turn, and backs out of any dialog.
+  for _ in 0..30 {
+    for key in ["tab", "enter", "escape"] { tab.press(key) }
+    wait(200ms)
+    expect tab.stored(:local, "kitchen") == unreadable
+  }
+}

@@ -60,7 +60,7 @@ She tries only four weights: half, the most that you could have used, and halfwa
 
 ## What's checked at run time
 
-A saved kitchen is checked as it's read. It isn't loaded if its grams don't balance, a jar is overfull, an empty jar has a strain, a strain traces to a flour that doesn't carry it, or the ledger has over 100 lines or a gap in their numbers. You then get the three jars that you began with. What its lines and its loaves say is taken on trust.
+A saved kitchen is checked as it's read. It isn't loaded if it can't be parsed, its grams don't balance, a jar is overfull, an empty jar has a strain, a strain traces to a flour that doesn't carry it, or the ledger has over 100 lines or a gap in their numbers. The page then says so, and takes no step until you've agreed to start over, which keeps the old text under the key `kitchen.unread`. What its lines and its loaves say is taken on trust.
 
 ## What's only tested
 

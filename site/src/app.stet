@@ -38,10 +38,14 @@ view Page() {
     </header>
     <tabs.Panel id="rooms">
       <div>
-        match game.room {
-          :kitchen => <KitchenRoom/>
-          :bakery => <Bakery/>
-          :ledger => <Accounts/>
+        if game.is_unreadable {
+          <Unreadable/>
+        } else {
+          match game.room {
+            :kitchen => <KitchenRoom/>
+            :bakery => <Bakery/>
+            :ledger => <Accounts/>
+          }
         }
       </div>
     </tabs.Panel>
@@ -64,6 +68,15 @@ view KitchenRoom() {
   </div>
   <Microscope/>
   <Diary/>
+}
+
+view Unreadable() {
+  <section class="sheet" role="alert">
+    <h2>"Your saved kitchen can’t be read"</h2>
+    <p>
+      "It may be damaged, or a newer version of this page may have saved it, so try reloading. It will be left as it is unless you start over."
+    </p>
+  </section>
 }
 
 fn ask_to_start_over() {

@@ -56,7 +56,7 @@ test "a saved kitchen whose grams don't add up isn't loaded" {
   honest = tab.stored(:local, "kitchen") else panic("an hour's wait is saved")
   tab.store(:local, "kitchen", honest.replace(`"drawn":{"white":600`, `"drawn":{"white":601`))
   tab.reload()
-  expect date(tab) == "Day 8, noon"
+  expect tab.is_visible("Your saved kitchen can’t be read") and tab.count(css("#date")) == 0
 }
 
 test "a kitchen that a later version saved is reported, and kept until you start over" {

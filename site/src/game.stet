@@ -19,6 +19,10 @@ live saved = storage.slot("kitchen", inherited_kitchen(), on.outside_change: yie
 pub live home = @saved.value
 pub live last_recipe = @home.loaves.last()?.recipe else first_recipe
 
+// While this is true, `home` isn't what's saved, so only starting over may save. The slot doesn't
+// count it as an outside change, so a wait may still be running and there may be steps to undo.
+pub live is_unreadable = @saved.is_unreadable
+
 pub var room = Room.kitchen
 pub var chosen = JarName.agnes
 pub live chosen_jar = @home.jar(@chosen)
@@ -30,7 +34,7 @@ pub live shown_loaf =
   @home.loaves.first_where(it => it.number == @loaf_number) else @home.loaves.last()
 
 var history = undo.History<Kitchen>.new(max_steps: 50)
-pub live can_undo = @history.can_undo()
+pub live can_undo = @history.can_undo() and not @is_unreadable
 
 // A run of changes to one jar's habit, as from a slider, is undone as one. A run that's made during
 // a wait ends with it, or undoing a later change would take back those hours too.
@@ -70,6 +74,7 @@ pub fn take_step(step: Step) -> ignorable Bool {
 }
 
 fn apply(step: Step) -> Bool {
+  if @is_unreadable { return false }
   @saved.change(it => it.apply(step)) catch Refusal(refusal) {
     toasts.show(refusal.reason, kind: :warning)
     return false
@@ -106,6 +111,9 @@ pub fn start_over() {
   enter(:kitchen)
   @adjusting = none
   @history.record(@home)
+
+  // The slot saves only a changed value, and it may be showing the opening kitchen already.
+  if @is_unreadable { @saved.set(Kitchen()) }
   @saved.set(inherited_kitchen())
   @chosen = :agnes
 }

@@ -165,6 +165,20 @@ test "she asks for more starter only while the jar has more" {
   expect not says(baked(kitchen, :boris, recipe), "more starter")
 }
 
+test "she doesn't send you for vinegar rods when they lead the loaf" {
+  var kitchen = inherited_kitchen()
+  pass(edit kitchen, 12)
+  loaf = baked(kitchen, :agnes, Recipe { order: :harbor, starter: 100, hours: 11 })
+  expect judged(loaf).0 == "No bite" and loaf.leaders == [:humble, :vinegar]
+  expect not says(loaf, "needs") and says(loaf, "stiff paste")
+}
+
+test "she doesn't blame rods for a jar that beads lead" {
+  loaf = baked(inherited_kitchen(), :agnes, Recipe { order: :nursery, starter: 40, hours: 11 })
+  expect judged(loaf).0 == "Too sour" and loaf.leaders == [:humble, :pioneer]
+  expect not says(loaf, "rods") and says(loaf, "keep less")
+}
+
 fn draw(edit rng: Rng, least: Int, most: Int) -> Int { least + rng.below(most - least + 1) }
 
 fn one_of<T: Copy>(edit rng: Rng, choices: [T]) -> T { choices[rng.below(choices.size)] }

@@ -8,6 +8,7 @@ import ./names { JarName }
 import ./opening { inherited_kitchen }
 import ./order { Order }
 import ./paste { Flour, Paste }
+import ./strain { Strain }
 
 const sound = Measures {
   height: 99,
@@ -19,13 +20,13 @@ const sound = Measures {
   browning: 70,
 }
 
-fn advice_for(measures: Measures, remedy: Remedy) -> Advice {
+fn advice_for(measures: Measures, remedy: Remedy, leaders: [Strain] = []) -> Advice {
   Advice(Loaf {
     number: 1,
     jar: :agnes,
     hour: 0,
     paste: Paste {},
-    leaders: [],
+    leaders,
     remedy,
     measures,
     recipe: Recipe { order: :country, starter: 100, hours: 6 },
@@ -87,6 +88,38 @@ test "her words ask for the change that she found, and for no other" (
 
   if words.contains("timing") { expect remedy.is_beyond_timing }
   expect words.contains("barely alive") == remedy.is_barely_alive
+}
+
+// A loaf whose only fault is this one.
+table marred(fault: Fault) -> Measures {
+  :flat      => Measures { ..sound, height: 80 }
+  :dense     => Measures { ..sound, air: 30 }
+  :cavernous => Measures { ..sound, hole: 31 }
+  :gummy     => Measures { ..sound, seam: 7 }
+  :bland     => Measures { ..sound, sourness: 21 }
+  :sour      => Measures { ..sound, sourness: 104 }
+  :blunt     => Measures { ..sound, vinegar: 3 }
+  :vinegary  => Measures { ..sound, vinegar: 35 }
+  :pale      => Measures { ..sound, browning: 40 }
+}
+
+// The strains that a sentence speaks of, where plain "rods" are either kind.
+fn strains_in(sentence: Str) -> List<Strain> {
+  named = Strain.all.filter(it => sentence.contains(it.label.lower_ascii()))
+  if named.is_empty() and sentence.contains("rods") { [:yogurt, :vinegar] } else { named }
+}
+
+test "what she says of a strain agrees with the card's leaders" (remedy: Remedy) {
+  for fault in Fault.all {
+    for leader in Strain.all {
+      for sentence in advice_for(marred(fault), remedy, leaders: [leader]).remedy.split('.') {
+        strains = strains_in(sentence.lower_ascii())
+        if strains.is_empty() { continue }
+        if sentence.contains("running") or sentence.contains("lead") { expect strains.has(leader) }
+        if sentence.contains("needs") { expect strains != [leader] }
+      }
+    }
+  }
 }
 
 fn baked(take kitchen: Kitchen, name: JarName, recipe: Recipe) -> Loaf {

@@ -3,6 +3,7 @@ import ./gauge { Gauge, Measures }
 import ./loaf { Loaf }
 import ./order { Order, target }
 import ./remedy { Change, Remedy }
+import ./strain { Strain }
 import ./verdict { Fault, Side, is_worst_row }
 
 pub data Advice { headline: Text, evidence: Text, remedy: Text }
@@ -62,7 +63,7 @@ pub fn Advice.new(loaf: Loaf) -> Advice {
   Advice {
     headline: fault.label,
     evidence: evidence(loaf, fault),
-    remedy: remedy_text(fault, loaf.remedy),
+    remedy: remedy_text(fault, loaf.remedy, loaf.leaders.first_where(it => it.kind == :bacterium)),
   }
 }
 
@@ -80,14 +81,19 @@ fn evidence(loaf: Loaf, fault: Fault) -> Text {
   "{gauge.label} is {gauge.show(loaf.measures.on(gauge))}, and I asked for {wanted.show(gauge)}."
 }
 
-fn remedy_text(fault: Fault, remedy: Remedy) -> Text {
+fn remedy_text(fault: Fault, remedy: Remedy, bacterium: Strain?) -> Text {
   if remedy.is_barely_alive {
     revive = "That starter was barely alive. Bring it back when it can double."
     change = remedy.change else return revive
     return "{revive} Until then, {instruction(change).lower_ascii()}"
   }
 
-  words = if remedy.change is some(change) { explained(fault, change) } else { starter_tip(fault) }
+  words = if remedy.change is some(change) {
+    explained(fault, change)
+  } else {
+    starter_tip(fault, bacterium)
+  }
+
   if remedy.is_beyond_timing { "Timing won’t mend this. {words}" } else { words }
 }
 
@@ -113,13 +119,16 @@ table explained(fault: Fault, change: Change) -> Str {
   _                         | _             => instruction(change)
 }
 
-// These are rules of thumb, so none of them may ask for a change of recipe.
-table starter_tip(fault: Fault) -> Str {
-  :flat or :dense or :gummy => "It needs a starter with livelier yeast. Feed yours often, and keep it out of the cold."
-  :cavernous                => "The gas has pooled. A fresher starter would spread it more evenly."
-  :bland                    => "It needs more rods, and they like acid. Keep more at each feeding."
-  :sour                     => "The rods are running that jar. Keep less, and feed it more often."
-  :blunt                    => "It needs vinegar rods. They come in rye, and can’t stand the hearth."
-  :vinegary                 => "Vinegar comes from cool, stiff jars. Keep yours warmer and wetter."
-  :pale                     => "Your microbes ate the sugar that browns a crust. Raise a starter by my hint for this order."
+// These are rules of thumb, so none of them may ask for a change of recipe. Nor may one contradict
+// the card, which names the `bacterium` that leads the loaf.
+table starter_tip(fault: Fault, bacterium: Strain?) -> Str {
+  :flat or :dense or :gummy | _                               => "It needs a starter with livelier yeast. Feed yours often, and keep it out of the cold."
+  :cavernous                | _                               => "The gas has pooled. A fresher starter would spread it more evenly."
+  :bland                    | _                               => "It needs more rods, and they like acid. Keep more at each feeding."
+  :sour                     | some(:yogurt) or some(:vinegar) => "The rods are running that jar. Keep less, and feed it more often."
+  :sour                     | _                               => "It needs a milder starter. Keep less, and feed it more often."
+  :blunt                    | some(:vinegar)                  => "Vinegar rods lead it already. They thrive on white flour, and are sharpest in a stiff paste."
+  :blunt                    | _                               => "It needs more vinegar rods. They come in rye, and can’t stand the hearth."
+  :vinegary                 | _                               => "Vinegar comes from cool, stiff jars. Keep yours warmer and wetter."
+  :pale                     | _                               => "Your microbes ate the sugar that browns a crust. Raise a starter by my hint for this order."
 }

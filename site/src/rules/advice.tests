@@ -80,8 +80,9 @@ test "the same fault gets opposite remedies from opposite causes" {
 test "her words ask for the change that she found, and for no other" (
   fault: Fault,
   remedy: Remedy,
+  bacterium: Strain?,
 ) {
-  words = remedy_text(fault, remedy).lower_ascii()
+  words = remedy_text(fault, remedy, bacterium).lower_ascii()
   for change in Change.all {
     expect words.contains(change.name.replace("_", " ")) == (remedy.change == change)
   }

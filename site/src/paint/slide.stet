@@ -19,9 +19,9 @@ pub fn paint(pen: Pen, batch: Batch, seconds: F64) {
   pen.clip()
   brush.glow(pen, rgb(255.0, 253.0, 240.0), 1.0, 0.0, 0.0, radius * 1.35)
   for strain in Strain.all {
-    // Rounding up keeps even the rarest strain in sight.
-    count = (batch.density(strain) * cells_when_full).ceil().to_int_clamped(0, 100)
-    for cell in 0..count { paint_cell(pen, strain, cell + 131 * Int(strain), seconds) }
+    for cell in 0..cells_shown(batch, strain) {
+      paint_cell(pen, strain, cell + 131 * Int(strain), seconds)
+    }
   }
 
   pen.restore()
@@ -30,6 +30,11 @@ pub fn paint(pen: Pen, batch: Batch, seconds: F64) {
   stroke(pen, "#6d4d1f", 13.0)
   stroke(pen, "#c79c4a", 9.0)
   stroke(pen, "#ecd08c", 2.0)
+}
+
+// Rounding up keeps even the rarest strain in sight.
+fn cells_shown(batch: Batch, strain: Strain) -> Int {
+  (batch.density(strain) * cells_when_full).ceil().to_int_clamped(0, 100)
 }
 
 fn paint_cell(pen: Pen, strain: Strain, cell: Int, seconds: F64) {

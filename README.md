@@ -7,13 +7,20 @@ Keep three sourdough starters whose microbes shift with your feeding habits, the
     stet prove          # proves the claims
     stet release        # writes the site to site/dist
 
+## Open questions for the owner
+
+1. **Should a recipe count as a help when it makes a loaf that scores 0 worse?** A help needs "a score no lower", and scores stop at 0. In a new kitchen, a Nursery loaf from 100 g of Boris at 9 hours loses 136 points, and the baker says to proof it longer. That gains 1 point on height, and the loaf then loses 145. Comparing the points lost would stop this, and she'd speak of the starter instead.
+2. **Should small scoops even out?** Each is rounded by itself, so 50 pours of 1 g from a wet jar move only water, and 3 g of rye can outlast any number of small feedings. No gram is lost. Carrying the remainders forward would mend it, and would change the game's numbers and what's saved.
+3. **Should the icebox's warning be a forecast?** It goes by the routine alone. So it warns of a daily feeding that keeps 100 g and adds 20 g, which does no harm, and not of one every 3 days that keeps 5 g and adds 200 g, which washes the jar out.
+4. **Should Undo keep the recipe?** The baker's advice is for baking again after Undo, but the dialog then offers the recipe of the loaf before.
+
 ## How to use it
 
 - **In the kitchen,** choose a jar. Feed it, discard some, blend it into another, or move it between the icebox and the hearth. Then wait, and watch it climb past its rubber band. Give it a routine and wait a week, and the microscope and the chart show which of six strains your habits favor.
 - **In the bakery,** your starter raises a loaf, which is cut open and measured. Five villagers want five different loaves, and a score of 95 wins that order's rosette.
 - **The ledger** shows where every gram went.
 
-Time passes only when you ask. The kitchen is saved in your browser, and Undo takes back up to 50 steps, until you reload or use another tab. It takes a whole wait as one step, and likewise a run of changes to one jar's habit. A step that you took during a wait goes back with the rest of that wait. The species are real, but their numbers are invented, so don't bake by them.
+Time passes only when you ask. The kitchen is saved in your browser, which can lose the last minute if it's killed. Undo takes back up to 50 steps, until you reload or use another tab. It takes a whole wait as one step, and likewise a run of changes to one jar's habit. A step that you took during a wait goes back with the rest of that wait. The species are real, but their numbers are invented, so don't bake by them.
 
 ## The rules, and what's proved
 
@@ -36,7 +43,7 @@ When a routine's feeding is due, what the bakery adds to a dough, and the wordin
 - A loaf is made from the jar that was named, as it stood. No strain ferments its dough unless it was in that jar.
 - A loaf is "led by" only strains that were in its starter, and so in its jar: the commonest yeast and the commonest bacterium, where it had any. No later step alters a loaf.
 
-The three jars that you begin with were raised from empty by those same steps. Which flours carry which strains, and how many cells come along in a scoop, are only tested.
+The three jars that you begin with were raised from empty by those same steps. Which flours carry which strains, and how many cells and how much acid, sugar and gluten come along in a scoop, are only tested.
 
 **The baker's advice names the largest measured fault.** A fault's size is the points that it costs, which the scorecard shows. It's proved that:
 - Her headline is true of the loaf. For instance, she says "Too dense" only if it has less air than the order asks for. What each headline means is written out apart from the table that she takes it from.
@@ -46,7 +53,7 @@ The three jars that you begin with were raised from empty by those same steps. W
 
 Taking the measurements, each order's targets, what each miss costs, the sentence that quotes the measurement, and that the page draws the card's rows in their order, are only tested.
 
-**A change of recipe that she suggests can be made, and lessens the fault that she named.** A recipe *helps* if it differs from yours in just the proof or just the starter, the jar had enough for it, and baking it instead, as after Undo, makes that fault cost fewer points, with a score no lower. She tries recipes on a copy of the jar as it was before the bake. Of the remedy that a new loaf is given, it's proved that:
+**A change of recipe that she suggests can be made, and lessens the fault that she named.** A recipe *helps* if it differs from yours in just the proof or just the starter, the jar had enough for it, and baking it instead, as after Undo, makes that fault cost fewer points, with a score no lower, which rules out nothing once the score is 0. She tries recipes on a copy of the jar as it was before the bake. Of the remedy that a new loaf is given, it's proved that:
 - She says to proof longer, bake sooner, use more starter or use less only if some recipe in that direction helps. She doesn't say how far to go, and not every step that way need help.
 - She says that timing won't mend a fault only if no proof time removes it.
 - If any proof time helps, she says which way to move it, and that's toward a rosette if one that helps wins it.
@@ -54,9 +61,9 @@ Taking the measurements, each order's targets, what each miss costs, the sentenc
 
 Putting that remedy into words, and that Undo gives that jar back, are only tested.
 
-She tries only four weights: half, the most that you could have used, and halfway to each. When nothing helps, she says how to raise a better starter. Those tips, and the causes that she gives, are rules of thumb. Loaves that were saved before she made these promises keep their old remedies, which may be wrong.
+She tries only four weights: half, the most that you could have used, and halfway to each. When nothing helps, she says how to raise a better starter. Those tips, and the causes that she gives, are rules of thumb, though it's tested that what she says of a strain agrees with the loaf's leaders. Loaves that were saved before she made these promises keep their old remedies, which may be wrong.
 
-**Your kitchen isn't replaced by accident.** It's proved that the page starts over only after you've agreed, and the compiler checks that only three functions save anything: those for a step, for Undo and for starting over. Both rest on Stet's experimental model of a page. What those three save is only tested.
+**Your kitchen isn't replaced by accident.** It's proved that the page starts over only after you've agreed, and the compiler checks that only three functions save anything: those for a step, for Undo and for starting over. Both rest on Stet's experimental model of a page. What those three save is only tested, and so is leaving alone a kitchen that can't be read.
 
 ## What's checked at run time
 

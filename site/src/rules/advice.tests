@@ -1,6 +1,6 @@
 import random { Rng }
 import ./dough { Dough }
-import ./gauge { Measures }
+import ./gauge { Gauge, Measures }
 import ./jar { Habit, Place, Routine }
 import ./kitchen { Kitchen }
 import ./loaf { ProofHours, Recipe, StarterGrams }
@@ -9,6 +9,7 @@ import ./opening { inherited_kitchen }
 import ./order { Order }
 import ./paste { Flour, Paste }
 import ./strain { Strain }
+import ./verdict { points_lost }
 
 const sound = Measures {
   height: 99,
@@ -211,6 +212,29 @@ test "she doesn't blame rods for a jar that beads lead" {
   loaf = baked(inherited_kitchen(), :agnes, Recipe { order: :nursery, starter: 40, hours: 11 })
   expect judged(loaf).0 == "Too sour" and loaf.leaders == [:humble, :pioneer]
   expect not says(loaf, "rods") and says(loaf, "keep less")
+}
+
+fn nursery(hours: ProofHours) -> Recipe { Recipe { order: :nursery, starter: 100, hours } }
+
+// What the rows of a loaf's card lose in all, which can be over 100.
+fn lost(loaf: Loaf) -> Int {
+  Gauge.all.sum(row => points_lost(loaf.recipe.order, loaf.measures, row))
+}
+
+test "she suggests no recipe for a loaf that scores 0, if each that's taller loses more" {
+  loaf = baked(inherited_kitchen(), :boris, nursery(9))
+  expect judged(loaf) == ("Too flat", 0) and lost(loaf) == 136
+  expect lost(baked(inherited_kitchen(), :boris, nursery(10))) == 145
+  expect not ["longer", "sooner", "more starter", "less starter"].any(words => says(loaf, words))
+  expect says(loaf, "livelier yeast")
+}
+
+test "she asks for a longer proof of a loaf that scores 0 only while that loses no more" {
+  early = baked(inherited_kitchen(), :boris, nursery(5))
+  later = baked(inherited_kitchen(), :boris, nursery(6))
+  expect lost(early) == 109 and lost(later) == 108 and later.measures.height > early.measures.height
+  expect says(early, "longer")
+  expect not says(later, "longer")
 }
 
 fn draw(edit rng: Rng, least: Int, most: Int) -> Int { least + rng.below(most - least + 1) }

@@ -300,8 +300,7 @@ test "whatever she says of the recipe is borne out by baking it" (seed: Int) {
 fn is_better(other: Loaf, mine: Loaf) -> Bool {
   fault = mine.largest_fault() else return false
   order = mine.recipe.order
-  fault.size(order, other.measures) < fault.size(order, mine.measures)
-    and other.score() >= mine.score()
+  fault.size(order, other.measures) < fault.size(order, mine.measures) and lost(other) <= lost(mine)
 }
 
 fn some_weight_helps(kitchen: Kitchen, mine: Loaf, least: Int, most: Int) -> Bool {

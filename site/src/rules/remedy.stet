@@ -7,7 +7,7 @@ import ./loaf {
   Loaf, ProofHours, Recipe, StarterGrams, least_starter, longest_proof, most_starter, proofed,
   shortest_proof,
 }
-import ./verdict { Fault, rosette_score, score }
+import ./verdict { Fault, lost_on_card, rosette_score, score }
 
 pub type Change = longer | sooner | more_starter | less_starter
 pub Change is Json
@@ -31,7 +31,7 @@ fn instead(loaf: Loaf, source: Batch, other: Recipe) -> Measures {
   measure(proofed(source, other, loaf.number))
 }
 
-// Whether `other` lessens the loaf's largest fault, with a score no lower than the loaf's, nor than
+// Whether `other` lessens the loaf's largest fault, loses no more points in all, and scores at least
 // `least_score`.
 spec fn helps(loaf: Loaf, source: Batch, other: Recipe, least_score: Int) -> Bool {
   opaque
@@ -40,7 +40,8 @@ spec fn helps(loaf: Loaf, source: Batch, other: Recipe, least_score: Int) -> Boo
   other != loaf.recipe
     and instead(loaf, source, other) returns _
     and fault.size(order, instead(loaf, source, other)) < fault.size(order, loaf.measures)
-    and score(order, instead(loaf, source, other)) >= max(loaf.score(), least_score)
+    and lost_on_card(order, instead(loaf, source, other)) <= lost_on_card(order, loaf.measures)
+    and score(order, instead(loaf, source, other)) >= least_score
 }
 
 spec fn leads(change: Change, from: Recipe, to: Recipe) -> Bool {
@@ -65,7 +66,8 @@ spec fn works(change: Change, loaf: Loaf, source: Batch, least_score: Int) -> Bo
 pub fn Remedy.new(loaf: Loaf, source: Batch) -> Remedy {
   require loaf.recipe.starter <= source.weight()
 
-  // A change that she suggests can be made, and lessens the fault that she named.
+  // A change that she suggests can be made, lessens the fault that she named, and loses no more
+  // points in all.
   claim if result.change is some(change) { works(change, loaf, source, 0) }
 
   // She rules out timing only if every proof leaves some of the fault.

@@ -79,8 +79,13 @@ pub fn points_lost(order: Order, measures: Measures, gauge: Gauge) -> Int {
   Fault.all.sum(fault => if fault.gauge == gauge { fault.size(order, measures) } else { 0 })
 }
 
+// What the card's rows lose in all. Unlike the score, it goes on counting past 100.
+pub spec fn lost_on_card(order: Order, measures: Measures) -> Int {
+  Gauge.all.sum(gauge => points_lost(order, measures, gauge))
+}
+
 pub fn score(order: Order, measures: Measures) -> Int {
-  claim result == max(100 - Gauge.all.sum(gauge => points_lost(order, measures, gauge)), 0)
+  claim result == max(100 - lost_on_card(order, measures), 0)
 
   max(100 - Fault.all.sum(fault => fault.size(order, measures)), 0)
 }

@@ -9,10 +9,9 @@ Keep three sourdough starters whose microbes shift with your feeding habits, the
 
 ## Open questions for the owner
 
-1. **Should a recipe count as a help when it makes a loaf that scores 0 worse?** A help needs "a score no lower", and scores stop at 0. In a new kitchen, a Nursery loaf from 100 g of Boris at 9 hours loses 136 points, and the baker says to proof it longer. That gains 1 point on height, and the loaf then loses 145. Comparing the points lost would stop this, and she'd speak of the starter instead.
-2. **Should small scoops even out?** Each is rounded by itself, so 50 pours of 1 g from a wet jar move only water, and 3 g of rye can outlast any number of small feedings. No gram is lost. Carrying the remainders forward would mend it, and would change the game's numbers and what's saved.
-3. **Should the icebox's warning be a forecast?** It goes by the routine alone. So it warns of a daily feeding that keeps 100 g and adds 20 g, which does no harm, and not of one every 3 days that keeps 5 g and adds 200 g, which washes the jar out.
-4. **Should Undo keep the recipe?** The baker's advice is for baking again after Undo, but the dialog then offers the recipe of the loaf before.
+1. **Should small scoops even out?** Each is rounded by itself, so 50 pours of 1 g from a wet jar move only water, and 3 g of rye can outlast any number of small feedings. No gram is lost. Carrying the remainders forward would mend it, and would change the game's numbers and what's saved.
+2. **Should the icebox's warning be a forecast?** It goes by the routine alone. So it warns of a daily feeding that keeps 100 g and adds 20 g, which does no harm, and not of one every 3 days that keeps 5 g and adds 200 g, which washes the jar out.
+3. **Should Undo keep the recipe?** The baker's advice is for baking again after Undo, but the dialog then offers the recipe of the loaf before.
 
 ## How to use it
 
@@ -53,7 +52,7 @@ The three jars that you begin with were raised from empty by those same steps. W
 
 Taking the measurements, each order's targets, what each miss costs, the sentence that quotes the measurement, and that the page draws the card's rows in their order, are only tested.
 
-**A change of recipe that she suggests can be made, and lessens the fault that she named.** A recipe *helps* if it differs from yours in just the proof or just the starter, the jar had enough for it, and baking it instead, as after Undo, makes that fault cost fewer points, with a score no lower, which rules out nothing once the score is 0. She tries recipes on a copy of the jar as it was before the bake. Of the remedy that a new loaf is given, it's proved that:
+**A change of recipe that she suggests can be made, lessens the fault that she named, and loses no more points in all.** A recipe *helps* if it differs from yours in just the proof or just the starter, the jar had enough for it, and baking it instead, as after Undo, makes that fault cost fewer points, while the card's rows lose no more in all. That total counts past 100, though the score stops at 0. She tries recipes on a copy of the jar as it was before the bake. Of the remedy that a new loaf is given, it's proved that:
 - She says to proof longer, bake sooner, use more starter or use less only if some recipe in that direction helps. She doesn't say how far to go, and not every step that way need help.
 - She says that timing won't mend a fault only if no proof time removes it.
 - If any proof time helps, she says which way to move it, and that's toward a rosette if one that helps wins it.

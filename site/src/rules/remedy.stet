@@ -7,7 +7,7 @@ import ./loaf {
   Loaf, ProofHours, Recipe, StarterGrams, least_starter, longest_proof, most_starter, proofed,
   shortest_proof,
 }
-import ./verdict { Fault, lost_on_card, rosette_score, score }
+import ./verdict { Fault, lost_on_card, rosette_score, score, total_lost }
 
 pub type Change = longer | sooner | more_starter | less_starter
 pub Change is Json
@@ -121,7 +121,7 @@ pub fn Remedy.new(loaf: Loaf, source: Batch) -> Remedy {
 spec fn flatters(trial: Trial, loaf: Loaf, source: Batch) -> Bool {
   order = loaf.recipe.order
   if instead(loaf, source, trial.recipe) returns real {
-    score(order, trial.at_best) >= score(order, real)
+    total_lost(order, trial.at_best) <= total_lost(order, real)
       and every fault: Fault { fault.size(order, trial.at_best) <= fault.size(order, real) }
   }
 }
@@ -132,7 +132,7 @@ fn Trial.new(loaf: Loaf, source: Batch, recipe: Recipe) -> Trial {
   at_best = measure_at_best(proofed(source, recipe, loaf.number))
   proof {
     if instead(loaf, source, recipe) returns real {
-      verdict.smaller_faults_score_no_lower(loaf.recipe.order, at_best, real)
+      verdict.smaller_faults_lose_no_more(loaf.recipe.order, at_best, real)
     }
   }
 
@@ -202,5 +202,6 @@ fn is_better(measures: Measures, loaf: Loaf, least_score: Int) -> Bool {
   fault = loaf.largest_fault() else return false
   order = loaf.recipe.order
   fault.size(order, measures) < fault.size(order, loaf.measures)
-    and score(order, measures) >= max(loaf.score(), least_score)
+    and total_lost(order, measures) <= total_lost(order, loaf.measures)
+    and score(order, measures) >= least_score
 }

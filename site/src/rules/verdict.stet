@@ -84,13 +84,19 @@ pub spec fn lost_on_card(order: Order, measures: Measures) -> Int {
   Gauge.all.sum(gauge => points_lost(order, measures, gauge))
 }
 
+pub fn total_lost(order: Order, measures: Measures) -> Int {
+  claim result == lost_on_card(order, measures)
+
+  Fault.all.sum(fault => fault.size(order, measures))
+}
+
 pub fn score(order: Order, measures: Measures) -> Int {
   claim result == max(100 - lost_on_card(order, measures), 0)
 
-  max(100 - Fault.all.sum(fault => fault.size(order, measures)), 0)
+  max(100 - total_lost(order, measures), 0)
 }
 
-pub proof fn smaller_faults_score_no_lower(order: Order, better: Measures, worse: Measures) {
+pub proof fn smaller_faults_lose_no_more(order: Order, better: Measures, worse: Measures) {
   require every fault: Fault { fault.size(order, better) <= fault.size(order, worse) }
-  claim score(order, better) >= score(order, worse)
+  claim total_lost(order, better) <= total_lost(order, worse)
 }

@@ -1,4 +1,4 @@
-import test_tabs { css, wait }
+import test_tabs { BrowserTab, css, wait }
 import ../helpers { open_kitchen, vitals }
 
 with test_tabs
@@ -58,4 +58,39 @@ test "chilling a jar that's fed daily brings a warning, until it's fed less ofte
   expect tab.is_visible(css(".caution"))
   tab.type("Repeat", "Every week")
   expect not tab.is_visible(css(".caution"))
+}
+
+fn is_warned(tab: BrowserTab) -> Bool { tab.is_visible(css(".caution")) }
+
+test "a chilled jar is warned of feedings every day or every 3 days, until it's moved" {
+  set_time_limit(180s)
+  tab = open_kitchen()
+  tab.click("Icebox 4°C")
+  for (routine, is_harmful) in [
+    ("Every 3 days", true), ("Every week", false), ("Only by hand", false), ("Every day", true),
+  ] {
+    tab.type("Repeat", routine)
+    expect is_warned(tab) == is_harmful
+  }
+
+  expect tab.texts(css(".caution")) == [
+    "At this rate it will be barely alive in four weeks. Keep more, feed it less, or move it somewhere warmer.",
+  ]
+  tab.click("Cellar 14°C")
+  expect not is_warned(tab)
+}
+
+test "the warning follows the sliders, whether the feedings are weekly or daily" {
+  set_time_limit(180s)
+  tab = open_kitchen()
+  tab.click("Icebox 4°C")
+  tab.type("Repeat", "Every week")
+  tab.type("Keep", "5")
+  expect is_warned(tab)
+  tab.type("Repeat", "Every day")
+  tab.type("Keep", "100")
+  expect is_warned(tab)
+  tab.type("Flour", "10")
+  tab.type("Water", "10")
+  expect not is_warned(tab)
 }

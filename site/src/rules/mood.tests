@@ -1,6 +1,11 @@
-import ./jar { Habit, Routine }
+import random { Rng }
+import ./advice { Advice }
+import ./jar { Habit, Place, Routine }
+import ./kitchen { Kitchen }
+import ./loaf { Recipe }
 import ./names { JarName }
 import ./opening { inherited_kitchen }
+import ./paste { Flour }
 
 test "the inherited jars are at three different stages" {
   kitchen = inherited_kitchen()
@@ -39,4 +44,51 @@ test "a chilled jar is washed out by daily feedings, but not by weekly ones" {
   for _ in 0..21 * 24 { kitchen.apply(:pass_hour) }
   expect kitchen.jar(:boris).batch.is_sparse() == (routine == :daily)
   expect is_washing_out(kitchen.jar(:boris)) == (routine == :daily)
+}
+
+fn waited(take kitchen: Kitchen, hours: Int) -> Kitchen {
+  for _ in 0..hours { kitchen.apply(:pass_hour) }
+  kitchen
+}
+
+fn is_called_barely_alive(take kitchen: Kitchen, name: JarName) -> Bool {
+  kitchen.apply(:bake(name, Recipe { order: :country, starter: 20, hours: 2 }))
+  Advice(kitchen.loaves[0]).remedy.contains("barely alive")
+}
+
+// The jar has some past and some habit. It's usually in the icebox, and now and then it's empty.
+fn drawn_kitchen(edit rng: Rng, name: JarName) -> Kitchen {
+  var kitchen = waited(inherited_kitchen(), rng.below(100))
+  if rng.below(4) > 0 {
+    kitchen.apply(:move(name, :icebox))
+  } else {
+    kitchen.apply(:move(name, Place.all[rng.below(Place.all.size)]))
+  }
+
+  kitchen.apply(:adopt(name, Habit {
+    keep: rng.below(101),
+    flour: Flour.all[rng.below(Flour.all.size)],
+    flour_grams: 10 + rng.below(116),
+    water: 10 + rng.below(116),
+    routine: Routine.all[rng.below(Routine.all.size)],
+  }))
+
+  weight = kitchen.jar(name).batch.weight()
+  kitchen.apply(:discard(name, if rng.below(10) == 0 { weight } else { rng.below(weight) }))
+  kitchen
+}
+
+test "a chilled jar is warned just when four weeks of its routine leave it barely alive" (
+  seed: Int,
+) {
+  set_time_limit(180s)
+  var rng = random.new(seed)
+  name = JarName.all[rng.below(JarName.all.size)]
+  kitchen = drawn_kitchen(edit rng, name)
+  jar = kitchen.jar(name)
+  if jar.place == :icebox and jar.batch.weight() > 0 and jar.habit.routine != :by_hand {
+    expect is_washing_out(jar) == is_called_barely_alive(waited(kitchen, 672), name)
+  } else {
+    expect not is_washing_out(jar)
+  }
 }

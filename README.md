@@ -10,14 +10,15 @@ Keep three sourdough starters whose microbes shift with your feeding habits, the
 ## Open questions for the owner
 
 1. **Should small scoops even out?** Each is rounded by itself, so 50 pours of 1 g from a wet jar move only water, and 3 g of rye can outlast any number of small feedings. No gram is lost. Carrying the remainders forward would mend it, and would change the game's numbers and what's saved.
-2. **Should the icebox's warning be a forecast?** It goes by the routine alone. So it warns of a daily feeding that keeps 100 g and adds 20 g, which does no harm, and not of one every 3 days that keeps 5 g and adds 200 g, which washes the jar out.
-3. **Should Undo keep the recipe?** The baker's advice is for baking again after Undo, but the dialog then offers the recipe of the loaf before.
+2. **Should Undo keep the recipe?** The baker's advice is for baking again after Undo, but the dialog then offers the recipe of the loaf before.
 
 ## How to use it
 
 - **In the kitchen,** choose a jar. Feed it, discard some, blend it into another, or move it between the icebox and the hearth. Then wait, and watch it climb past its rubber band. Give it a routine and wait a week, and the microscope and the chart show which of six strains your habits favor.
 - **In the bakery,** your starter raises a loaf, which is cut open and measured. Five villagers want five different loaves, and a score of 95 wins that order's rosette.
 - **The ledger** shows where every gram went.
+
+A jar in the icebox that has a routine is warned if, after 672 hours of that routine, the baker would call it barely alive. The warning looks four weeks ahead and no further, and it's never shown for a jar that's empty, fed only by hand or kept anywhere else.
 
 Time passes only when you ask. The kitchen is saved in your browser, which can lose the last minute if it's killed. Undo takes back up to 50 steps, until you reload or use another tab. It takes a whole wait as one step, and likewise a run of changes to one jar's habit. A step that you took during a wait goes back with the rest of that wait. The species are real, but their numbers are invented, so don't bake by them.
 
@@ -71,6 +72,7 @@ A saved kitchen is checked as it's read. It isn't loaded if it can't be parsed, 
 ## What's only tested
 
 - Fermentation: each strain has a habit under which it wins, a fed jar rises and falls, and cold keeps a neglected jar alive.
+- The icebox's warning: its forecast is just what 672 real hours bring, and it agrees with the baker's words. It's worked out on a copy of the jar, so it changes nothing in the kitchen.
 - The slice: bubbles stay inside the crust, and none runs into the largest ones. Height, air, the widest hole and the gummy seam are measured from the shapes that are drawn, though the picture rounds off their corners.
 - Each order can be won by following its hint.
 - All that the page shows and does, including its pictures, saving, Undo and two tabs at once.

@@ -92,6 +92,13 @@ pub fn Jar.scoop(edit self, grams: Grams) -> Batch {
   @batch.scoop(grams)
 }
 
+// The part of a feeding that comes after the surplus has been discarded.
+pub fn Jar.add_meal(edit self, hour: Size) {
+  @batch.feed(@habit.flour, @habit.flour_grams, @habit.water, hour)
+  @hours_unfed = 0
+  @high_mark = 0
+}
+
 pub fn Jar.pass_hour(edit self) {
   claim @batch.paste == old @batch.paste
   claim every strain: Strain {

@@ -210,11 +210,8 @@ fn Kitchen.feed(edit self, name: JarName) {
   }
 
   @compost(name, @jar(name).surplus())
-  edit jar = @jars[Int(name)]
-  habit = jar.habit
-  jar.batch.feed(habit.flour, habit.flour_grams, habit.water, @hour)
-  jar.hours_unfed = 0
-  jar.high_mark = 0
+  habit = @jar(name).habit
+  @jars[Int(name)].add_meal(@hour)
   @drawn.add(habit.meal())
   @ledger.write(@hour, name, :fed, habit.meal())
 }

@@ -6,6 +6,7 @@ import ./loaf { Recipe }
 import ./names { JarName }
 import ./opening { inherited_kitchen }
 import ./paste { Flour }
+import ./strain { Strain }
 
 test "the inherited jars are at three different stages" {
   kitchen = inherited_kitchen()
@@ -91,4 +92,15 @@ test "a chilled jar is warned just when four weeks of its routine leave it barel
   } else {
     expect not is_washing_out(jar)
   }
+}
+
+test "a forecast is just what 672 hours bring, to the cell and the microgram" (seed: Int) {
+  set_time_limit(180s)
+  var rng = random.new(seed)
+  kitchen = drawn_kitchen(edit rng, :agnes)
+  foreseen = forecast(kitchen.jar(:agnes))
+  later = waited(kitchen, 672)
+  real = later.jar(:agnes).batch
+  expect foreseen.paste == real.paste and foreseen.chemistry == real.chemistry
+  for strain in Strain.all { expect foreseen.culture.cells(strain) == real.culture.cells(strain) }
 }

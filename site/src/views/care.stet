@@ -108,7 +108,9 @@ view Feeding() {
       <small id="next-feeding">{next_feeding(game.chosen_jar)}</small>
     </div>
     if is_washing_out(game.chosen_jar) {
-      <p class="caution" role="status">"Cold microbes can’t keep up. Feed it weekly."</p>
+      <p class="caution" role="status">
+        "At this rate it will be barely alive in four weeks. Keep more, feed it less, or move it somewhere warmer."
+      </p>
     }
     <p id="plan" class="muted">{feeding_plan(game.chosen_jar)}</p>
     <button class="primary" on.click={game.take_step(:feed(game.chosen))}>

@@ -1,4 +1,6 @@
+import json
 import test_tabs { BrowserTab, css, wait }
+import ../rules/opening { inherited_kitchen }
 import ../helpers { open_kitchen, vitals }
 
 with test_tabs
@@ -93,4 +95,17 @@ test "the warning follows the sliders, whether the feedings are weekly or daily"
   tab.type("Flour", "10")
   tab.type("Water", "10")
   expect not is_warned(tab)
+}
+
+test "a forecast changes nothing in the kitchen" {
+  set_time_limit(180s)
+  var kitchen = inherited_kitchen()
+  kitchen.apply(:move(:agnes, :icebox))
+  tab = open_kitchen()
+  tab.click("Icebox 4°C")
+  expect is_warned(tab) and tab.stored(:local, "kitchen") == json.encode(kitchen)
+  kitchen.apply(:pass_hour)
+  tab.click("An hour")
+  wait(1s)
+  expect is_warned(tab) and tab.stored(:local, "kitchen") == json.encode(kitchen)
 }

@@ -23,6 +23,14 @@ pub fn vitals(tab: BrowserTab) -> List<Text> { tab.texts(css(".vitals dd")) }
 
 pub fn choose(tab: BrowserTab, jar: Str) { tab.click(css(".dresser strong", text: jar)) }
 
+// The order, the starter and the proof that the bake dialog opens with, after this button.
+pub fn offered(tab: BrowserTab, button: Str) -> List<Text> {
+  tab.click(button)
+  fields = ["Order", "Starter", "Proof"].map(field => tab.value(field))
+  tab.click("Cancel")
+  fields
+}
+
 // Bakes the chosen jar from the kitchen, and ends in the bakery.
 pub fn bake(tab: BrowserTab, starter: Int, hours: Int) {
   tab.click("Bake")

@@ -60,8 +60,8 @@ pub fn is_washing_out(jar: Jar) -> Bool {
     and forecast(jar).is_sparse()
 }
 
-// What a jar would hold after four weeks of its routine. It has no clock, so any strain that arrives
-// is dated from the forecast's start.
+// What a jar would hold after four weeks of its routine. It has no clock, so any strain that
+// arrives is dated from the forecast's start.
 fn forecast(take jar: Jar) -> Batch {
   for hour in 0..forecast_hours {
     if jar.is_due() {

@@ -102,5 +102,7 @@ test "a forecast is just what 672 hours bring, to the cell and the microgram" (s
   later = waited(kitchen, 672)
   real = later.jar(:agnes).batch
   expect foreseen.paste == real.paste and foreseen.chemistry == real.chemistry
-  for strain in Strain.all { expect foreseen.culture.cells(strain) == real.culture.cells(strain) }
+  for strain in Strain.all {
+    expect foreseen.culture.cells(strain) == real.culture.cells(strain)
+  }
 }

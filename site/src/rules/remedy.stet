@@ -31,8 +31,8 @@ fn instead(loaf: Loaf, source: Batch, other: Recipe) -> Measures {
   measure(proofed(source, other, loaf.number))
 }
 
-// Whether `other` lessens the loaf's largest fault, loses no more points in all, and scores at least
-// `least_score`.
+// Whether `other` lessens the loaf's largest fault, loses no more points in all, and scores at
+// least `least_score`.
 spec fn helps(loaf: Loaf, source: Batch, other: Recipe, least_score: Int) -> Bool {
   opaque
   fault = loaf.largest_fault() else return false

@@ -2,7 +2,7 @@ import test_tabs { css, wait }
 import ../rules/crumb { Crumb }
 import ../rules/loaf { Recipe }
 import ../rules/opening { inherited_kitchen }
-import ../helpers { bake, color_in, open_kitchen, vitals }
+import ../helpers { bake, color_in, offered, open_kitchen, vitals }
 
 with test_tabs
 
@@ -33,6 +33,22 @@ test "a recipe is cut down to what's in the jar, and too little can't be baked" 
   expect tab.is_disabled("Bake and slice")
   tab.click("Boris 250 g")
   expect not tab.is_disabled("Bake and slice")
+}
+
+test "the recipe of a loaf that was undone is offered again, until a reload" {
+  set_time_limit(180s)
+  tab = open_kitchen()
+  tab.click("Bake")
+  tab.type("Order", "Harbor sour")
+  tab.type("Starter", "150")
+  tab.type("Proof", "11")
+  tab.click("Bake and slice")
+  tab.click("Undo")
+  expect offered(tab, "Bake a Dark rye") == ["dark", "150", "11"]
+  tab.click("Kitchen")
+  expect offered(tab, "Bake") == ["harbor", "150", "11"]
+  tab.reload()
+  expect offered(tab, "Bake") == ["country", "100", "6"]
 }
 
 test "the picture is of the slice that was measured" {

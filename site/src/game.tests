@@ -1,7 +1,7 @@
 import json
 import random { Rng }
 import test_tabs { BrowserTab, TestColor, css, wait }
-import ./helpers { open_kitchen }
+import ./helpers { offered, open_kitchen }
 import ./rules/jar { Habit, Jar, Place }
 import ./rules/ledger { Ledger }
 import ./rules/order { Order }
@@ -98,6 +98,45 @@ test "after another tab's change, a room has the words and the pictures that a r
   wait(2s)
   expect words == tab.screen()
   expect colors == pictures(tab, shown)
+}
+
+type Event = baking | undoing | feeding | reloading | starting_over | other_tab
+
+// Returns the recipe that the tab should remember afterward, and leaves it in the kitchen.
+fn undergo(tab: BrowserTab, event: Event, remembered: Recipe?, edit rng: Rng) -> Recipe? {
+  var recipe = remembered
+  match event {
+    :baking => {
+      helpers.bake(tab, 20 + rng.below(11), 2 + rng.below(15))
+      recipe = stored_kitchen(tab).loaves.last()?.recipe
+    }
+    :undoing => if tab.is_enabled("Undo") { tab.click("Undo") }
+    :feeding => tab.click("Feed Agnes")
+    :reloading => tab.reload()
+    :starting_over => for button in ["Start over", "Clear the kitchen"] { tab.click(button) }
+    :other_tab => tab.store(:local, "kitchen", json.encode(drawn_kitchen(edit rng)))
+  }
+
+  tab.click("Kitchen")
+  if event is :reloading | :starting_over | :other_tab { none } else { recipe }
+}
+
+test "whatever follows an undone loaf, the dialog offers this tab's last recipe or the book's" {
+  set_time_limit(180s)
+  first = each(Event.all)
+  var rng = random.new(Int(first)), remembered: Recipe? = none
+  tab = open_kitchen()
+  for second in Event.all {
+    for event in [Event.feeding, :baking, :undoing, first, second] {
+      remembered = undergo(tab, event, remembered, edit rng)
+      kitchen = stored_kitchen(tab)
+      in_book = kitchen.loaves.last()?.recipe
+        else Recipe { order: :country, starter: 100, hours: 6 }
+      recipe = remembered else in_book
+      grams = min(recipe.starter, kitchen.jar(:agnes).batch.weight())
+      expect offered(tab, "Bake") == [recipe.order.name, "{grams}", "{recipe.hours}"]
+    }
+  }
 }
 
 type Damage = cut_short | unknown_case | broken_rule

@@ -10,12 +10,12 @@ Keep three sourdough starters whose microbes shift with your feeding habits, the
 ## Open questions for the owner
 
 1. **Should small scoops even out?** Each is rounded by itself, so 50 pours of 1 g from a wet jar move only water, and 3 g of rye can outlast any number of small feedings. No gram is lost. Carrying the remainders forward would mend it, and would change the game's numbers and what's saved.
-2. **Should Undo keep the recipe?** The baker's advice is for baking again after Undo, but the dialog then offers the recipe of the loaf before.
 
 ## How to use it
 
 - **In the kitchen,** choose a jar. Feed it, discard some, blend it into another, or move it between the icebox and the hearth. Then wait, and watch it climb past its rubber band. Give it a routine and wait a week, and the microscope and the chart show which of six strains your habits favor.
 - **In the bakery,** your starter raises a loaf, which is cut open and measured. Five villagers want five different loaves, and a score of 95 wins that order's rosette.
+- **To follow the baker's advice,** undo the loaf and bake again. The dialog opens with the recipe that you last baked in this tab, cut to what the jar has. After a reload, starting over or another tab's change, it goes by the bread book's last loaf.
 - **The ledger** shows where every gram went.
 
 A jar in the icebox that has a routine is warned if, after 672 hours of that routine, the baker would call it barely alive. The warning looks four weeks ahead and no further, and it's never shown for a jar that's empty, fed only by hand or kept anywhere else.
@@ -75,7 +75,7 @@ A saved kitchen is checked as it's read. It isn't loaded if it can't be parsed, 
 - The icebox's warning: its forecast is just what 672 real hours bring, and it agrees with the baker's words. It's worked out on a copy of the jar, so it changes nothing in the kitchen.
 - The slice: bubbles stay inside the crust, and none runs into the largest ones. Height, air, the widest hole and the gummy seam are measured from the shapes that are drawn, though the picture rounds off their corners.
 - Each order can be won by following its hint.
-- All that the page shows and does, including its pictures, saving, Undo and two tabs at once.
+- All that the page shows and does, including its pictures, saving, Undo, the recipe that's offered and two tabs at once.
 
 ## Choices that the brief left open
 

@@ -17,7 +17,10 @@ const first_recipe = Recipe { order: :country, starter: 100, hours: 6 }
 
 live saved = storage.slot("kitchen", inherited_kitchen(), on.outside_change: yield_to_other_tab())
 pub live home = @saved.value
-pub live last_recipe = @home.loaves.last()?.recipe else first_recipe
+
+// It outlasts Undo, since the baker's advice is for baking that loaf again.
+var baked_in_this_tab: Recipe? = none
+pub live last_recipe = @baked_in_this_tab else @home.loaves.last()?.recipe else first_recipe
 
 // While this is true, `home` isn't what's saved, so only starting over may save. The slot doesn't
 // count it as an outside change, so a wait may still be running and there may be steps to undo.
@@ -85,6 +88,7 @@ fn apply(step: Step) -> Bool {
 
 pub fn bake(recipe: Recipe) -> Bool {
   if not take_step(:bake(@chosen, recipe)) { return false }
+  @baked_in_this_tab = recipe
   show_loaf(@home.loaves.size)
   true
 }
@@ -110,6 +114,7 @@ pub fn take_back() {
 pub fn start_over() {
   enter(:kitchen)
   @adjusting = none
+  @baked_in_this_tab = none
   @history.record(@home)
 
   // The slot saves only a changed value, and it may be showing the opening kitchen already.
@@ -122,5 +127,6 @@ pub fn start_over() {
 fn yield_to_other_tab() {
   wait.stop()
   @adjusting = none
+  @baked_in_this_tab = none
   @history.clear()
 }

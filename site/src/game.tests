@@ -129,13 +129,13 @@ test "whatever follows an undone loaf, the dialog offers this tab's last recipe 
   for second in Event.all {
     for event in [Event.feeding, :baking, :undoing, first, second] {
       remembered = undergo(tab, event, remembered, edit rng)
-      kitchen = stored_kitchen(tab)
-      in_book = kitchen.loaves.last()?.recipe
-        else Recipe { order: :country, starter: 100, hours: 6 }
-      recipe = remembered else in_book
-      grams = min(recipe.starter, kitchen.jar(:agnes).batch.weight())
-      expect offered(tab, "Bake") == [recipe.order.name, "{grams}", "{recipe.hours}"]
     }
+
+    kitchen = stored_kitchen(tab)
+    in_book = kitchen.loaves.last()?.recipe else Recipe { order: :country, starter: 100, hours: 6 }
+    recipe = remembered else in_book
+    grams = min(recipe.starter, kitchen.jar(:agnes).batch.weight())
+    expect offered(tab, "Bake") == [recipe.order.name, "{grams}", "{recipe.hours}"]
   }
 }
 

@@ -8,7 +8,7 @@ import ../rules/names { JarName }
 import ../rules/order { Order, wish }
 import ./slider { Slider }
 
-// It begins with the last loaf's recipe, so that following the baker's advice takes one change.
+// It begins with the last recipe baked, so that following the baker's advice takes one change.
 pub view BakeDialog(on.close, for_order: Order? = none) {
   var wanted = Recipe { ..game.last_recipe, order: for_order else game.last_recipe.order }
   live most = game.chosen_jar.batch.weight().clamp(least_starter, most_starter)

@@ -237,6 +237,18 @@ test "she asks for a longer proof of a loaf that scores 0 only while that loses 
   expect not says(later, "longer")
 }
 
+test "she doesn't say that a dough rose when it hardly did" {
+  loaf = baked(inherited_kitchen(), :clover, Recipe { order: :dark, starter: 200, hours: 16 })
+  expect judged(loaf).0 == "Too dense" and loaf.dough.rise == 22
+  expect Advice(loaf).remedy == "The acid ate its gluten. Bake it sooner."
+}
+
+test "she does say that a dough rose when it stood well above its start" {
+  loaf = baked(inherited_kitchen(), :clover, country(100, 16))
+  expect judged(loaf) == ("Too flat", 35) and loaf.dough.rise == 85
+  expect Advice(loaf).remedy == "It rose, and then the acid ate its gluten. Bake it sooner."
+}
+
 fn draw(edit rng: Rng, least: Int, most: Int) -> Int { least + rng.below(most - least + 1) }
 
 fn one_of<T: Copy>(edit rng: Rng, choices: [T]) -> T { choices[rng.below(choices.size)] }

@@ -1,5 +1,5 @@
 import random { Rng }
-import ./dough { Dough }
+import ./dough { Dough, Percent }
 import ./gauge { Gauge, Measures }
 import ./jar { Habit, Place, Routine }
 import ./kitchen { Kitchen }
@@ -21,7 +21,12 @@ const sound = Measures {
   browning: 70,
 }
 
-fn advice_for(measures: Measures, remedy: Remedy, leaders: [Strain] = []) -> Advice {
+fn advice_for(
+  measures: Measures,
+  remedy: Remedy,
+  leaders: [Strain] = [],
+  rise: Percent = 100,
+) -> Advice {
   Advice(Loaf {
     number: 1,
     jar: :agnes,
@@ -31,7 +36,7 @@ fn advice_for(measures: Measures, remedy: Remedy, leaders: [Strain] = []) -> Adv
     remedy,
     measures,
     recipe: Recipe { order: :country, starter: 100, hours: 6 },
-    dough: Dough { seed: 1, rise: 100, strength: 80, sugar: 200, acid: 50, vinegar: 15 },
+    dough: Dough { seed: 1, rise, strength: 80, sugar: 200, acid: 50, vinegar: 15 },
   })
 }
 
@@ -120,6 +125,18 @@ test "what she says of a strain agrees with the card's leaders" (remedy: Remedy)
         if sentence.contains("running") or sentence.contains("lead") { expect strains.has(leader) }
         if sentence.contains("needs") { expect strains != [leader] }
       }
+    }
+  }
+}
+
+test "whatever the fault and the remedy, only a dough that stood 50% up is said to have risen" (
+  remedy: Remedy,
+  drawn: Percent,
+) {
+  for fault in Fault.all {
+    for rise in [drawn, 49, 50] {
+      words = advice_for(marred(fault), remedy, rise: rise).remedy
+      expect words.contains("rose") == (rise >= 50 and words.contains("acid ate its gluten"))
     }
   }
 }

@@ -61,7 +61,7 @@ Taking the measurements, each order's targets, what each miss costs, the sentenc
 
 Putting that remedy into words, and that Undo gives that jar back, are only tested.
 
-She tries only four weights: half, the most that you could have used, and halfway to each. When nothing helps, she says how to raise a better starter. Those tips, and the causes that she gives, are rules of thumb, though it's tested that what she says of a strain agrees with the loaf's leaders. Loaves that were saved before she made these promises keep their old remedies, which may be wrong.
+She tries only four weights: half, the most that you could have used, and halfway to each. When nothing helps, she says how to raise a better starter. Those tips, and the causes that she gives, are rules of thumb, though it's tested that what she says of a strain agrees with the loaf's leaders, and that she says "It rose" only of a dough that stood 50% or more above its start when it was baked, to the nearest percent. Loaves that were saved before she made these promises keep their old remedies, which may be wrong.
 
 **Your kitchen isn't replaced by accident.** It's proved that the page starts over only after you've agreed, and the compiler checks that only three functions save anything: those for a step, for Undo and for starting over. Both rest on Stet's experimental model of a page. What those three save is only tested, and so is leaving alone a kitchen that can't be read.
 

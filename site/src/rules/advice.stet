@@ -1,4 +1,5 @@
 // What the baker says about a loaf.
+import ./dough { Percent }
 import ./gauge { Gauge, Measures }
 import ./loaf { Loaf }
 import ./order { Order, target }
@@ -60,10 +61,11 @@ pub fn Advice.new(loaf: Loaf) -> Advice {
   }
 
   fault = loaf.largest_fault() else return praise()
+  bacterium = loaf.leaders.first_where(it => it.kind == :bacterium)
   Advice {
     headline: fault.label,
     evidence: evidence(loaf, fault),
-    remedy: remedy_text(fault, loaf.remedy, loaf.leaders.first_where(it => it.kind == :bacterium)),
+    remedy: remedy_text(fault, loaf.remedy, bacterium, loaf.dough.rise),
   }
 }
 
@@ -81,7 +83,10 @@ fn evidence(loaf: Loaf, fault: Fault) -> Text {
   "{gauge.label} is {gauge.show(loaf.measures.on(gauge))}, and I asked for {wanted.show(gauge)}."
 }
 
-fn remedy_text(fault: Fault, remedy: Remedy, bacterium: Strain?) -> Text {
+// A dough has risen if it stood this far above its start when it was baked.
+const least_rise = 50
+
+fn remedy_text(fault: Fault, remedy: Remedy, bacterium: Strain?, rise: Percent) -> Text {
   if remedy.is_barely_alive {
     revive = "That starter was barely alive. Bring it back when it can double."
     change = remedy.change else return revive
@@ -89,7 +94,7 @@ fn remedy_text(fault: Fault, remedy: Remedy, bacterium: Strain?) -> Text {
   }
 
   words = if remedy.change is some(change) {
-    explained(fault, change)
+    explained(fault, change, rise >= least_rise)
   } else {
     starter_tip(fault, bacterium)
   }
@@ -104,19 +109,20 @@ table instruction(change: Change) -> Str {
   :less_starter => "Use less starter."
 }
 
-table explained(fault: Fault, change: Change) -> Str {
-  :flat or :dense or :gummy | :longer       => "You rushed it. The yeast had more to give, so proof it for longer."
-  :flat or :dense or :gummy | :sooner       => "It rose, and then the acid ate its gluten. Bake it sooner."
-  :flat or :dense or :gummy | :more_starter => "Use more starter, or one with livelier yeast."
-  :flat or :dense or :gummy | :less_starter => "Old paste weakens a dough. Use less starter."
-  :cavernous                | :longer       => "That’s fool’s crumb: a few caves in tight dough. Proof it for longer."
-  :cavernous                | :sooner       => "The walls gave way, and the bubbles ran together. Bake it sooner."
-  :bland                    | :longer       => "Sourness takes time. Proof it for longer, or use a riper starter."
-  :sour                     | :sooner       => "The bacteria had all night at it. Bake it sooner."
-  :blunt                    | :longer       => "Vinegar comes late, so proof it for longer. Its rods come in rye."
-  :vinegary                 | :sooner       => "Vinegar comes late. Bake it sooner."
-  :pale                     | :sooner       => "Your microbes ate the sugar that browns a crust. Bake it sooner."
-  _                         | _             => instruction(change)
+table explained(fault: Fault, change: Change, has_risen: Bool) -> Str {
+  :flat or :dense or :gummy | :longer       | _     => "You rushed it. The yeast had more to give, so proof it for longer."
+  :flat or :dense or :gummy | :sooner       | true  => "It rose, and then the acid ate its gluten. Bake it sooner."
+  :flat or :dense or :gummy | :sooner       | false => "The acid ate its gluten. Bake it sooner."
+  :flat or :dense or :gummy | :more_starter | _     => "Use more starter, or one with livelier yeast."
+  :flat or :dense or :gummy | :less_starter | _     => "Old paste weakens a dough. Use less starter."
+  :cavernous                | :longer       | _     => "That’s fool’s crumb: a few caves in tight dough. Proof it for longer."
+  :cavernous                | :sooner       | _     => "The walls gave way, and the bubbles ran together. Bake it sooner."
+  :bland                    | :longer       | _     => "Sourness takes time. Proof it for longer, or use a riper starter."
+  :sour                     | :sooner       | _     => "The bacteria had all night at it. Bake it sooner."
+  :blunt                    | :longer       | _     => "Vinegar comes late, so proof it for longer. Its rods come in rye."
+  :vinegary                 | :sooner       | _     => "Vinegar comes late. Bake it sooner."
+  :pale                     | :sooner       | _     => "Your microbes ate the sugar that browns a crust. Bake it sooner."
+  _                         | _             | _     => instruction(change)
 }
 
 // These are rules of thumb, so none of them may ask for a change of recipe. Nor may one contradict

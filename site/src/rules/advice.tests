@@ -87,8 +87,9 @@ test "her words ask for the change that she found, and for no other" (
   fault: Fault,
   remedy: Remedy,
   bacterium: Strain?,
+  rise: Percent,
 ) {
-  words = remedy_text(fault, remedy, bacterium).lower_ascii()
+  words = remedy_text(fault, remedy, bacterium, rise).lower_ascii()
   for change in Change.all {
     expect words.contains(change.name.replace("_", " ")) == (remedy.change == change)
   }

@@ -73,7 +73,7 @@ A saved kitchen is checked as it's read. It isn't loaded if it can't be parsed, 
 
 - Fermentation: each strain has a habit under which it wins, a fed jar rises and falls, and cold keeps a neglected jar alive.
 - The icebox's warning: its forecast is just what 672 real hours bring, and it agrees with the baker's words. It's worked out on a copy of the jar, so it changes nothing in the kitchen.
-- The slice: bubbles stay inside the crust, and none runs into the largest ones. Height, air, the widest hole and the gummy seam are measured from the shapes that are drawn, though the picture rounds off their corners.
+- The slice: bubbles stay inside the crust, and none runs into the largest ones. Height, air, the widest hole and the gummy seam are measured from the shapes that are drawn, though the picture rounds off their corners. When a hole is the largest fault, the chalk rings the one that the card measures.
 - Each order can be won by following its hint.
 - All that the page shows and does, including its pictures, saving, Undo, the recipe that's offered and two tabs at once.
 

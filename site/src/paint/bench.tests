@@ -1,0 +1,56 @@
+import json
+import test_tabs { BrowserTab, css, wait }
+import ../rules/dough { Dough }
+import ../rules/gauge { Measures, measure }
+import ../rules/loaf { Recipe }
+import ../rules/opening { inherited_kitchen }
+import ../helpers { color_in, open_kitchen }
+
+with test_tabs
+
+// Shows a made-up country loaf of this dough, whose only fault is its widest hole.
+fn open_holey_loaf(dough: Dough) -> BrowserTab {
+  var kitchen = inherited_kitchen()
+  kitchen.apply(:bake(:agnes, Recipe { order: :country, starter: 100, hours: 9 }))
+  faultless = kitchen.loaves[0]
+  measures = Measures { ..faultless.measures, hole: measure(dough).hole }
+  saved = json.encode(kitchen)
+    .replace(json.encode(faultless.dough), json.encode(dough))
+    .replace(json.encode(faultless.measures), json.encode(measures))
+  tab = open_kitchen()
+  tab.store(:local, "kitchen", saved)
+  tab.click("Bakery")
+  wait(1s)
+  tab
+}
+
+fn is_chalked(tab: BrowserTab, spot: Point) -> Bool {
+  (x, y) = (middle + units_a_millimeter * spot.x, base - units_a_millimeter * spot.y)
+  (red, green, _) = color_in(tab, css("#bench"), width, x, y)
+  red > 220 and green < 120
+}
+
+// Whether there's chalk within 5 mm outside a hole, in each of eight directions.
+fn is_ringed(tab: BrowserTab, hole: [Point]) -> Bool {
+  count = F64(hole.size)
+  center = Point { x: hole.sum(it => it.x) / count, y: hole.sum(it => it.y) / count }
+  distances = List.filled_by(10, step => shape.span(hole) / 2.0 + 0.5 * F64(step))
+  angles = List.filled_by(8, eighth => tau * F64(eighth) / 8.0)
+  angles.all(angle => distances.any(it => is_chalked(tab, center.toward(angle, it))))
+}
+
+test "the chalk rings the hole that the card measures, and neither of its rivals" {
+  set_time_limit(180s)
+
+  // In the second dough, the widest hole isn't the first that was blown, nor the largest by area.
+  (seed, rise, widest) = each((1, 53, 23), (645, 36, 21))
+  dough = Dough { seed, rise, strength: 93, sugar: 296, acid: 17, vinegar: 7 }
+  tab = open_holey_loaf(dough)
+  expect tab.texts(css("#headline")) == ["“Too big a hole.”"]
+  expect tab.texts(css(".largest .measured")) == ["{widest} mm"]
+  rivals = Crumb(dough).bubbles[..3]
+  expect rivals.count(it => shape.span(it).round() == F64(widest)) == 1
+  for hole in rivals {
+    expect is_ringed(tab, hole) == (shape.span(hole).round() == F64(widest))
+  }
+}

@@ -7,10 +7,6 @@ Keep three sourdough starters whose microbes shift with your feeding habits, the
     stet prove          # proves the claims
     stet release        # writes the site to site/dist
 
-## Open questions for the owner
-
-1. **Should small scoops even out?** Each is rounded by itself, so 50 pours of 1 g from a wet jar move only water, and 3 g of rye can outlast any number of small feedings. No gram is lost. Carrying the remainders forward would mend it, and would change the game's numbers and what's saved.
-
 ## How to use it
 
 - **In the kitchen,** choose a jar. Feed it, discard some, blend it into another, or move it between the icebox and the hearth. Then wait, and watch it climb past its rubber band. Give it a routine and wait a week, and the microscope and the chart show which of six strains your habits favor.
@@ -34,6 +30,8 @@ A *step* is a feeding, a discard, a pour, a loaf, a move, a change of habit or a
 - The ledger keeps its latest 100 lines, numbered in order. No step rewrites one, and only the oldest are dropped.
 - A step is refused just when the jar has too little, or a pour has no room or goes into the same jar. The reason that's given is a true one, and a refused step changes nothing.
 - No step changes the clock, a habit or a jar's place unless it's asked to.
+
+One limit is that each scoop is rounded by itself, so small ones don't even out. Fifty pours of 1 g from a wet jar move only water, and 3 g of rye can outlast any number of small feedings, though no gram is lost.
 
 When a routine's feeding is due, what the bakery adds to a dough, and the wording of a refusal are only tested.
 

@@ -67,3 +67,17 @@ test "undoing a loaf and using less starter, as she says, makes it taller" {
   bake(tab, 50, 12)
   expect tab.texts(css("#score")) == ["88"] and tab.texts(css(".measured"))[0] == "91 mm"
 }
+
+test "of a dough that hardly rose, the page says just that the acid ate its gluten" {
+  set_time_limit(180s)
+  tab = open_kitchen()
+  tab.click("Bakery")
+  tab.click("Bake a Dark rye")
+  tab.click("Clover 250 g")
+  tab.type("Starter", "200")
+  tab.type("Proof", "16")
+  tab.click("Bake and slice")
+  expect tab.texts(css("#advice")) == [
+    "Air in the crumb is 9%, and I asked for at least 35%. The acid ate its gluten. Bake it sooner.",
+  ]
+}

@@ -18,6 +18,22 @@ A jar in the icebox that has a routine is warned if, after 672 hours of that rou
 
 Time passes only when you ask. The kitchen is saved in your browser, which can lose the last minute if it's killed. Undo takes back up to 50 steps, until you reload or use another tab. It takes a whole wait as one step, and likewise a run of changes to one jar's habit. A step that you took during a wait goes back with the rest of that wait. The species are real, but their numbers are invented, so don't bake by them.
 
+## A recipe
+
+| What you choose | From | In steps of |
+|-|-|-|
+| Starter | 20 to 200 g, or what the jar has | 1 g |
+| Whole wheat, and rye | 500 g of flour, of which the rest is white. A Dark rye takes at least 300 g of rye | 25 g |
+| Water | 300 to 450 g | 25 g |
+| Warm proof, at 25°C | 2 to 16 h | 1 h |
+| Cold proof, at 8°C, which follows with no stirring | 0 to 48 h | 4 h |
+
+Choosing another order sets the flour to that order's usual, and leaves the rest. A loaf's *hydration* is all its water as a share of all its flour, the starter's included, to the nearest percent, with a half going up. A wetter dough bakes lower, with wider holes, and a stiffer one taller and tighter. That goes by the water that you chose, so at 350 g the starter's own water doesn't change the shape.
+
+The baker tries changing one thing: every warm proof, every cold proof, four weights of starter and every amount of water. She leaves the flour to you. Of the changes that help, she names the one that loses fewest points in all, with its score unless that's 0. A tie goes to the earlier in that list, then the smaller change, then the lower amount.
+
+A loaf that was saved before you could choose has its order's usual flour, 350 g of water and no cold proof. It keeps its slice, and its remedy, which names no amount.
+
 ## The rules, and what's proved
 
 A *step* is a feeding, a discard, a pour, a loaf, a move, a change of habit or an hour's wait. What's said here of steps is proved of `Kitchen.apply`, which takes them all. The proofs cover calls that return, so they don't rule out a panic, and none covers what the page draws.

@@ -3,7 +3,7 @@ import storage
 import extra/undo
 import widgets/toasts
 import ./rules/kitchen { Kitchen, Refusal, Step }
-import ./rules/loaf { Recipe }
+import ./rules/recipe { Recipe }
 import ./rules/names { JarName }
 import ./rules/opening { inherited_kitchen }
 
@@ -13,7 +13,7 @@ pub table Room | label: Str {
   ledger       | "Ledger"
 }
 
-const first_recipe = Recipe { order: :country, starter: 100, hours: 6 }
+const first_recipe = Recipe(:country, 100, 6)
 
 live saved = storage.slot("kitchen", inherited_kitchen(), on.outside_change: yield_to_other_tab())
 pub live home = @saved.value

@@ -51,11 +51,12 @@ fn drawn_kitchen(edit rng: Rng) -> Kitchen {
   var kitchen = inherited_kitchen()
   kitchen.apply(:move(:agnes, Place.all[rng.below(Place.all.size)]))
   for _ in 0..rng.below(48) { kitchen.apply(:pass_hour) }
-  kitchen.apply(:bake(:agnes, Recipe {
-    order: Order.all[rng.below(Order.all.size)],
-    starter: 20 + rng.below(181),
-    hours: 2 + rng.below(15),
-  }))
+  kitchen.apply(
+    :bake(
+      :agnes,
+      Recipe(Order.all[rng.below(Order.all.size)], 20 + rng.below(181), 2 + rng.below(15)),
+    )
+  )
 
   kitchen
 }
@@ -132,7 +133,7 @@ test "whatever follows an undone loaf, the dialog offers this tab's last recipe 
     }
 
     kitchen = stored_kitchen(tab)
-    in_book = kitchen.loaves.last()?.recipe else Recipe { order: :country, starter: 100, hours: 6 }
+    in_book = kitchen.loaves.last()?.recipe else Recipe(:country, 100, 6)
     recipe = remembered else in_book
     grams = min(recipe.starter, kitchen.jar(:agnes).batch.weight())
     expect offered(tab, "Bake") == [recipe.order.name, "{grams}", "{recipe.hours}"]

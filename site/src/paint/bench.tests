@@ -2,7 +2,7 @@ import json
 import test_tabs { BrowserTab, css, wait }
 import ../rules/dough { Dough }
 import ../rules/gauge { Measures, measure }
-import ../rules/loaf { Recipe }
+import ../rules/recipe { Recipe }
 import ../rules/opening { inherited_kitchen }
 import ../helpers { color_in, open_kitchen }
 
@@ -11,7 +11,7 @@ with test_tabs
 // Shows a made-up country loaf of this dough, whose only fault is its widest hole.
 fn open_holey_loaf(dough: Dough) -> BrowserTab {
   var kitchen = inherited_kitchen()
-  kitchen.apply(:bake(:agnes, Recipe { order: :country, starter: 100, hours: 9 }))
+  kitchen.apply(:bake(:agnes, Recipe(:country, 100, 9)))
   faultless = kitchen.loaves[0]
   measures = Measures { ..faultless.measures, hole: measure(dough).hole }
   saved = json.encode(kitchen)

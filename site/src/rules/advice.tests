@@ -3,7 +3,7 @@ import ./dough { Dough, Percent }
 import ./gauge { Gauge, Measures }
 import ./jar { Habit, Place, Routine }
 import ./kitchen { Kitchen }
-import ./loaf { ProofHours, Recipe, StarterGrams }
+import ./recipe { ProofHours, Recipe, StarterGrams }
 import ./names { JarName }
 import ./opening { inherited_kitchen }
 import ./order { Order }
@@ -35,7 +35,7 @@ fn advice_for(
     leaders,
     remedy,
     measures,
-    recipe: Recipe { order: :country, starter: 100, hours: 6 },
+    recipe: Recipe(:country, 100, 6),
     dough: Dough { seed: 1, rise, strength: 80, sugar: 200, acid: 50, vinegar: 15 },
   })
 }
@@ -151,9 +151,7 @@ fn pass(edit kitchen: Kitchen, hours: Int) {
   for _ in 0..hours { kitchen.apply(:pass_hour) }
 }
 
-fn country(starter: StarterGrams, hours: ProofHours) -> Recipe {
-  Recipe { order: :country, starter, hours }
-}
+fn country(starter: StarterGrams, hours: ProofHours) -> Recipe { Recipe(:country, starter, hours) }
 
 fn judged(loaf: Loaf) -> (Text, Int) { (Advice(loaf).headline, loaf.score()) }
 
@@ -177,7 +175,7 @@ test "she doesn't rule out timing for a seam that an hour less removes" {
   pass(edit kitchen, 7 * 24)
   kitchen.apply(:feed(:agnes))
   pass(edit kitchen, 12)
-  recipe = Recipe { order: :dark, starter: 150, hours: 8 }
+  recipe = Recipe(:dark, 150, 8)
   loaf = baked(kitchen, :agnes, recipe)
   expect judged(loaf) == ("Gummy at the base", 98)
   expect baked(kitchen, :agnes, Recipe { ..recipe, hours: 7 }).score() == 100
@@ -212,7 +210,7 @@ test "she steers toward the right proof from either side" {
 
 test "she asks for more starter only while the jar has more" {
   var kitchen = inherited_kitchen()
-  recipe = Recipe { order: :dairy, starter: 119, hours: 8 }
+  recipe = Recipe(:dairy, 119, 8)
   expect says(baked(kitchen, :boris, recipe), "more starter")
   kitchen.apply(:discard(:boris, 250 - 119))
   expect not says(baked(kitchen, :boris, recipe), "more starter")
@@ -221,18 +219,18 @@ test "she asks for more starter only while the jar has more" {
 test "she doesn't send you for vinegar rods when they lead the loaf" {
   var kitchen = inherited_kitchen()
   pass(edit kitchen, 12)
-  loaf = baked(kitchen, :agnes, Recipe { order: :harbor, starter: 100, hours: 11 })
+  loaf = baked(kitchen, :agnes, Recipe(:harbor, 100, 11))
   expect judged(loaf).0 == "No bite" and loaf.leaders == [:humble, :vinegar]
   expect not says(loaf, "needs") and says(loaf, "stiff paste")
 }
 
 test "she doesn't blame rods for a jar that beads lead" {
-  loaf = baked(inherited_kitchen(), :agnes, Recipe { order: :nursery, starter: 40, hours: 11 })
+  loaf = baked(inherited_kitchen(), :agnes, Recipe(:nursery, 40, 11))
   expect judged(loaf).0 == "Too sour" and loaf.leaders == [:humble, :pioneer]
   expect not says(loaf, "rods") and says(loaf, "keep less")
 }
 
-fn nursery(hours: ProofHours) -> Recipe { Recipe { order: :nursery, starter: 100, hours } }
+fn nursery(hours: ProofHours) -> Recipe { Recipe(:nursery, 100, hours) }
 
 // What the rows of a loaf's card lose in all, which can be over 100.
 fn lost(loaf: Loaf) -> Int {
@@ -256,7 +254,7 @@ test "she asks for a longer proof of a loaf that scores 0 only while that loses 
 }
 
 test "she doesn't say that a dough rose when it hardly did" {
-  loaf = baked(inherited_kitchen(), :clover, Recipe { order: :dark, starter: 200, hours: 16 })
+  loaf = baked(inherited_kitchen(), :clover, Recipe(:dark, 200, 16))
   expect judged(loaf).0 == "Too dense" and loaf.dough.rise == 22
   expect Advice(loaf).remedy == "The acid ate its gluten. Bake it sooner."
 }
@@ -301,7 +299,7 @@ test "whatever she says of the recipe is borne out by baking it" (seed: Int) {
   most = min(kitchen.jar(name).batch.weight(), 200)
   (order, grams, hours) =
     (one_of(edit rng, Order.all), draw(edit rng, 20, most), draw(edit rng, 2, 16))
-  recipe = Recipe { order, starter: grams, hours }
+  recipe = Recipe(order, grams, hours)
   proofs = List.filled_by(15, index => baked(kitchen, name, Recipe { ..recipe, hours: index + 2 }))
 
   for loaf in proofs {

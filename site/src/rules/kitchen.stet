@@ -4,7 +4,8 @@ import ./audit { is_booked, is_called_for, lines_add_up, lines_are_called_for }
 import ./culture { Origin }
 import ./jar { Habit, Jar, Place, capacity }
 import ./ledger { Ledger }
-import ./loaf { Loaf, Recipe }
+import ./loaf { Loaf }
+import ./recipe { Recipe }
 import ./names { JarName }
 import ./order { Order }
 import ./paste { Grams, Ingredient, Paste, mass }

@@ -58,12 +58,20 @@ test "a routine feeds on time, and leaves an empty jar alone" {
 }
 
 test "a loaf takes its starter from the jar, and the rest from the sacks" {
-  recipe = Recipe { order: :dark, starter: 150, hours: 6 }
+  recipe = Recipe(:dark, 150, 6)
   var kitchen = after([:feed(:agnes), :bake(:agnes, recipe)])
   expect kitchen.jar(:agnes).batch.paste == Paste { white: 25, water: 25 }
   expect kitchen.baked == Paste { white: 275, rye: 300, water: 425 }
   expect kitchen.drawn == Paste { white: 300, rye: 300, water: 450 }
   expect kitchen.apply(:bake(:agnes, recipe)) fails Refusal.too_little
+}
+
+test "each flour and the water that were chosen come from the sacks, and no hour passes" {
+  recipe = Recipe { ..Recipe(:country, 150, 8, water: 425, cold_hours: 24), wheat: 100, rye: 50 }
+  kitchen = after([:feed(:agnes), :bake(:agnes, recipe)])
+  expect kitchen.baked == Paste { white: 425, wheat: 100, rye: 50, water: 500 }
+  expect kitchen.drawn == Paste { white: 450, wheat: 100, rye: 50, water: 525 }
+  expect kitchen.hour == 0
 }
 
 test "an hour that feeds all three jars writes six lines, which add up to the totals" {

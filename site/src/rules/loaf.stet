@@ -6,30 +6,14 @@ import ./ferment { ferment }
 import ./gauge { Measures, measure }
 import ./names { JarName }
 import ./old_loaf { LoafV1 }
-import ./order { Order }
 import ./paste { Ingredient, Paste }
+import ./recipe { Recipe }
 import ./remedy { Remedy }
 import ./strain { Kind, Strain }
 import ./verdict { Fault }
 
-pub const dough_water = 350
-pub const bakery_celsius = 25
-
-pub const least_starter = 20
-pub const most_starter = 200
-pub const shortest_proof = 2
-pub const longest_proof = 16
-
-pub type StarterGrams = Int where least_starter <= it <= most_starter
-pub type ProofHours = Int where shortest_proof <= it <= longest_proof
-
-pub data Recipe { order: Order, starter: StarterGrams, hours: ProofHours }
-pub Recipe is Json
-
-// What the bakery adds to the starter.
-pub fn Recipe.fresh_paste(self) -> Paste {
-  Paste { white: @order.white, rye: @order.rye, water: dough_water }
-}
+pub const warm_celsius = 25
+pub const cold_celsius = 8
 
 pub data Loaf {
   number: Int,
@@ -117,7 +101,8 @@ pub fn proofed(source: Batch, recipe: Recipe, seed: Int) -> Dough {
   }
 
   var batch = kneaded(source, recipe)
-  for _ in 0..recipe.hours { ferment(edit batch, F64(bakery_celsius)) }
+  for _ in 0..recipe.hours { ferment(edit batch, F64(warm_celsius)) }
+  for _ in 0..recipe.cold_hours { ferment(edit batch, F64(cold_celsius)) }
   Dough(batch, seed)
 }
 

@@ -1,5 +1,9 @@
 import ./jar { Habit, Place }
 import ./kitchen { Kitchen }
+import ./gauge { Gauge }
+import ./opening { inherited_kitchen }
+import ./order { Order }
+import ./recipe { ProofHours }
 
 // Starts a jar on rye, and then keeps to a habit for ten days.
 fn raised(place: Place, habit: Habit) -> Batch {
@@ -14,7 +18,7 @@ fn raised(place: Place, habit: Habit) -> Batch {
 }
 
 fn baked(starter: Batch, order: Order, hours: ProofHours) -> Loaf {
-  bake(starter, Recipe { order, starter: 150, hours }, 1, :agnes, 0)
+  bake(starter, Recipe(order, 150, hours), 1, :agnes, 0)
 }
 
 test "each order can be won by following its hint" {
@@ -61,7 +65,8 @@ test "a sparse starter's loaf is led only by what's left in it" {
 test "a dead starter's loaf has no leader, no gas and no acid, whatever the bakery's flour" {
   var starter = Batch {}
   starter.stir_in(Paste { white: 100, water: 100 })
-  loaf = baked(starter, each(:country, :dark), 16)
+  usual = Recipe(each(:country, :dark), 150, 16, cold_hours: each(0, 48))
+  loaf = bake(starter, Recipe { ..usual, wheat: each(0, 200) }, 1, :agnes, 0)
   expect loaf.leaders.is_empty() and loaf.dough.rise == 0 and loaf.dough.acid == 0
 }
 
@@ -72,4 +77,26 @@ test "a loaf knows whether its proof or its starter held it back" {
   expect baked(raised(:hearth, Habit { routine: :by_hand }), :country, 6).remedy.is_barely_alive
   sluggish = raised(:cellar, Habit { flour: :rye, routine: :daily })
   expect baked(sluggish, :country, 8).remedy.is_beyond_timing
+}
+
+// A new kitchen's first loaf, as its height, air, hole, seam, sourness, vinegar and color.
+fn card(name: JarName, recipe: Recipe) -> List<Int> {
+  loaf = bake(inherited_kitchen().jar(name).batch, recipe, 1, name, 0)
+  Gauge.all.map(row => Int(loaf.measures.on(row)))
+}
+
+test "a usual recipe measures as it did before there was a choice" {
+  expect card(:agnes, Recipe(:country, 20, 2)) == [50, 7, 5, 13, 1, 0, 90]
+  expect card(:agnes, Recipe(:country, 100, 9)) == [113, 51, 17, 0, 42, 14, 64]
+  expect card(:agnes, Recipe(:harbor, 200, 16)) == [82, 43, 16, 0, 66, 24, 0]
+  expect card(:agnes, Recipe(:dark, 130, 7)) == [83, 42, 14, 0, 30, 9, 80]
+  expect card(:boris, Recipe(:nursery, 75, 11)) == [61, 23, 18, 6, 83, 40, 80]
+  expect card(:boris, Recipe(:dark, 100, 8)) == [52, 16, 13, 9, 49, 24, 88]
+  expect card(:clover, Recipe(:dairy, 50, 16)) == [88, 44, 15, 1, 85, 4, 62]
+  expect card(:clover, Recipe(:dark, 200, 5)) == [46, 8, 6, 15, 43, 1, 87]
+}
+
+test "a day in the cold ripens a short proof, and two days flatten it" {
+  expect card(:agnes, Recipe(:country, 100, 6, cold_hours: 24)) == [97, 45, 14, 0, 50, 21, 68]
+  expect card(:agnes, Recipe(:country, 100, 6, cold_hours: 48))[0] == 79
 }

@@ -2,7 +2,7 @@ import random { Rng }
 import ./advice { Advice }
 import ./jar { Habit, Place, Routine }
 import ./kitchen { Kitchen }
-import ./loaf { Recipe }
+import ./recipe { Recipe }
 import ./names { JarName }
 import ./opening { inherited_kitchen }
 import ./paste { Flour }
@@ -53,7 +53,7 @@ fn waited(take kitchen: Kitchen, hours: Int) -> Kitchen {
 }
 
 fn is_called_barely_alive(take kitchen: Kitchen, name: JarName) -> Bool {
-  kitchen.apply(:bake(name, Recipe { order: :country, starter: 20, hours: 2 }))
+  kitchen.apply(:bake(name, Recipe(:country, 20, 2)))
   Advice(kitchen.loaves[0]).remedy.contains("barely alive")
 }
 

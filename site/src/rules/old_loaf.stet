@@ -3,12 +3,18 @@
 import json { Json }
 import ./dough { Dough }
 import ./gauge { Measures }
-import ./loaf { Loaf, Recipe }
+import ./loaf { Loaf }
 import ./names { JarName }
+import ./order { Order }
 import ./paste { Paste }
+import ./recipe { ProofHours, Recipe, StarterGrams }
 import ./remedy { Remedy }
 import ./strain { Strain }
 import ./verdict { Fault, largest_fault }
+
+// A recipe from before you could choose the flour, the water or a cold proof.
+pub data RecipeV1 { order: Order, starter: StarterGrams, hours: ProofHours }
+pub RecipeV1 is Json
 
 // What the baker thought had kept it from being taller.
 pub type Limit = short_proof | long_proof | starter | little_life

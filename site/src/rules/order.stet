@@ -3,12 +3,13 @@ import json { Json }
 import ./gauge { Gauge }
 import ./paste { Grams }
 
-pub table Order | label: Str        | customer: Str           | white: Grams | rye: Grams {
-  country       | "Country loaf"    | "the baker’s own table" | 500          | 0
-  nursery       | "Nursery loaf"    | "the schoolteacher"     | 500          | 0
-  dairy         | "Buttermilk loaf" | "the dairymaid"         | 500          | 0
-  harbor        | "Harbor sour"     | "the ferryman"          | 500          | 0
-  dark          | "Dark rye"        | "the miller"            | 200          | 300
+// `rye` is the least that its dough may have, and its usual flour is that with white.
+pub table Order | label: Str        | customer: Str           | rye: Grams {
+  country       | "Country loaf"    | "the baker’s own table" | 0
+  nursery       | "Nursery loaf"    | "the schoolteacher"     | 0
+  dairy         | "Buttermilk loaf" | "the dairymaid"         | 0
+  harbor        | "Harbor sour"     | "the ferryman"          | 0
+  dark          | "Dark rye"        | "the miller"            | 300
 }
 
 pub Order is Json

@@ -3,9 +3,9 @@
 import json { Json }
 import ./batch { Batch }
 import ./gauge { Measures, measure, measure_at_best }
-import ./loaf {
-  Loaf, ProofHours, Recipe, StarterGrams, least_starter, longest_proof, most_starter, proofed,
-  shortest_proof,
+import ./loaf { Loaf, proofed }
+import ./recipe {
+  ProofHours, Recipe, StarterGrams, least_starter, longest_proof, most_starter, shortest_proof,
 }
 import ./verdict { Fault, lost_on_card, rosette_score, score, total_lost }
 

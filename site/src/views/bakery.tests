@@ -1,6 +1,6 @@
 import json
 import test_tabs { css, wait }
-import ../rules/loaf { Recipe }
+import ../rules/recipe { Recipe }
 import ../rules/opening { inherited_kitchen }
 import ../helpers { bake, color_in, open_kitchen }
 
@@ -38,7 +38,7 @@ test "an order keeps its best score, and an earlier loaf can be sliced again" {
 test "a loaf that another tab undid and baked again is sliced afresh" {
   set_time_limit(180s)
   var elsewhere = inherited_kitchen()
-  elsewhere.apply(:bake(:agnes, Recipe { order: :country, starter: 100, hours: 9 }))
+  elsewhere.apply(:bake(:agnes, Recipe(:country, 100, 9)))
   tab = open_kitchen()
   bake(tab, 100, 2)
   wait(1s)

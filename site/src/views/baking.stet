@@ -1,16 +1,15 @@
 // The dialog that sends some starter to the bakery.
 import widgets/dialog
 import ../game
-import ../rules/loaf {
-  Recipe, bakery_celsius, least_starter, longest_proof, most_starter, shortest_proof,
-}
+import ../rules/loaf { warm_celsius }
+import ../rules/recipe { Recipe, least_starter, longest_proof, most_starter, shortest_proof }
 import ../rules/names { JarName }
 import ../rules/order { Order, wish }
 import ./slider { Slider }
 
 // It begins with the last recipe baked, so that following the baker's advice takes one change.
 pub view BakeDialog(on.close, for_order: Order? = none) {
-  var wanted = Recipe { ..game.last_recipe, order: for_order else game.last_recipe.order }
+  var wanted = game.last_recipe.for_order(for_order else game.last_recipe.order)
   live most = game.chosen_jar.batch.weight().clamp(least_starter, most_starter)
   live recipe = Recipe { ..@wanted, starter: min(@wanted.starter, @most) }
   live left = game.chosen_jar.batch.weight() - @recipe.starter
@@ -32,7 +31,11 @@ pub view BakeDialog(on.close, for_order: Order? = none) {
       </div>
       <label>
         "Order"
-        <select aria-label="Order" value={edit @wanted.order}>
+        <select
+          aria-label="Order"
+          value={@wanted.order}
+          on.change={@wanted = @wanted.for_order(value)}
+        >
           for choice in Order.all { <option value={choice.name}>{choice.label}</option> }
         </select>
         <small>{wish(@recipe.order)}</small>
@@ -68,7 +71,7 @@ fn outcome(recipe: Recipe, left: Int) -> Text {
   }
 
   fresh = recipe.fresh_paste()
-  dough = "The baker adds {fresh.flour()} g of flour and {fresh.water} g of water, and lets it rise at {bakery_celsius}°C."
+  dough = "The baker adds {fresh.flour()} g of flour and {fresh.water} g of water, and lets it rise at {warm_celsius}°C."
   if left == 0 {
     "{dough} This empties {name}, and ends its culture."
   } else {

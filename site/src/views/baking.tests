@@ -1,6 +1,6 @@
 import test_tabs { css, wait }
 import ../rules/crumb { Crumb }
-import ../rules/loaf { Recipe }
+import ../rules/recipe { Recipe }
 import ../rules/opening { inherited_kitchen }
 import ../helpers { bake, color_in, offered, open_kitchen, vitals }
 
@@ -54,7 +54,7 @@ test "the recipe of a loaf that was undone is offered again, until a reload" {
 test "the picture is of the slice that was measured" {
   set_time_limit(180s)
   var kitchen = inherited_kitchen()
-  kitchen.apply(:bake(:agnes, Recipe { order: :country, starter: 100, hours: 4 }))
+  kitchen.apply(:bake(:agnes, Recipe(:country, 100, 4)))
   measured = kitchen.loaves[0]
   tab = open_kitchen()
   bake(tab, 100, 4)

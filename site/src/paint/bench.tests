@@ -1,5 +1,6 @@
 import json
 import test_tabs { BrowserTab, css, wait }
+import ../rules/crumb { outline_of }
 import ../rules/dough { Dough }
 import ../rules/gauge { Measures, measure }
 import ../rules/recipe { Recipe }
@@ -52,5 +53,22 @@ test "the chalk rings the hole that the card measures, and neither of its rivals
   expect rivals.count(it => shape.span(it).round() == F64(widest)) == 1
   for hole in rivals {
     expect is_ringed(tab, hole) == (shape.span(hole).round() == F64(widest))
+  }
+}
+
+test "every slice fits its picture, stands clear of the ruler, and is no taller than it" {
+  set_time_limit(180s)
+  water = each(300, 450)
+
+  // Beyond these strengths, the gluten changes nothing.
+  for strength in 35..=85 {
+    for rise in 0..=200 by 5 {
+      dough = Dough { seed: 1, rise, strength, water, sugar: 0, acid: 0, vinegar: 0 }
+      for corner in outline_of(dough) {
+        expect 2.0 * corner.x.abs() < F64(face_width) and corner.y < F64(face_height)
+        expect middle + units_a_millimeter * corner.x > 90.0
+        expect base - units_a_millimeter * corner.y > 12.0
+      }
+    }
   }
 }

@@ -4,6 +4,7 @@ import math { pi, tau }
 import random { Rng }
 import ./bubbles { Pocket, crust_thickness }
 import ./dough { Dough }
+import ./recipe { usual_water }
 import ./shape { Point }
 
 // The area of a slice that has no air in it.
@@ -24,6 +25,12 @@ fn rise(dough: Dough) -> F64 { F64(dough.rise) / 100.0 }
 // How well its gluten stands up to the oven, from 0 to 1.
 fn firmness(dough: Dough) -> F64 { ((F64(dough.strength) - 35.0) / 50.0).clamp(0.0, 1.0) }
 
+// From -0.5 for the stiffest dough to 1 for the wettest. It's 0 for the usual one.
+fn wetness(dough: Dough) -> F64 { F64(dough.water - usual_water) / 100.0 }
+
+// How well it keeps from spreading, where the usual dough is 1.
+fn stiffness(dough: Dough) -> F64 { 1.0 - 0.17 * wetness(dough) }
+
 // Heat swells the gas, but a slack dough lets it go.
 fn gas_area(dough: Dough) -> F64 {
   solid_area * (0.05 + rise(dough) * (0.45 + 0.95 * firmness(dough)))
@@ -33,7 +40,9 @@ fn gas_area(dough: Dough) -> F64 {
 fn spring(dough: Dough) -> F64 { firmness(dough) * min(rise(dough), 1.0) }
 
 // Its height as a share of its width.
-fn tallness(dough: Dough) -> F64 { 0.27 + 0.1 * firmness(dough) + 0.24 * spring(dough) }
+fn tallness(dough: Dough) -> F64 {
+  (0.27 + 0.1 * firmness(dough) + 0.24 * spring(dough)) * stiffness(dough)
+}
 
 // The height of its dome, which fills about four fifths of the box round it.
 fn stature(dough: Dough) -> F64 {
@@ -65,11 +74,12 @@ fn ear(angle: F64) -> F64 {
   if past_cut >= 0.0 { 0.11 * (-past_cut * 4.0).exp() } else { -0.05 * (past_cut * 4.0).exp() }
 }
 
-// Shares out the gas. The slacker the dough, the more of it has run together into a few bubbles.
+// Shares out the gas. The slacker or wetter the dough, the more of it has run together into a few
+// bubbles.
 fn pockets_of(dough: Dough, edit rng: Rng) -> List<Pocket> {
   // A dough that's only half proofed tears into a few tunnels, with tight crumb between them.
   tearing = (-((rise(dough) - 0.42) / 0.2).powi(2)).exp()
-  unevenness = 1.0 + 0.3 * (1.0 - firmness(dough))
+  unevenness = 1.0 + 0.3 * (1.0 - firmness(dough)) + 0.3 * wetness(dough)
   shares = List.filled_by(pocket_count, rank => {
     F64(rank + 6).pow(-unevenness) * (if rank < 3 { 1.0 + 9.0 * tearing } else { 1.0 })
   })
@@ -86,7 +96,8 @@ fn pockets_of(dough: Dough, edit rng: Rng) -> List<Pocket> {
   })
 }
 
-// A dough that has too little gas or too little gluten squashes its own bottom layer flat.
+// A dough that has too little gas or too little gluten squashes its own bottom layer flat. That
+// layer thins as the loaf spreads, which leaves room above it for a wet dough's holes.
 fn sunken_depth(dough: Dough) -> F64 {
-  max(0.7 - rise(dough), 0.0) * 16.0 + max(0.55 - firmness(dough), 0.0) * 20.0
+  (max(0.7 - rise(dough), 0.0) * 16.0 + max(0.55 - firmness(dough), 0.0) * 20.0) * stiffness(dough)
 }

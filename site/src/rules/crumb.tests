@@ -12,7 +12,8 @@ test "more gas makes more air" {
 }
 
 test "bubbles stay inside the crust, and out of each other" {
-  crumb = Crumb(Dough { ..lively, rise: each(0, 42, 200), strength: each(0, 100) })
+  (rise, strength, water) = (each(0, 42, 200), each(0, 100), each(300, 350, 450))
+  crumb = Crumb(Dough { ..lively, rise, strength, water })
   for index, bubble in crumb.bubbles {
     expect bubble.all(corner => shape.contains(crumb.outline, corner))
 

@@ -1,6 +1,7 @@
 // A dough as it goes into the oven. These few numbers decide everything about its loaf.
 import json { Json }
 import ./batch { Batch }
+import ./recipe { WaterGrams, usual_water }
 
 pub type Percent = Int where 0 <= it <= 200
 
@@ -15,13 +16,16 @@ pub data Dough {
   sugar: Tenths,
   acid: Tenths,
   vinegar: Tenths,
+  // What the recipe added, without the starter's own.
+  water: WaterGrams = usual_water,
 }
 
 pub Dough is Json
 
-pub fn Dough.new(batch: Batch, seed: Int) -> Dough {
+pub fn Dough.new(batch: Batch, water: WaterGrams, seed: Int) -> Dough {
   Dough {
     seed,
+    water,
     rise: percent(batch.rise()),
     strength: percent(batch.strength()),
     sugar: tenths(batch.sweetness()),

@@ -34,3 +34,16 @@ test "a half-proofed dough has tunnels, and a slack one slumps onto a seam" {
 }
 
 expect Gauge.sourness.show(42) == "4.2 g/kg" and Gauge.air.show(42) == "42%"
+
+test "each step of water lowers any dough" (dough: Dough) {
+  for water in 300..450 by 25 {
+    expect height(outline_of(Dough { ..dough, water: water + 25 }))
+      < height(outline_of(Dough { ..dough, water }))
+  }
+}
+
+test "water widens the holes, whether a dough is young or ripe, and slack or firm" {
+  dough = Dough { ..plain, rise: each(20, 45, 100, 170), strength: each(30, 60, 90) }
+  holes = [300, 350, 450].map(water => measured(Dough { ..dough, water }).hole)
+  expect holes[0] <= holes[1] <= holes[2] and holes[0] < holes[2]
+}

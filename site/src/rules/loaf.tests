@@ -100,3 +100,10 @@ test "a day in the cold ripens a short proof, and two days flatten it" {
   expect card(:agnes, Recipe(:country, 100, 6, cold_hours: 24)) == [97, 45, 14, 0, 50, 21, 68]
   expect card(:agnes, Recipe(:country, 100, 6, cold_hours: 48))[0] == 79
 }
+
+test "more water bakes a lower loaf with a wider hole" {
+  cards = [300, 350, 450].map(water => card(:agnes, Recipe(:country, 100, 9, water: water)))
+  (heights, holes) = (cards.map(it => it[0]), cards.map(it => it[2]))
+  expect heights[0] > heights[1] > heights[2] and heights[0] - heights[2] >= 12
+  expect holes[0] < holes[1] < holes[2] and holes[2] - holes[0] >= 5
+}

@@ -26,15 +26,23 @@ pub fn choose(tab: BrowserTab, jar: Str) { tab.click(css(".dresser strong", text
 // The order, the starter and the proof that the bake dialog opens with, after this button.
 pub fn offered(tab: BrowserTab, button: Str) -> List<Text> {
   tab.click(button)
-  fields = ["Order", "Starter", "Proof"].map(field => tab.value(field))
+  fields = ["Order", "Starter", "Warm proof"].map(field => tab.value(field))
   tab.click("Cancel")
   fields
 }
+
+// Moves some of the open bake dialog's sliders.
+pub fn set_amounts(tab: BrowserTab, amounts: [(Str, Int)]) {
+  for (label, amount) in amounts { tab.type(slider(label), "{amount}") }
+}
+
+// The kitchen has a "Water" of its own, behind the dialog.
+pub fn slider(label: Str) -> Text { css("dialog [aria-label='{label}']") }
 
 // Bakes the chosen jar from the kitchen, and ends in the bakery.
 pub fn bake(tab: BrowserTab, starter: Int, hours: Int) {
   tab.click("Bake")
   tab.type("Starter", "{starter}")
-  tab.type("Proof", "{hours}")
+  tab.type("Warm proof", "{hours}")
   tab.click("Bake and slice")
 }

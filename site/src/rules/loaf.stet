@@ -84,7 +84,7 @@ pub fn bake(source: Batch, recipe: Recipe, number: Int, jar: JarName, hour: Size
 
 fn starter_for(take source: Batch, recipe: Recipe) -> Batch { source.scoop(recipe.starter) }
 
-fn kneaded(source: Batch, recipe: Recipe) -> Batch {
+pub fn kneaded(source: Batch, recipe: Recipe) -> Batch {
   var batch = starter_for(source, recipe)
 
   // The bakery's flour brings no microbes, so that a loaf is all its starter's own work.

@@ -53,6 +53,15 @@ pub fn Paste.flour(self) -> Grams { @white + @wheat + @rye }
 
 pub fn Paste.weight(self) -> Grams { @flour() + @water }
 
+// Its water as a share of its flour, to the nearest percent, with a half going up.
+pub fn Paste.hydration_percent(self) -> Int {
+  require @flour() > 0
+  spec flour = @white + @wheat + @rye
+  claim (2 * result - 1) * flour <= 200 * @water < (2 * result + 1) * flour
+
+  (200 * @water + @flour()) / (2 * @flour())
+}
+
 // The average of some property of its flours, by weight. It's 0 if there's no flour.
 pub fn Paste.average(self, property: fn(Flour) -> F64) -> F64 {
   Flour.all.sum(flour => property(flour) * F64(@of_flour(flour))) / F64(max(@flour(), 1))

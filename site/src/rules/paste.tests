@@ -28,3 +28,9 @@ expect Paste { white: 30, rye: 10, water: 99 }.average(it => if it == :rye { 1.0
   == 0.25
 
 expect Paste { water: 1 }.average(_ => 1.0) == 0.0
+
+test "hydration counts every flour, and a half goes up" {
+  expect Paste { white: 350, wheat: 200, rye: 50, water: 525 }.hydration_percent() == 88
+  expect Paste { white: 350, wheat: 200, rye: 50, water: 524 }.hydration_percent() == 87
+  expect Paste { white: 600, water: 435 }.hydration_percent() == 73
+}

@@ -1,5 +1,5 @@
 import test_tabs { BrowserTab, css, wait }
-import ../helpers { bake, choose, open_kitchen }
+import ../helpers { bake, choose, open_kitchen, set_amounts }
 
 with test_tabs
 
@@ -27,6 +27,24 @@ test "the ledger follows a blend, a discard and a loaf to the gram" {
   expect row(tab, "movements", 2) == "Starter for loaf 1 | 42 | Day 8, noon | Agnes | 50 | 50"
   expect row(tab, "movements", 3) == "Discarded | 41 | Day 8, noon | Agnes | 15 | 16"
   expect row(tab, "movements", 4) == "Poured into Boris | 40 | Day 8, noon | Agnes | 25 | 25"
+}
+
+test "each flour and the water that were chosen for a loaf are in the ledger to the gram" {
+  set_time_limit(180s)
+  tab = open_kitchen()
+  tab.click("Bake")
+  set_amounts(tab, [
+    ("Starter", 200), ("Whole wheat", 100), ("Rye", 50), ("Water", 425), ("Warm proof", 8),
+  ])
+  expect tab.has_text(css(".outcome"), "Agnes keeps 50 g.")
+  tab.click("Bake and slice")
+  tab.click("Ledger")
+
+  // The neighbor had used 600, 600, 900 and 2,100 g.
+  expect row(tab, "balances", 1) == "White flour | 950 | 0 | 0 | 125 | 475 | 350"
+  expect row(tab, "balances", 2) == "Whole wheat flour | 700 | 25 | 0 | 0 | 475 | 200"
+  expect row(tab, "balances", 3) == "Rye flour | 950 | 0 | 125 | 0 | 775 | 50"
+  expect row(tab, "balances", 4) == "Water | 2525 | 25 | 125 | 125 | 1725 | 525"
 }
 
 test "after more than 100 lines, the newest is still on top, and the totals count them all" {

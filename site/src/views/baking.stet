@@ -1,10 +1,13 @@
 // The dialog that sends some starter to the bakery.
 import widgets/dialog
 import ../game
-import ../rules/loaf { warm_celsius }
-import ../rules/recipe { Recipe, least_starter, longest_proof, most_starter, shortest_proof }
+import ../rules/loaf { cold_celsius, kneaded, warm_celsius }
 import ../rules/names { JarName }
 import ../rules/order { Order, wish }
+import ../rules/recipe {
+  Recipe, cold_step, least_starter, least_water, longest_cold_proof, longest_proof, most_starter,
+  most_water, shortest_proof, weighing_step,
+}
 import ./slider { Slider }
 
 // It begins with the last recipe baked, so that following the baker's advice takes one change.
@@ -40,21 +43,11 @@ pub view BakeDialog(on.close, for_order: Order? = none) {
         </select>
         <small>{wish(@recipe.order)}</small>
       </label>
-      <Slider
-        label="Starter"
-        amount={@recipe.starter}
-        least={least_starter}
-        most={@most}
-        on.slide={@wanted.starter = value}
-      />
-      <Slider
-        label="Proof"
-        unit="h"
-        amount={@recipe.hours}
-        least={shortest_proof}
-        most={longest_proof}
-        on.slide={@wanted.hours = value}
-      />
+      <Amounts recipe={@recipe} most={@most} wanted={edit @wanted}/>
+      <p class="dough">
+        <span>"White flour " <b id="white">"{@recipe.white()} g"</b></span>
+        <span>"Hydration " <b id="hydration">{hydration(@recipe, @left)}</b></span>
+      </p>
       <p class="outcome">{outcome(@recipe, @left)}</p>
       <footer>
         <button type="button" on.click={on.close()}>"Cancel"</button>
@@ -64,14 +57,73 @@ pub view BakeDialog(on.close, for_order: Order? = none) {
   </dialog.Dialog>
 }
 
+// `recipe` is what's `wanted`, with no more starter than the `most` that the jar allows.
+view Amounts(recipe: Recipe, most: Int, edit wanted: Recipe) {
+  <div class="amounts">
+    <Slider
+      label="Starter"
+      amount={recipe.starter}
+      least={least_starter}
+      most={most}
+      on.slide={@wanted.starter = value}
+    />
+    <Slider
+      label="Whole wheat"
+      amount={recipe.wheat}
+      least={0}
+      most={recipe.wheat + recipe.white()}
+      step={weighing_step}
+      on.slide={@wanted.wheat = value}
+    />
+    <Slider
+      label="Rye"
+      amount={recipe.rye}
+      least={recipe.order.rye}
+      most={recipe.rye + recipe.white()}
+      step={weighing_step}
+      on.slide={@wanted.rye = value}
+    />
+    <Slider
+      label="Water"
+      amount={recipe.water}
+      least={least_water}
+      most={most_water}
+      step={weighing_step}
+      on.slide={@wanted.water = value}
+    />
+    <Slider
+      label="Warm proof"
+      unit="h"
+      amount={recipe.hours}
+      least={shortest_proof}
+      most={longest_proof}
+      on.slide={@wanted.hours = value}
+    />
+    <Slider
+      label="Cold proof"
+      unit="h"
+      amount={recipe.cold_hours}
+      least={0}
+      most={longest_cold_proof}
+      step={cold_step}
+      on.slide={@wanted.cold_hours = value}
+    />
+  </div>
+}
+
+fn hydration(recipe: Recipe, left: Int) -> Text {
+  if left < 0 { return "–" }
+  "{kneaded(game.chosen_jar.batch, recipe).paste.hydration_percent()}%"
+}
+
 fn outcome(recipe: Recipe, left: Int) -> Text {
   name = game.chosen.label
   if left < 0 {
     return "A loaf needs {least_starter} g of starter. Feed {name} first."
   }
 
-  fresh = recipe.fresh_paste()
-  dough = "The baker adds {fresh.flour()} g of flour and {fresh.water} g of water, and lets it rise at {warm_celsius}°C."
+  chill = if recipe.cold_hours > 0 { ", then at {cold_celsius}°C" } else { "" }
+  dough = "It rises at {warm_celsius}°C{chill}."
   if left == 0 {
     "{dough} This empties {name}, and ends its culture."
   } else {

@@ -75,7 +75,7 @@ test "of a dough that hardly rose, the page says just that the acid ate its glut
   tab.click("Bake a Dark rye")
   tab.click("Clover 250 g")
   tab.type("Starter", "200")
-  tab.type("Proof", "16")
+  tab.type("Warm proof", "16")
   tab.click("Bake and slice")
   expect tab.texts(css("#advice")) == [
     "Air in the crumb is 9%, and I asked for at least 35%. The acid ate its gluten. Bake it sooner.",

@@ -1,5 +1,8 @@
-import test_tabs { css, wait }
+import json
+import test_tabs { BrowserTab, css, wait }
 import ./helpers { bake, date, open_kitchen, vitals }
+import ./rules/dough { Dough }
+import ./rules/gauge { measure }
 
 with test_tabs
 
@@ -16,15 +19,20 @@ test "the jars, the clock and the loaves outlast a reload" {
   expect measured.size == 7 and tab.texts(css(".measured")) == measured
 }
 
+// Reloads with a loaf that an earlier version saved, in place of the one that was just baked.
+fn reload_with(tab: BrowserTab, loaf: Str) {
+  saved = tab.stored(:local, "kitchen") else panic("a loaf is saved")
+  (before, some(rest)) = saved.cut_text(`"loaves":`) else panic("the loaves are saved")
+  (_, some(ledger)) = rest.cut_text(`"ledger":`) else panic("the ledger comes next")
+  tab.store(:local, "kitchen", "{before}\"loaves\":[{loaf}],\"ledger\":{ledger}")
+  tab.reload()
+}
+
 test "a kitchen that was saved before remedies were tried out still loads" {
   set_time_limit(180s)
   tab = open_kitchen()
   bake(tab, 100, 13)
-  saved = tab.stored(:local, "kitchen") else panic("a loaf is saved")
-  (before, some(rest)) = saved.cut_text(`"loaves":`) else panic("the loaves are saved")
-  (_, some(ledger)) = rest.cut_text(`"ledger":`) else panic("the ledger comes next")
-  tab.store(:local, "kitchen", "{before}\"loaves\":[{old_loaf}],\"ledger\":{ledger}")
-  tab.reload()
+  reload_with(tab, old_loaf)
   expect vitals(tab)[0] == "150 g"
   tab.click("Bakery")
   expect tab.texts(css("#score")) == ["80"] and tab.has_text(css("#advice"), "Bake it sooner.")
@@ -36,6 +44,35 @@ const old_loaf = `{"number":1,"jar":"agnes","hour":180,`
   + `"dough":{"seed":1,"rise":162,"strength":76,"sugar":48,"acid":59,"vinegar":20},`
   + `"limit":"long_proof","measures":{"height":104,"air":50,"hole":19,"seam":1,`
   + `"sourness":59,"vinegar":20,"browning":27}}`
+
+test "a loaf that was saved before there was a choice has the usual recipe, and keeps its remedy" {
+  set_time_limit(180s)
+  tab = open_kitchen()
+  bake(tab, 100, 8)
+  reload_with(tab, old_rye)
+  tab.click("Bakery")
+  expect tab.texts(css("#recipe")) == [
+    "100 g of Boris, 200 g of white, 300 g of rye, 350 g of water, 8 h warm, no cold proof and 73% hydration",
+  ]
+  expect tab.texts(css("#score")) == ["37"]
+  expect tab.texts(css("#advice")) == [
+    "Air in the crumb is 16%, and I asked for at least 35%. You rushed it. The yeast had more to give, so proof it for longer.",
+  ]
+}
+
+test "an old loaf's dough is still sliced as it was measured" {
+  saved = each(old_loaf, old_rye)
+  (_, some(rest)) = saved.cut_text(`"dough":`) else panic("a loaf has a dough")
+  dough = json.decode<Dough>("{rest.cut('}').0}}")
+  expect saved.contains(json.encode(measure(dough)))
+}
+
+const old_rye = `{"stet_version":2,"number":1,"jar":"boris","hour":180,`
+  + `"recipe":{"order":"dark","starter":100,"hours":8},`
+  + `"paste":{"white":200,"wheat":0,"rye":350,"water":400},"leaders":["cellar","vinegar"],`
+  + `"dough":{"seed":1,"rise":22,"strength":62,"sugar":320,"acid":49,"vinegar":24},`
+  + `"measures":{"height":52,"air":16,"hole":13,"seam":9,"sourness":49,"vinegar":24,"browning":88},`
+  + `"remedy":{"change":"longer","is_beyond_timing":false,"is_barely_alive":false}}`
 
 test "two tabs share one kitchen, even if both pass time at once" {
   set_time_limit(180s)

@@ -2,7 +2,7 @@ import json
 import test_tabs { css, wait }
 import ../rules/recipe { Recipe }
 import ../rules/opening { inherited_kitchen }
-import ../helpers { bake, color_in, open_kitchen }
+import ../helpers { bake, color_in, open_kitchen, set_amounts, slider }
 
 with test_tabs
 
@@ -27,11 +27,34 @@ test "an order keeps its best score, and an earlier loaf can be sliced again" {
   bake(tab, 20, 2)
   expect tab.texts(css(".best")) == ["Best: 100", "Untried", "Untried", "Untried", "Untried"]
   expect tab.has_text(css("#rosettes"), "You have 1 of 5.")
-  expect tab.texts(css("#bread-book tbody tr:last-child td"))
-    == ["Country loaf", "1", "8", "Agnes", "100", "9", "Not a fault in it", "100"]
+  expect tab.texts(css("#bread-book tbody tr:last-child td")).join(" | ")
+    == "Country loaf | 1 | 8 | Agnes | 100 | 500 | 0 | 0 | 350 | 73 | 9 | 0 | Not a fault in it | 100"
   expect tab.texts(css("#score")) == ["0"]
   tab.click("Slice loaf 1, Country loaf")
   expect tab.texts(css("#score")) == ["100"]
+}
+
+test "the card and the book give a loaf's whole recipe, which outlasts a reload" {
+  set_time_limit(180s)
+  tab = open_kitchen()
+  tab.click("Bake")
+  amounts = [
+    ("Starter", 200), ("Whole wheat", 100), ("Rye", 50), ("Water", 425), ("Warm proof", 8),
+    ("Cold proof", 12),
+  ]
+  set_amounts(tab, amounts)
+  tab.click("Bake and slice")
+  tab.reload()
+  tab.click("Bakery")
+  expect tab.texts(css("#recipe")) == [
+    "200 g of Agnes, 350 g of white, 100 g of whole wheat, 50 g of rye, 425 g of water, 8 h warm, 12 h cold and 88% hydration",
+  ]
+  expect tab.texts(css("#bread-book th"))[4..12].join(" | ")
+    == "Starter (g) | White (g) | Whole wheat (g) | Rye (g) | Water (g) | Hydration (%) | Warm (h) | Cold (h)"
+  expect tab.texts(css("#bread-book td"))[4..12].join(" ") == "200 350 100 50 425 88 8 12"
+  tab.click("Bake a Country loaf")
+  tab.click("Boris 250 g")
+  for (label, amount) in amounts { expect tab.value(slider(label)) == "{amount}" }
 }
 
 // A tab that the browser has put to sleep hears only where another tab ended up.

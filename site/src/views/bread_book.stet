@@ -12,7 +12,13 @@ pub data Line {
   jar: Text,
   day: Int,
   starter: Int,
+  white: Int,
+  wheat: Int,
+  rye: Int,
+  water: Int,
+  hydration: Int,
   hours: Int,
+  cold_hours: Int,
   verdict: Text,
   score: Int,
 }
@@ -26,7 +32,13 @@ fn Line.new(loaf: Loaf) -> Line {
     jar: loaf.jar.label,
     day: day_of(loaf.hour),
     starter: loaf.recipe.starter,
+    white: loaf.recipe.white(),
+    wheat: loaf.recipe.wheat,
+    rye: loaf.recipe.rye,
+    water: loaf.recipe.water,
+    hydration: loaf.paste.hydration_percent(),
     hours: loaf.recipe.hours,
+    cold_hours: loaf.recipe.cold_hours,
     verdict: Advice(loaf).headline,
     score: loaf.score(),
   }
@@ -35,7 +47,9 @@ fn Line.new(loaf: Loaf) -> Line {
 pub view BreadBook() {
   live columns = [
     column("order", "Loaf"), column("number", "No."), column("day", "Day"), column("jar", "Jar"),
-    column("starter", "Starter (g)"), column("hours", "Proof (h)"),
+    column("starter", "Starter (g)"), column("white", "White (g)"), column("wheat", "Whole wheat (g)"),
+    column("rye", "Rye (g)"), column("water", "Water (g)"), column("hydration", "Hydration (%)"),
+    column("hours", "Warm (h)"), column("cold_hours", "Cold (h)"),
     column("verdict", "The baker said"), column("score", "Score"),
   ]
   live table = data_table.table(

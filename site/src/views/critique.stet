@@ -8,6 +8,7 @@ import ../rules/calendar { day_of }
 import ../rules/gauge { Gauge }
 import ../rules/loaf { Loaf }
 import ../rules/order { target }
+import ../rules/paste { Flour }
 import ../rules/verdict { points_lost }
 
 pub view Remarks(loaf: Loaf) {
@@ -36,15 +37,11 @@ pub view Remarks(loaf: Loaf) {
 }
 
 pub view Scorecard(loaf: Loaf) {
-  recipe = loaf.recipe
-
   <section class="sheet">
     <div class="title">
       <div>
-        <h2>"No. {loaf.number}, {recipe.order.label}"</h2>
-        <small id="recipe">
-          "{recipe.starter} g of {loaf.jar.label}, proofed {recipe.hours} h on day {day_of(loaf.hour)}"
-        </small>
+        <h2>"No. {loaf.number}, {loaf.recipe.order.label}"</h2>
+        <small>"Baked on day {day_of(loaf.hour)}"</small>
         <small id="leaders">{leaders_text(loaf)}</small>
       </div>
       <p class="score" class.rosette={loaf.has_rosette()}>
@@ -56,10 +53,21 @@ pub view Scorecard(loaf: Loaf) {
         }
       </p>
     </div>
+    <small id="recipe">{recipe_text(loaf)}</small>
     <dl>
       for gauge in Gauge.all { <Measurement loaf={loaf} gauge={gauge}/> }
     </dl>
   </section>
+}
+
+fn recipe_text(loaf: Loaf) -> Text {
+  (recipe, fresh) = (loaf.recipe, loaf.recipe.fresh_paste())
+  flours = Flour.all
+    .filter(flour => fresh.of_flour(flour) > 0)
+    .map(flour => "{fresh.of_flour(flour)} g of {flour.label}")
+  cold = if recipe.cold_hours == 0 { "no cold proof" } else { "{recipe.cold_hours} h cold" }
+  "{recipe.starter} g of {loaf.jar.label}, {flours.join(", ")}, {fresh.water} g of water, "
+    + "{recipe.hours} h warm, {cold} and {loaf.paste.hydration_percent()}% hydration"
 }
 
 fn leaders_text(loaf: Loaf) -> Text {

@@ -16,7 +16,9 @@ test "a rushed loaf is told its largest fault, and its score adds up" {
   expect tab.texts(css("#headline")) == ["“Too flat.”"]
   expect tab.texts(css(".largest dt span")) == ["Height"]
   expect tab.has_text(css("#advice"), "Height is 67 mm, and I asked for at least 95 mm.")
-  expect tab.texts(css("#recipe")) == ["100 g of Agnes, proofed 4 h on day 8"]
+  expect tab.texts(css("#recipe"))
+    == ["100 g of Agnes, 500 g of white, 350 g of water, 4 h warm, no cold proof and 73% hydration"]
+  expect tab.is_visible("Baked on day 8")
   expect tab.texts(css("#leaders")) == ["Led by humble yeast and pioneer beads"]
 }
 

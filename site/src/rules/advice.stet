@@ -1,9 +1,10 @@
 // What the baker says about a loaf.
-import ./dough { Percent }
+import ./change { Change }
 import ./gauge { Gauge, Measures }
 import ./loaf { Loaf }
+import ./old_loaf { explained, instruction }
 import ./order { Order, target }
-import ./remedy { Change, Remedy }
+import ./remedy { Suggestion }
 import ./strain { Strain }
 import ./verdict { Fault, Side, is_worst_row }
 
@@ -61,11 +62,10 @@ pub fn Advice.new(loaf: Loaf) -> Advice {
   }
 
   fault = loaf.largest_fault() else return praise()
-  bacterium = loaf.leaders.first_where(it => it.kind == :bacterium)
   Advice {
     headline: fault.label,
     evidence: evidence(loaf, fault),
-    remedy: remedy_text(fault, loaf.remedy, bacterium, loaf.dough.rise),
+    remedy: remedy_text(fault, loaf),
   }
 }
 
@@ -86,43 +86,63 @@ fn evidence(loaf: Loaf, fault: Fault) -> Text {
 // A dough has risen if it stood this far above its start when it was baked.
 const least_rise = 50
 
-fn remedy_text(fault: Fault, remedy: Remedy, bacterium: Strain?, rise: Percent) -> Text {
+fn remedy_text(fault: Fault, loaf: Loaf) -> Text {
+  (remedy, has_risen) = (loaf.remedy, loaf.dough.rise >= least_rise)
   if remedy.is_barely_alive {
     revive = "That starter was barely alive. Bring it back when it can double."
-    change = remedy.change else return revive
-    return "{revive} Until then, {instruction(change).lower_ascii()}"
+    if remedy.suggestion is some(named) { return "{revive} {suggestion_text(named)}" }
+    direction = remedy.direction else return revive
+    return "{revive} Until then, {instruction(direction).lower_ascii()}"
   }
 
-  words = if remedy.change is some(change) {
-    explained(fault, change, rise >= least_rise)
+  words: Text = if remedy.suggestion is some(named) {
+    why = cause(fault, named.change, named.change.added_to(loaf.recipe) > 0, has_risen)
+    if why is some(sentence) {
+      "{sentence} {suggestion_text(named)}"
+    } else {
+      suggestion_text(named)
+    }
+  } else if remedy.direction is some(direction) {
+    explained(fault, direction, has_risen)
   } else {
-    starter_tip(fault, bacterium)
+    starter_tip(fault, loaf.leaders.first_where(it => it.kind == :bacterium))
   }
 
   if remedy.is_beyond_timing { "Timing won’t mend this. {words}" } else { words }
 }
 
-table instruction(change: Change) -> Str {
-  :longer       => "Proof it for longer."
-  :sooner       => "Bake it sooner."
-  :more_starter => "Use more starter."
-  :less_starter => "Use less starter."
+fn suggestion_text(named: Suggestion) -> Text {
+  amount: Text = match named.change {
+    :warm(hours) => "a warm proof of {hours} h"
+    :cold(0) => "no cold proof"
+    :cold(hours) => "a cold proof of {hours} h"
+    :starter(grams) => "{grams} g of starter"
+    :water(grams) => "{grams} g of water"
+  }
+
+  if named.score == 0 { "Try {amount}." } else { "Try {amount}, for a score of {named.score}." }
 }
 
-table explained(fault: Fault, change: Change, has_risen: Bool) -> Str {
-  :flat or :dense or :gummy | :longer       | _     => "You rushed it. The yeast had more to give, so proof it for longer."
-  :flat or :dense or :gummy | :sooner       | true  => "It rose, and then the acid ate its gluten. Bake it sooner."
-  :flat or :dense or :gummy | :sooner       | false => "The acid ate its gluten. Bake it sooner."
-  :flat or :dense or :gummy | :more_starter | _     => "Use more starter, or one with livelier yeast."
-  :flat or :dense or :gummy | :less_starter | _     => "Old paste weakens a dough. Use less starter."
-  :cavernous                | :longer       | _     => "That’s fool’s crumb: a few caves in tight dough. Proof it for longer."
-  :cavernous                | :sooner       | _     => "The walls gave way, and the bubbles ran together. Bake it sooner."
-  :bland                    | :longer       | _     => "Sourness takes time. Proof it for longer, or use a riper starter."
-  :sour                     | :sooner       | _     => "The bacteria had all night at it. Bake it sooner."
-  :blunt                    | :longer       | _     => "Vinegar comes late, so proof it for longer. Its rods come in rye."
-  :vinegary                 | :sooner       | _     => "Vinegar comes late. Bake it sooner."
-  :pale                     | :sooner       | _     => "Your microbes ate the sugar that browns a crust. Bake it sooner."
-  _                         | _             | _     => instruction(change)
+// Why a change helps, by rule of thumb. None of these may ask for a change of its own.
+table cause(fault: Fault, change: Change, is_more: Bool, has_risen: Bool) -> Str? {
+  :flat or :dense or :gummy | :warm(_)             | true  | _     => "You rushed it. The yeast had more to give."
+  :flat or :dense or :gummy | :cold(_)             | true  | _     => "The yeast had more to give."
+  :flat or :dense or :gummy | :warm(_) or :cold(_) | false | true  => "It rose, and then the acid ate its gluten."
+  :flat or :dense or :gummy | :warm(_) or :cold(_) | false | false => "The acid ate its gluten."
+  :flat or :dense or :gummy | :starter(_)          | true  | _     => "It was short of yeast."
+  :flat or :dense or :gummy | :starter(_)          | false | _     => "Old paste weakens a dough."
+  :flat                     | :water(_)            | false | _     => "The wetter a dough, the more it spreads."
+  :cavernous                | :warm(_) or :cold(_) | true  | _     => "That’s fool’s crumb: a few caves in tight dough."
+  :cavernous                | :warm(_) or :cold(_) | false | _     => "The walls gave way, and the bubbles ran together."
+  :cavernous                | :water(_)            | false | _     => "The wetter a dough, the wider its holes."
+  :bland                    | :warm(_) or :cold(_) | true  | _     => "Sourness takes time."
+  :sour                     | :warm(_) or :cold(_) | false | _     => "The bacteria had too long at it."
+  :blunt                    | :warm(_) or :cold(_) | true  | _     => "Vinegar comes late."
+  :vinegary                 | :warm(_) or :cold(_) | false | _     => "Vinegar comes late."
+  :blunt                    | :water(_)            | false | _     => "The stiffer a dough, the sharper it is."
+  :vinegary                 | :water(_)            | true  | _     => "The stiffer a dough, the sharper it is."
+  :pale                     | :warm(_) or :cold(_) | false | _     => "Your microbes ate the sugar that browns a crust."
+  _                         | _                    | _     | _     => none
 }
 
 // These are rules of thumb, so none of them may ask for a change of recipe. Nor may one contradict

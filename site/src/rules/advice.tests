@@ -1,13 +1,16 @@
 import random { Rng }
 import ./dough { Dough, Percent }
-import ./gauge { Gauge, Measures }
+import ./gauge { Gauge, Measures, measure }
 import ./jar { Habit, Place, Routine }
 import ./kitchen { Kitchen }
-import ./recipe { ProofHours, Recipe, StarterGrams }
+import ./recipe { ColdHours, ProofHours, Recipe, StarterGrams }
+import ./loaf { proofed }
 import ./names { JarName }
+import ./old_loaf { Direction }
 import ./opening { inherited_kitchen }
 import ./order { Order }
 import ./paste { Flour, Paste }
+import ./remedy { Remedy }
 import ./strain { Strain }
 import ./verdict { points_lost }
 
@@ -35,20 +38,23 @@ fn advice_for(
     leaders,
     remedy,
     measures,
-    recipe: Recipe(:country, 100, 6),
+    recipe: Recipe(:country, 100, 6, cold_hours: 12),
     dough: Dough { seed: 1, rise, strength: 80, sugar: 200, acid: 50, vinegar: 15 },
   })
+}
+
+fn naming(change: Change, score: Int = 90) -> Remedy {
+  Remedy { suggestion: Suggestion { change, score } }
 }
 
 expect advice_for(sound, Remedy {}).headline == "Not a fault in it"
 
 test "the advice is all about the largest fault" {
-  expect advice_for(Measures { ..sound, height: 90, sourness: 88 }, Remedy { change: :sooner })
-    == Advice {
-      headline: "Too sour",
-      evidence: "Sourness is 8.8 g/kg, and I asked for 4.0 to 6.5 g/kg.",
-      remedy: "The bacteria had all night at it. Bake it sooner.",
-    }
+  expect advice_for(Measures { ..sound, height: 90, sourness: 88 }, naming(:warm(4))) == Advice {
+    headline: "Too sour",
+    evidence: "Sourness is 8.8 g/kg, and I asked for 4.0 to 6.5 g/kg.",
+    remedy: "The bacteria had too long at it. Try a warm proof of 4 h, for a score of 90.",
+  }
 }
 
 fn complaint(measures: Measures) -> Text {
@@ -77,25 +83,57 @@ test "each fault has its own headline, with the measurement that shows it" {
     == "Too pale. Crust color is 40%, and I asked for at least 55%."
 }
 
-test "the same fault gets opposite remedies from opposite causes" {
-  low = Measures { ..sound, height: 70 }
-  expect advice_for(low, Remedy { change: :longer }).remedy.contains("for longer")
-  expect advice_for(low, Remedy { change: :sooner }).remedy.contains("sooner")
+test "the same fault gets opposite causes from opposite changes" {
+  expect advice_for(marred(:flat), naming(each(:warm(7), :cold(16)))).remedy
+    .contains("more to give")
+  expect advice_for(marred(:flat), naming(each(:warm(5), :cold(8)))).remedy.contains("acid ate")
+}
+
+fn ending(change: Change, score: Int) -> Text {
+  "Try {advice_for(marred(:pale), naming(change, score)).remedy.cut_text("Try ").1 else ""}"
+}
+
+test "each change has its own form of words, which leaves out a score of 0" {
+  expect ending(:warm(9), 100) == "Try a warm proof of 9 h, for a score of 100."
+  expect ending(:cold(36), 57) == "Try a cold proof of 36 h, for a score of 57."
+  expect ending(:cold(0), 1) == "Try no cold proof, for a score of 1."
+  expect ending(:starter(25), 100) == "Try 25 g of starter, for a score of 100."
+  expect ending(:water(400), 96) == "Try 400 g of water, for a score of 96."
+  expect ending(:water(400), 0) == "Try 400 g of water."
 }
 
 test "her words ask for the change that she found, and for no other" (
   fault: Fault,
   remedy: Remedy,
-  bacterium: Strain?,
+  leaders: List<Strain>,
   rise: Percent,
 ) {
-  words = remedy_text(fault, remedy, bacterium, rise).lower_ascii()
-  for change in Change.all {
-    expect words.contains(change.name.replace("_", " ")) == (remedy.change == change)
+  said = advice_for(marred(fault), remedy, leaders, rise).remedy
+  words = said.lower_ascii()
+  for direction in Direction.all {
+    expect words.contains(direction.name.replace("_", " "))
+      == (remedy.direction == direction and remedy.suggestion is none)
+  }
+
+  if remedy.suggestion is some(named) {
+    cause = said.strip_suffix(suggestion_text(named)) else panic("it ends with the change")
+    expect not ["try", "use ", "proof", "bake", "water", "flour", "rye"].any(
+      it => cause.lower_ascii().contains(it)
+    )
+  } else {
+    expect not words.contains("try")
   }
 
   if words.contains("timing") { expect remedy.is_beyond_timing }
   expect words.contains("barely alive") == remedy.is_barely_alive
+}
+
+test "an old loaf's remedy has its old words, and no amount" {
+  sooner = Remedy { direction: :sooner }
+  expect advice_for(marred(:sour), sooner).remedy
+    == "The bacteria had too long at it. Bake it sooner."
+  expect advice_for(marred(:sour), Remedy { ..sooner, is_barely_alive: true }).remedy
+    == "That starter was barely alive. Bring it back when it can double. Until then, bake it sooner."
 }
 
 // A loaf whose only fault is this one.
@@ -160,13 +198,13 @@ fn says(loaf: Loaf, words: Str) -> Bool { Advice(loaf).remedy.lower_ascii().cont
 test "she asks for less of a starter that's too acid, and not for more" {
   loaf = baked(inherited_kitchen(), :clover, country(100, 12))
   expect judged(loaf) == ("Too flat", 66) and loaf.measures.height == 75
-  expect says(loaf, "less starter") and not says(loaf, "more starter")
+  expect says(loaf, "try 50 g of starter, for a score of 88.")
 }
 
 test "she doesn't ask for more starter than a recipe can have" {
   loaf = baked(inherited_kitchen(), :clover, country(200, 12))
   expect judged(loaf) == ("Too flat", 2) and loaf.measures.height == 54
-  expect not says(loaf, "more starter") and not says(loaf, "longer")
+  expect says(loaf, "try 100 g of starter, for a score of 66.")
 }
 
 test "she doesn't rule out timing for a seam that an hour less removes" {
@@ -179,7 +217,7 @@ test "she doesn't rule out timing for a seam that an hour less removes" {
   loaf = baked(kitchen, :agnes, recipe)
   expect judged(loaf) == ("Gummy at the base", 98)
   expect baked(kitchen, :agnes, Recipe { ..recipe, hours: 7 }).score() == 100
-  expect says(loaf, "sooner") and not says(loaf, "timing")
+  expect says(loaf, "try a warm proof of 7 h, for a score of 100.") and not says(loaf, "timing")
 }
 
 test "she doesn't blame a jar that makes a faultless loaf two hours sooner" {
@@ -189,37 +227,38 @@ test "she doesn't blame a jar that makes a faultless loaf two hours sooner" {
   loaf = baked(kitchen, :agnes, country(150, 9))
   expect judged(loaf) == ("Too vinegary", 83)
   expect baked(kitchen, :agnes, country(150, 7)).score() == 100
-  expect says(loaf, "sooner")
+  expect says(loaf, "try a warm proof of 7 h, for a score of 100.")
 }
 
 test "she speaks of the starter when no recipe helps" {
   loaf = baked(inherited_kitchen(), :boris, country(100, 10))
   expect judged(loaf) == ("Too flat", 15) and loaf.measures.height == 61
-  expect not ["longer", "sooner", "more starter", "less starter"].any(words => says(loaf, words))
-  expect says(loaf, "livelier yeast")
+  expect not says(loaf, "try") and says(loaf, "livelier yeast")
 }
 
 test "she steers toward the right proof from either side" {
   kitchen = inherited_kitchen()
   early = baked(kitchen, :agnes, country(100, 4))
   late = baked(kitchen, :agnes, country(100, 13))
-  expect judged(early) == ("Too flat", 19) and says(early, "longer")
-  expect judged(late) == ("Too pale", 80) and says(late, "sooner")
+  expect judged(early) == ("Too flat", 19) and says(early, "a warm proof of 9 h")
+  expect judged(late) == ("Too pale", 80) and says(late, "a warm proof of 10 h")
   expect judged(baked(kitchen, :agnes, country(100, 9))) == ("Not a fault in it", 100)
 }
 
 test "she asks for more starter only while the jar has more" {
   var kitchen = inherited_kitchen()
-  recipe = Recipe(:dairy, 119, 8)
-  expect says(baked(kitchen, :boris, recipe), "more starter")
-  kitchen.apply(:discard(:boris, 250 - 119))
-  expect not says(baked(kitchen, :boris, recipe), "more starter")
+  recipe = Recipe(:nursery, 30, 6)
+  expect says(baked(kitchen, :agnes, recipe), "try 200 g of starter")
+  kitchen.apply(:discard(:agnes, 250 - 199))
+  expect says(baked(kitchen, :agnes, recipe), "try 199 g of starter")
+  kitchen.apply(:discard(:agnes, 199 - 30))
+  expect not says(baked(kitchen, :agnes, recipe), "g of starter")
 }
 
 test "she doesn't send you for vinegar rods when they lead the loaf" {
   var kitchen = inherited_kitchen()
   pass(edit kitchen, 12)
-  loaf = baked(kitchen, :agnes, Recipe(:harbor, 100, 11))
+  loaf = baked(kitchen, :agnes, Recipe(:harbor, 100, 8, water: 300, cold_hours: 28))
   expect judged(loaf).0 == "No bite" and loaf.leaders == [:humble, :vinegar]
   expect not says(loaf, "needs") and says(loaf, "stiff paste")
 }
@@ -241,28 +280,65 @@ test "she suggests no recipe for a loaf that scores 0, if each that's taller los
   loaf = baked(inherited_kitchen(), :boris, nursery(9))
   expect judged(loaf) == ("Too flat", 0) and lost(loaf) == 136
   expect lost(baked(inherited_kitchen(), :boris, nursery(10))) == 145
-  expect not ["longer", "sooner", "more starter", "less starter"].any(words => says(loaf, words))
-  expect says(loaf, "livelier yeast")
+  expect not says(loaf, "try") and says(loaf, "livelier yeast")
 }
 
 test "she asks for a longer proof of a loaf that scores 0 only while that loses no more" {
   early = baked(inherited_kitchen(), :boris, nursery(5))
   later = baked(inherited_kitchen(), :boris, nursery(6))
   expect lost(early) == 109 and lost(later) == 108 and later.measures.height > early.measures.height
-  expect says(early, "longer")
-  expect not says(later, "longer")
+  expect Advice(early).remedy.ends_with("Try a cold proof of 4 h.")
+  expect not says(later, "try")
 }
 
 test "she doesn't say that a dough rose when it hardly did" {
-  loaf = baked(inherited_kitchen(), :clover, Recipe(:dark, 200, 16))
-  expect judged(loaf).0 == "Too dense" and loaf.dough.rise == 22
-  expect Advice(loaf).remedy == "The acid ate its gluten. Bake it sooner."
+  loaf = baked(inherited_kitchen(), :clover, Recipe(:dark, 200, 16, cold_hours: 48))
+  expect judged(loaf).0 == "Too dense" and loaf.dough.rise == 1
+  expect Advice(loaf).remedy == "The acid ate its gluten. Try a warm proof of 10 h."
 }
 
 test "she does say that a dough rose when it stood well above its start" {
-  loaf = baked(inherited_kitchen(), :clover, country(100, 16))
-  expect judged(loaf) == ("Too flat", 35) and loaf.dough.rise == 85
-  expect Advice(loaf).remedy == "It rose, and then the acid ate its gluten. Bake it sooner."
+  loaf = baked(inherited_kitchen(), :agnes, Recipe(:country, 100, 6, cold_hours: 48))
+  expect judged(loaf) == ("Too flat", 61) and loaf.dough.rise == 104
+  expect says(loaf, "it rose, and then the acid ate its gluten.")
+}
+
+fn agnes(hours: ProofHours, cold_hours: ColdHours) -> Loaf {
+  baked(inherited_kitchen(), :agnes, Recipe(:country, 100, hours, cold_hours: cold_hours))
+}
+
+test "a tie goes to the warm proof before the cold, and then to the smaller change" {
+  expect judged(agnes(6, 0)) == ("Too bland", 76) and agnes(6, 0).paste.hydration_percent() == 73
+  expect [agnes(9, 0), agnes(10, 0), agnes(6, 16)].all(it => lost(it) == 0)
+  expect Advice(agnes(6, 0)).remedy.ends_with("Try a warm proof of 9 h, for a score of 100.")
+  expect [agnes(6, 24), agnes(6, 20)].all(it => lost(it) == 0)
+  expect Advice(agnes(6, 48)).remedy.ends_with("Try a cold proof of 24 h, for a score of 100.")
+}
+
+test "she doesn't rule out timing for a loaf that only the cold makes faultless" {
+  recipe = Recipe(:dark, 50, 3)
+  loaf = baked(inherited_kitchen(), :boris, recipe)
+  expect judged(loaf) == ("Too bland", 0)
+  expect Advice(loaf).remedy == "Sourness takes time. Try a cold proof of 36 h, for a score of 100."
+  for hours in 2..=16 {
+    expect baked(inherited_kitchen(), :boris, Recipe { ..recipe, hours }).score() < 100
+  }
+}
+
+test "she names a weight that loses less than a proof that would help" {
+  loaf = baked(inherited_kitchen(), :clover, Recipe(:dairy, 50, 16))
+  sooner = baked(inherited_kitchen(), :clover, Recipe(:dairy, 50, 14))
+  expect judged(loaf) == ("Too flat", 89)
+  expect sooner.measures.height > loaf.measures.height and lost(sooner) <= lost(loaf)
+  expect Advice(loaf).remedy.ends_with("Try 25 g of starter, for a score of 100.")
+  expect not says(loaf, "sooner")
+}
+
+test "she names the nearest amount of water that closes a wet dough's holes" {
+  loaf = baked(inherited_kitchen(), :agnes, Recipe(:country, 100, 9, water: 450))
+  expect judged(loaf).0 == "Too big a hole"
+  expect Advice(loaf).remedy
+    == "The wetter a dough, the wider its holes. Try 375 g of water, for a score of 100."
 }
 
 fn draw(edit rng: Rng, least: Int, most: Int) -> Int { least + rng.below(most - least + 1) }
@@ -289,52 +365,76 @@ fn drawn_kitchen(edit rng: Rng, name: JarName) -> Kitchen {
   kitchen
 }
 
-// This reads her words and follows them, as someone would with Undo. It draws from a seed, since
-// generated numbers lean to the ends of their ranges, where few loaves are near a rosette.
+fn drawn_recipe(edit rng: Rng, most: Int) -> Recipe {
+  usual = Recipe(one_of(edit rng, Order.all), draw(edit rng, 20, most), draw(edit rng, 2, 16))
+  if rng.below(3) == 0 { return usual }
+  wheat = 25 * draw(edit rng, 0, usual.white() / 25)
+  Recipe {
+    ..usual,
+    wheat,
+    rye: usual.rye + 25 * draw(edit rng, 0, (usual.white() - wheat) / 25),
+    water: 25 * draw(edit rng, 12, 18),
+    cold_hours: 4 * draw(edit rng, 0, 12),
+  }
+}
+
+// Each recipe that she tries, with her words for it, in the order that settles a tie.
+fn rivals(mine: Recipe, most: Int) -> List<(Recipe, Text)> {
+  half = max(mine.starter / 2, 20)
+  weights = [half, (half + mine.starter) / 2, (most + mine.starter) / 2, most]
+  var found = List<(Recipe, Text)>()
+  for hours in nearest_first(List.filled_by(15, it => 2 + it), mine.hours) {
+    found.push((Recipe { ..mine, hours }, "a warm proof of {hours} h"))
+  }
+
+  for cold_hours in nearest_first(List.filled_by(13, it => 4 * it), mine.cold_hours) {
+    words: Text = if cold_hours == 0 { "no cold proof" } else { "a cold proof of {cold_hours} h" }
+    found.push((Recipe { ..mine, cold_hours }, words))
+  }
+
+  for starter in nearest_first(weights, mine.starter) {
+    found.push((Recipe { ..mine, starter }, "{starter} g of starter"))
+  }
+
+  for water in nearest_first([300, 325, 350, 375, 400, 425, 450], mine.water) {
+    found.push((Recipe { ..mine, water }, "{water} g of water"))
+  }
+
+  found
+}
+
+fn nearest_first(amounts: [Int], now: Int) -> List<Int> {
+  amounts.sorted_by(it => ((it - now).abs(), it))
+}
+
+// This slices every recipe, and then follows her words as someone would with Undo. It draws from a
+// seed, since generated numbers lean to the ends of their ranges, where few loaves are near a
+// rosette.
 test "whatever she says of the recipe is borne out by baking it" (seed: Int) {
   set_time_limit(180s)
   var rng = random.new(seed)
   name = one_of(edit rng, JarName.all)
   kitchen = drawn_kitchen(edit rng, name)
   most = min(kitchen.jar(name).batch.weight(), 200)
-  (order, grams, hours) =
-    (one_of(edit rng, Order.all), draw(edit rng, 20, most), draw(edit rng, 2, 16))
-  recipe = Recipe(order, grams, hours)
-  proofs = List.filled_by(15, index => baked(kitchen, name, Recipe { ..recipe, hours: index + 2 }))
+  mine = baked(kitchen, name, drawn_recipe(edit rng, most))
+  fault = mine.largest_fault() else return
+  order = mine.recipe.order
 
-  for loaf in proofs {
-    fault = loaf.largest_fault() else continue
-    longer = proofs.filter(it => it.recipe.hours > loaf.recipe.hours and is_better(it, loaf))
-    sooner = proofs.filter(it => it.recipe.hours < loaf.recipe.hours and is_better(it, loaf))
-    if says(loaf, "longer") { expect not longer.is_empty() }
-    if says(loaf, "sooner") { expect not sooner.is_empty() }
-    if says(loaf, "timing") { expect proofs.all(it => fault.size(order, it.measures) > 0) }
-    if (longer + sooner).any(it => it.score() >= 95) {
-      expect (says(loaf, "longer") and longer.any(it => it.score() >= 95))
-        or (says(loaf, "sooner") and sooner.any(it => it.score() >= 95))
+  var best: (Recipe, Text)? = none, fewest = lost(mine) + 1
+  for (recipe, words) in rivals(mine.recipe, most) {
+    other = Loaf { ..mine, measures: measure(proofed(kitchen.jar(name).batch, recipe, 1)) }
+    left = fault.size(order, other.measures)
+    if says(mine, "timing") and words.contains("proof") { expect left > 0 }
+    if left < fault.size(order, mine.measures) and lost(other) < fewest {
+      (best, fewest) = (some((recipe, words)), lost(other))
     }
   }
 
-  // There are too many weights to try them for every proof.
-  mine = proofs[hours - 2]
-  if says(mine, "more starter") { expect some_weight_helps(kitchen, mine, grams + 1, most) }
-  if says(mine, "less starter") { expect some_weight_helps(kitchen, mine, 20, grams - 1) }
-  half = max(grams / 2, 20)
-  if not proofs.any(it => is_better(it, mine)) and some_weight_helps(kitchen, mine, half, half) {
-    expect says(mine, "less starter")
+  if best is some((recipe, words)) {
+    score = baked(kitchen, name, recipe).score()
+    promise: Text = if score > 0 { ", for a score of {score}" } else { "" }
+    expect Advice(mine).remedy.ends_with("Try {words}{promise}.")
+  } else {
+    expect not says(mine, "try")
   }
-}
-
-fn is_better(other: Loaf, mine: Loaf) -> Bool {
-  fault = mine.largest_fault() else return false
-  order = mine.recipe.order
-  fault.size(order, other.measures) < fault.size(order, mine.measures) and lost(other) <= lost(mine)
-}
-
-fn some_weight_helps(kitchen: Kitchen, mine: Loaf, least: Int, most: Int) -> Bool {
-  for starter in least..=most {
-    if is_better(baked(kitchen, mine.jar, Recipe { ..mine.recipe, starter }), mine) { return true }
-  }
-
-  false
 }

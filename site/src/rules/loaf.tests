@@ -72,8 +72,8 @@ test "a dead starter's loaf has no leader, no gas and no acid, whatever the bake
 
 test "a loaf knows whether its proof or its starter held it back" {
   lively = raised(:window, Habit { flour: :wheat, routine: :daily })
-  expect baked(lively, :country, 3).remedy.change == :longer
-  expect baked(lively, :country, 16).remedy.change == :sooner
+  expect baked(lively, :country, 3).remedy.suggestion?.change is some(:warm(4..=16))
+  expect baked(lively, :country, 16).remedy.suggestion?.change is some(:warm(2..=15))
   expect baked(raised(:hearth, Habit { routine: :by_hand }), :country, 6).remedy.is_barely_alive
   sluggish = raised(:cellar, Habit { flour: :rye, routine: :daily })
   expect baked(sluggish, :country, 8).remedy.is_beyond_timing

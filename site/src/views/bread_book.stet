@@ -47,10 +47,10 @@ fn Line.new(loaf: Loaf) -> Line {
 pub view BreadBook() {
   live columns = [
     column("order", "Loaf"), column("number", "No."), column("day", "Day"), column("jar", "Jar"),
-    column("starter", "Starter (g)"), column("white", "White (g)"), column("wheat", "Whole wheat (g)"),
-    column("rye", "Rye (g)"), column("water", "Water (g)"), column("hydration", "Hydration (%)"),
-    column("hours", "Warm (h)"), column("cold_hours", "Cold (h)"),
-    column("verdict", "The baker said"), column("score", "Score"),
+    column("starter", "Starter (g)"), column("white", "White (g)"),
+    column("wheat", "Whole wheat (g)"), column("rye", "Rye (g)"), column("water", "Water (g)"),
+    column("hydration", "Hydration (%)"), column("hours", "Warm (h)"),
+    column("cold_hours", "Cold (h)"), column("verdict", "The baker said"), column("score", "Score"),
   ]
   live table = data_table.table(
     game.home.loaves.map(it => Line(it)),

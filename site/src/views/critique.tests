@@ -1,5 +1,5 @@
 import test_tabs { css }
-import ../helpers { bake, choose, open_kitchen }
+import ../helpers { bake, choose, date, open_kitchen }
 
 with test_tabs
 
@@ -51,9 +51,10 @@ test "following the advice wins a rosette" {
   tab = open_kitchen()
   bake(tab, 100, 13)
   expect tab.texts(css("#headline")) == ["“Too pale.”"]
-  expect tab.has_text(css("#advice"), "Bake it sooner.")
+  expect tab.has_text(css("#advice"), "Try a warm proof of 10 h, for a score of 100.")
+  tab.click("Undo")
   tab.click("Kitchen")
-  bake(tab, 100, 9)
+  bake(tab, 100, 10)
   expect tab.texts(css("#headline")) == ["“Not a fault in it.”"] and tab.is_visible("Rosette")
 }
 
@@ -63,7 +64,7 @@ test "undoing a loaf and using less starter, as she says, makes it taller" {
   choose(tab, "Clover")
   bake(tab, 100, 12)
   expect tab.texts(css("#score")) == ["66"] and tab.texts(css(".measured"))[0] == "75 mm"
-  expect tab.has_text(css("#advice"), "Use less starter.")
+  expect tab.has_text(css("#advice"), "Try 50 g of starter, for a score of 88.")
   tab.click("Undo")
   tab.click("Kitchen")
   bake(tab, 50, 12)
@@ -78,8 +79,31 @@ test "of a dough that hardly rose, the page says just that the acid ate its glut
   tab.click("Clover 250 g")
   tab.type("Starter", "200")
   tab.type("Warm proof", "16")
+  tab.type("Cold proof", "48")
   tab.click("Bake and slice")
   expect tab.texts(css("#advice")) == [
-    "Air in the crumb is 9%, and I asked for at least 35%. The acid ate its gluten. Bake it sooner.",
+    "Air in the crumb is 4%, and I asked for at least 35%. The acid ate its gluten. Try a warm proof of 10 h.",
   ]
+}
+
+test "36 hours in the cold, as she says, wins Boris a rosette, and takes no time" {
+  set_time_limit(180s)
+  tab = open_kitchen()
+  choose(tab, "Boris")
+  tab.click("Bake")
+  tab.type("Order", "Dark rye")
+  tab.type("Starter", "50")
+  tab.type("Warm proof", "3")
+  tab.click("Bake and slice")
+  expect tab.texts(css("#headline")) == ["“Too bland.”"] and tab.texts(css("#score")) == ["0"]
+  expect tab.texts(css("#advice"))[0].ends_with("Try a cold proof of 36 h, for a score of 100.")
+  tab.click("Undo")
+  tab.click("Bake a Dark rye")
+  tab.type("Cold proof", "36")
+  tab.click("Bake and slice")
+  measured = tab.texts(css(".measured"))
+  expect measured[0] == "71 mm" and measured[4] == "6.4 g/kg" and measured[5] == "3.7 g/kg"
+  expect tab.texts(css("#score")) == ["100"] and tab.is_visible("Rosette")
+  tab.click("Kitchen")
+  expect date(tab) == "Day 8, noon"
 }

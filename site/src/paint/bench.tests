@@ -31,13 +31,17 @@ fn is_chalked(tab: BrowserTab, spot: Point) -> Bool {
   red > 220 and green < 120
 }
 
+fn toward(from: Point, angle: F64, distance: F64) -> Point {
+  Point { x: from.x + distance * angle.cos(), y: from.y + distance * angle.sin() }
+}
+
 // Whether there's chalk within 5 mm outside a hole, in each of eight directions.
 fn is_ringed(tab: BrowserTab, hole: [Point]) -> Bool {
   count = F64(hole.size)
   center = Point { x: hole.sum(it => it.x) / count, y: hole.sum(it => it.y) / count }
   distances = List.filled_by(10, step => shape.span(hole) / 2.0 + 0.5 * F64(step))
   angles = List.filled_by(8, eighth => tau * F64(eighth) / 8.0)
-  angles.all(angle => distances.any(it => is_chalked(tab, center.toward(angle, it))))
+  angles.all(angle => distances.any(it => is_chalked(tab, toward(center, angle, it))))
 }
 
 test "the chalk rings the hole that the card measures, and neither of its rivals" {

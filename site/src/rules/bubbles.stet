@@ -2,6 +2,7 @@
 import math { pi, tau }
 import random { Rng }
 import ./grid { Grid }
+import ./rim { Rim }
 import ./shape { Point }
 
 // Lengths here are in millimeters.
@@ -23,21 +24,24 @@ data Wall { normal: Point, distance: F64 }
 
 // Returns each bubble's shape. The pockets come largest first, and one that finds no room is lost.
 pub fn blow(outline: [Point], pockets: [Pocket], edit rng: Rng) -> List<List<Point>> {
-  var placed = List<Placed>(), grid = Grid.around(outline)
+  rim = Rim(outline)
+  var placed = List<Placed>(), crowd = Grid.around(outline), neighbors = Grid.around(outline)
   for pocket in pockets {
-    center = find_place(outline, placed, grid, pocket, edit rng) else continue
+    center = find_place(rim, placed, crowd, pocket, edit rng) else continue
 
-    // No later bubble is larger, so none that's farther off than this shares a wall with it.
-    grid.add(placed.size, center, 2.0 * farthest_wall * pocket.radius + wall_thickness)
+    // No later bubble is larger, so none that's farther off than these is in its way, or shares a
+    // wall with it.
+    crowd.add(placed.size, center, 2.0 * pocket.radius + wall_thickness)
+    neighbors.add(placed.size, center, 2.0 * farthest_wall * pocket.radius + wall_thickness)
     placed.push(Placed { center, pocket })
   }
 
-  walls = walls_around(placed, grid, outline)
+  walls = walls_around(placed, neighbors, rim)
   List.filled_by(placed.size, index => swell(placed[index], walls[index], edit rng))
 }
 
 fn find_place(
-  outline: [Point],
+  rim: Rim,
   placed: [Placed],
   grid: Grid,
   pocket: Pocket,
@@ -47,8 +51,8 @@ fn find_place(
     spot = Point { x: (2.0 * rng.float() - 1.0) * grid.right, y: rng.float() * grid.top }
     is_free = spot.y - pocket.radius >= pocket.lowest
       and grid.near(spot).all(index => placed[index].leaves_room(spot, pocket.radius))
-      and shape.contains(outline, spot)
-      and shape.nearest_points(outline, spot, within: pocket.radius + crust_thickness).is_empty()
+      and rim.contains(spot)
+      and rim.nearest_points(spot, within: pocket.radius + crust_thickness).is_empty()
     if is_free { return spot }
   }
 
@@ -59,7 +63,7 @@ fn Placed.leaves_room(self, spot: Point, radius: F64) -> Bool {
   @center.distance(spot) > 0.9 * (@pocket.radius + radius) + wall_thickness
 }
 
-fn walls_around(placed: [Placed], grid: Grid, outline: [Point]) -> List<List<Wall>> {
+fn walls_around(placed: [Placed], grid: Grid, rim: Rim) -> List<List<Wall>> {
   var walls = List.filled(placed.size, List<Wall>())
   for later, bubble in placed {
     for earlier in grid.near(bubble.center) {
@@ -71,7 +75,7 @@ fn walls_around(placed: [Placed], grid: Grid, outline: [Point]) -> List<List<Wal
 
   for index, bubble in placed {
     (center, within) = (bubble.center, farthest_wall * bubble.pocket.radius + crust_thickness)
-    for edge in shape.nearest_points(outline, center, within) {
+    for edge in rim.nearest_points(center, within) {
       walls[index].push(wall_toward(center, edge, center.distance(edge) - crust_thickness))
     }
   }
@@ -103,12 +107,13 @@ fn swell(bubble: Placed, walls: [Wall], edit rng: Rng) -> List<Point> {
     angle = tau * F64(index) / F64(corners)
     oval = pocket.stretch.pow(0.5 * (2.0 * (angle - tilt)).cos())
     wanted = 1.15 * pocket.radius * oval * (1.0 + 0.1 * (3.0 * (angle + dent)).sin())
-    center.toward(angle, reach(angle, wanted, walls))
+    (dx, dy) = (angle.cos(), angle.sin())
+    length = reach(dx, dy, wanted, walls)
+    Point { x: center.x + length * dx, y: center.y + length * dy }
   })
 }
 
-fn reach(angle: F64, wanted: F64, walls: [Wall]) -> F64 {
-  (dx, dy) = (angle.cos(), angle.sin())
+fn reach(dx: F64, dy: F64, wanted: F64, walls: [Wall]) -> F64 {
   var length = wanted
   for wall in walls {
     approach = dx * wall.normal.x + dy * wall.normal.y

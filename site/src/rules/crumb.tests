@@ -14,12 +14,14 @@ test "more gas makes more air" {
 test "bubbles stay inside the crust, and out of each other" {
   (rise, strength, water) = (each(0, 42, 200), each(0, 100), each(300, 350, 450))
   crumb = Crumb(Dough { ..lively, rise, strength, water })
+  crust = shape.edges(crumb.outline)
   for index, bubble in crumb.bubbles {
-    expect bubble.all(corner => shape.contains(crumb.outline, corner))
+    expect bubble.all(corner => shape.contains(crust, corner))
 
     // The largest come first, and have the most neighbors.
     for larger in crumb.bubbles[..min(index, 25)] {
-      expect not bubble.any(corner => shape.contains(larger, corner))
+      wall = shape.edges(larger)
+      expect not bubble.any(corner => shape.contains(wall, corner))
     }
   }
 }
@@ -28,7 +30,6 @@ test "no dough's bubbles break through the crust" (dough: Dough) {
   set_time_limit(180s)
   crumb = Crumb(dough)
   expect not crumb.bubbles.is_empty()
-  for bubble in crumb.bubbles {
-    expect bubble.all(corner => shape.contains(crumb.outline, corner))
-  }
+  crust = shape.edges(crumb.outline)
+  for bubble in crumb.bubbles { expect bubble.all(corner => shape.contains(crust, corner)) }
 }

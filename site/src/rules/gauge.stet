@@ -76,14 +76,25 @@ fn height(outline: [Point]) -> F64 {
   top
 }
 
+fn lowest(bubble: [Point]) -> F64 {
+  var bottom = bubble[0].y
+  for corner in bubble { bottom = min(bottom, corner.y) }
+  bottom
+}
+
 // How far above the bottom crust the crumb first gets to be a tenth air. It's a seam only in the
 // lower third, and a loaf that's solid beyond that is simply dense.
 fn seam(crumb: Crumb) -> F64 {
   deepest = height(crumb.outline) / 3.0
+  spans = crumb.bubbles.map(it => (lowest(it), height(it)))
   var depth = 0.0
   while depth < deepest {
     y = crust_thickness + depth + 0.5
-    air = crumb.bubbles.sum(it => shape.width_at(it, y))
+    var air = 0.0
+    for index, (bottom, top) in spans {
+      if bottom <= y < top { air += shape.width_at(crumb.bubbles[index], y) }
+    }
+
     if air >= 0.1 * shape.width_at(crumb.outline, y) { break }
     depth += 1.0
   }

@@ -6,10 +6,6 @@ pub fn Point.distance(self, other: Point) -> F64 {
   (dx * dx + dy * dy).sqrt()
 }
 
-pub fn Point.toward(self, angle: F64, distance: F64) -> Point {
-  Point { x: @x + distance * angle.cos(), y: @y + distance * angle.sin() }
-}
-
 pub fn Point.halfway(self, other: Point) -> Point {
   Point { x: (@x + other.x) / 2.0, y: (@y + other.y) / 2.0 }
 }
@@ -34,22 +30,38 @@ pub fn span(shape: [Point]) -> F64 {
   widest
 }
 
+pub data Edge { from: Point, to: Point }
+
+pub fn edges(shape: [Point]) -> List<Edge> {
+  List.filled_by(shape.size, index => Edge {
+    from: shape[index],
+    to: shape[(index + 1) % shape.size],
+  })
+}
+
+fn crosses(from: Point, to: Point, y: F64) -> Bool { (from.y > y) != (to.y > y) }
+
+// Where an edge that crosses the level line at `y` does so.
+fn crossing(from: Point, to: Point, y: F64) -> F64 {
+  from.x + (to.x - from.x) * (y - from.y) / (to.y - from.y)
+}
+
 // Where its edges cross the level line at `y`, from left to right.
 fn crossings(shape: [Point], y: F64) -> List<F64> {
   var found = List<F64>()
   for index, from in shape {
     to = shape[(index + 1) % shape.size]
-    if (from.y > y) != (to.y > y) {
-      found.push(from.x + (to.x - from.x) * (y - from.y) / (to.y - from.y))
-    }
+    if crosses(from, to, y) { found.push(crossing(from, to, y)) }
   }
 
   found.sort_with((a, b) => a < b)
   found
 }
 
-pub fn contains(shape: [Point], point: Point) -> Bool {
-  crossings(shape, point.y).count(x => x < point.x) % 2 == 1
+// It needs only those of a shape's edges that are level with the point.
+pub fn contains(sides: [Edge], point: Point) -> Bool {
+  y = point.y
+  sides.count(it => crosses(it.from, it.to, y) and crossing(it.from, it.to, y) < point.x) % 2 == 1
 }
 
 // How much of the level line at `y` is inside it.
@@ -60,11 +72,12 @@ pub fn width_at(shape: [Point], y: F64) -> F64 {
   width
 }
 
-// The point on each of its edges that's nearest to `point`, if it's `within` that distance.
-pub fn nearest_points(shape: [Point], point: Point, within: F64) -> List<Point> {
+// The point on each edge that's nearest to `point`, if it's `within` that distance.
+pub fn nearest_points(sides: [Edge], point: Point, within: F64) -> List<Point> {
   var found = List<Point>()
-  for index, from in shape {
-    to = shape[(index + 1) % shape.size]
+  for side in sides {
+    (from, to) = (side.from, side.to)
+    if min(from.x, to.x) > point.x + within or max(from.x, to.x) < point.x - within { continue }
     if min(from.y, to.y) > point.y + within or max(from.y, to.y) < point.y - within { continue }
     (dx, dy) = (to.x - from.x, to.y - from.y)
     along = ((point.x - from.x) * dx + (point.y - from.y) * dy) / (dx * dx + dy * dy)

@@ -49,8 +49,8 @@ pub fn paint(pen: Pen, name: Str, jar: Jar, levels: Levels, seconds: F64) {
 
   paint_glass(pen)
   paint_band(pen, -max(height_of(levels.band), 4.0))
-  paint_label(pen, name)
   paint_lid(pen)
+  paint_label(pen, name)
 }
 
 fn paint_contents(pen: Pen, jar: Jar, depth: F64, seconds: F64) {
@@ -162,9 +162,10 @@ fn paint_band(pen: Pen, y: F64) {
   line(pen, "#d03a2c", 6.0, -reach, y, reach, y)
 }
 
+// It's on the lid, since the top of the paste can be anywhere behind the glass.
 fn paint_label(pen: Pen, name: Str) {
   pen.save()
-  pen.translate(0, 42.0 - inside_height)
+  pen.translate(0, -inside_height - 25.0)
   pen.rotate(0.12 * (scatter(Int(name[0]), 7) - 0.5))
   box(pen, "rgb(0 0 0 / 0.15)", -49.0, -16.0, 100.0, 36.0, radius: 2.0)
   box(pen, "#f5e8c4", -50.0, -18.0, 100.0, 36.0, radius: 2.0)

@@ -1,4 +1,4 @@
-.care { justify-content: space-between; gap: .6rem }
+.care { gap: .6rem }
 
 .vitals { display: flex; gap: .6rem; justify-content: space-between }
 .vitals dt { font-size: .75rem; font-weight: 400; color: var(--muted-foreground) }

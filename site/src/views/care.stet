@@ -18,6 +18,12 @@ pub view Care() {
     <Places/>
     <Feeding/>
     <Chores/>
+    // It comes and goes during a wait, so it's last, where it moves no button.
+    if is_washing_out(game.chosen_jar) {
+      <p class="caution" role="status">
+        "At this rate it will be barely alive in four weeks. Keep more, feed it less, or move it somewhere warmer."
+      </p>
+    }
   </section>
 }
 
@@ -107,11 +113,6 @@ view Feeding() {
       </select>
       <small id="next-feeding">{next_feeding(game.chosen_jar)}</small>
     </div>
-    if is_washing_out(game.chosen_jar) {
-      <p class="caution" role="status">
-        "At this rate it will be barely alive in four weeks. Keep more, feed it less, or move it somewhere warmer."
-      </p>
-    }
     <p id="plan" class="muted">{feeding_plan(game.chosen_jar)}</p>
     <button class="primary" on.click={game.take_step(:feed(game.chosen))}>
       <Icon name={icons.wheat}/>"Feed {game.chosen.label}"

@@ -97,6 +97,18 @@ test "the warning follows the sliders, whether the feedings are weekly or daily"
   expect not is_warned(tab)
 }
 
+test "the warning moves no button, on a screen of any width" {
+  set_time_limit(180s)
+  tab = open_kitchen()
+  tab.resize(each(360, 800, 1000, 1600), 1200)
+  tab.click("Icebox 4°C")
+  buttons = css(".care button")
+  warned = tab.bounding_boxes(buttons)
+  expect is_warned(tab)
+  tab.type("Repeat", "Every week")
+  expect not is_warned(tab) and tab.bounding_boxes(buttons) == warned
+}
+
 test "a forecast changes nothing in the kitchen" {
   set_time_limit(180s)
   var kitchen = inherited_kitchen()

@@ -1,4 +1,7 @@
-import test_tabs { BrowserTab, css }
+import json
+import test_tabs { BrowserTab, css, wait }
+import ../rules/chemistry { Chemistry }
+import ../rules/opening { inherited_kitchen }
 import ../helpers { color_in, open_kitchen }
 
 with test_tabs
@@ -20,6 +23,24 @@ test "Agnes is drawn at her 574 ml, above a band at her 250 g" {
   expect color_at_level(tab, 150.0, 250.0) == (208, 58, 44)
   expect is_wheat_paste(color_at_level(tab, 78.0, 560.0))
   expect not is_wheat_paste(color_at_level(tab, 78.0, 595.0))
+}
+
+test "no label hides the top of a paste, even one that has nearly reached the rim" {
+  set_time_limit(180s)
+  var kitchen = inherited_kitchen()
+  kitchen.apply(:pour(:boris, :agnes, 100))
+  batch = kitchen.jar(:agnes).batch
+  tab = open_kitchen()
+  for milliliters in [850, 920, 1000, 1050] {
+    risen = Chemistry { ..batch.chemistry, gas: (milliliters - 350) * 1000 }
+    saved = json.encode(kitchen).replace(json.encode(batch.chemistry), json.encode(risen))
+    tab.store(:local, "kitchen", saved)
+    wait(2s)
+    for x in [125.0, 150.0, 175.0] {
+      color = color_at_level(tab, x, F64(milliliters - 8))
+      expect is_wheat_paste(color) and color.2 < 180
+    }
+  }
 }
 
 test "a click on a jar chooses it" {

@@ -48,7 +48,7 @@ button:not(.primary, .ghost, .plain, .link, .danger, [role=tab], .segmented *, t
 .choices { display: flex; gap: 2px; padding: 3px; border-radius: 10px; background: #efe3c9 }
 .choices button { flex: 1; display: block; padding: .3rem .2rem; border-radius: 8px; text-align: center; line-height: 1.25 }
 .choices button[aria-pressed=true] { background: var(--dresser); color: var(--paper) }
-.choices small { display: block; color: inherit; font-size: .72rem }
+.choices small { display: block; color: inherit; font-size: .72rem; white-space: nowrap }
 
 dialog { background: var(--paper) }
 dialog .outcome { min-height: 2lh; color: var(--muted-foreground) }

@@ -85,7 +85,7 @@ view Movements() {
   live columns = [
     column("what", "Movement"),
     column("number", "Line"),
-    column("date", "When", sortable: false),
+    column("date", "When", sortable: false, cell_class: "when"),
     column("jar", "Jar", filter: true),
     column("flour", "Flour (g)"),
     column("water", "Water (g)"),

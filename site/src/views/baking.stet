@@ -8,6 +8,7 @@ import ../rules/recipe {
   Recipe, cold_step, least_starter, least_water, longest_cold_proof, longest_proof, most_starter,
   most_water, shortest_proof, weighing_step,
 }
+import ./prose { Prose }
 import ./slider { Slider }
 
 // It begins with the last recipe baked, so that following the baker's advice takes one change.
@@ -48,7 +49,7 @@ pub view BakeDialog(on.close, for_order: Order? = none) {
         <span>"White flour " <b id="white">"{@recipe.white()} g"</b></span>
         <span>"Hydration " <b id="hydration">{hydration(@recipe, @left)}</b></span>
       </p>
-      <p class="outcome">{outcome(@recipe, @left)}</p>
+      <p class="outcome"><Prose text={outcome(@recipe, @left)}/></p>
       <footer>
         <button type="button" on.click={on.close()}>"Cancel"</button>
         <button class="primary" disabled={@left < 0}>"Bake and slice"</button>

@@ -7,7 +7,7 @@
 .feeding { display: grid; gap: .45rem; padding-top: .7rem; border-top: 1px solid var(--rule) }
 .flours button { text-transform: capitalize }
 .routine { display: grid; grid-template-columns: 3.6rem 1fr 5.4rem; gap: .5rem; align-items: center }
-.routine small { text-align: right }
+.routine small { text-align: right; white-space: nowrap }
 
 /* It keeps two lines, so that the button doesn't move as the words change. */
 #plan { min-height: 2lh; text-wrap: balance; font-size: .85rem }

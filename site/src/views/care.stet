@@ -5,6 +5,7 @@ import ../rules/jar { Habit, Jar, Place, Routine, least_added, most_added, most_
 import ../rules/mood { is_washing_out, smell }
 import ../rules/paste { Flour }
 import ./baking { BakeDialog }
+import ./prose { Prose }
 import ./scooping { BlendDialog, DiscardDialog }
 import ./slider { Slider }
 
@@ -113,7 +114,7 @@ view Feeding() {
       </select>
       <small id="next-feeding">{next_feeding(game.chosen_jar)}</small>
     </div>
-    <p id="plan" class="muted">{feeding_plan(game.chosen_jar)}</p>
+    <p id="plan" class="muted"><Prose text={feeding_plan(game.chosen_jar)}/></p>
     <button class="primary" on.click={game.take_step(:feed(game.chosen))}>
       <Icon name={icons.wheat}/>"Feed {game.chosen.label}"
     </button>

@@ -5,7 +5,7 @@
   padding: .5rem 0; background: var(--linen);
 }
 
-p { display: flex; gap: .5rem; align-items: center; min-width: 12rem; font: 600 1.25rem var(--font-heading) }
+p { display: flex; gap: .5rem; align-items: center; min-width: 12rem; font: 600 1.25rem var(--font-heading); white-space: nowrap }
 .row { --gap: .4rem }
 
 @media (width < 46rem) {

@@ -18,7 +18,7 @@ dl { flex: 1; display: grid; grid-template-columns: 1fr; gap: 0 }
 }
 dt { color: inherit }
 dd { margin: 0; text-align: right }
-.measured { font: 600 1.15rem var(--font-heading) }
+.measured { font: 600 1.15rem var(--font-heading); white-space: nowrap }
 .lost { font-weight: 600; color: #35704f }
 .missed .lost { color: #b02f1c }
 .largest { background: #fbe3d3; box-shadow: inset 3px 0 #d03a2c }

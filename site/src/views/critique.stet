@@ -10,6 +10,7 @@ import ../rules/loaf { Loaf }
 import ../rules/order { target }
 import ../rules/paste { Flour }
 import ../rules/verdict { points_lost }
+import ./prose { Prose }
 
 pub view Remarks(loaf: Loaf) {
   live said = Advice(loaf)
@@ -31,7 +32,7 @@ pub view Remarks(loaf: Loaf) {
     ></canvas>
     <div>
       <h2 id="headline">"“{@said.headline}.”"</h2>
-      <p id="advice">"{@said.evidence} {@said.remedy}"</p>
+      <p id="advice"><Prose text="{@said.evidence} {@said.remedy}"/></p>
     </div>
   </div>
 }
@@ -53,7 +54,7 @@ pub view Scorecard(loaf: Loaf) {
         }
       </p>
     </div>
-    <small id="recipe">{recipe_text(loaf)}</small>
+    <small id="recipe"><Prose text={recipe_text(loaf)}/></small>
     <dl>
       for gauge in Gauge.all { <Measurement loaf={loaf} gauge={gauge}/> }
     </dl>
@@ -84,7 +85,7 @@ view Measurement(loaf: Loaf, gauge: Gauge) {
     class.largest={loaf.largest_fault()?.gauge == gauge}
   >
     <dt>
-      <span>{gauge.label}</span> " " <small>{target(loaf.recipe.order, gauge).show(gauge)}</small>
+      <span>{gauge.label}</span> " " <small><Prose text={target(loaf.recipe.order, gauge).show(gauge)}/></small>
     </dt>
     <dd class="measured">{gauge.show(loaf.measures.on(gauge))}</dd>
     <dd class="lost">

@@ -3,6 +3,7 @@ import widgets/dialog
 import ../game
 import ../rules/jar { capacity }
 import ../rules/names { JarName }
+import ./prose { Prose }
 import ./slider { Slider }
 
 pub view DiscardDialog(on.close) {
@@ -18,7 +19,7 @@ pub view DiscardDialog(on.close) {
         if @grams == @weight {
           "The jar will be empty, and its culture gone."
         } else {
-          "{game.chosen.label} keeps {@weight - @grams} g, with the same mix of microbes."
+          <Prose text="{game.chosen.label} keeps {@weight - @grams} g, with the same mix of microbes."/>
         }
       </p>
       <footer>
@@ -46,7 +47,7 @@ pub view BlendDialog(on.close) {
         }
       </div>
       <Slider label="Amount" amount={@grams} least={0} most={@most} on.slide={@wanted = value}/>
-      <p class="outcome">{blend_outcome(@into, @grams)}</p>
+      <p class="outcome"><Prose text={blend_outcome(@into, @grams)}/></p>
       <footer>
         <button type="button" on.click={on.close()}>"Cancel"</button>
         <button class="primary" disabled={@grams == 0}>"Pour {@grams} g"</button>

@@ -1,0 +1,1 @@
+section :global(.when) { white-space: nowrap }

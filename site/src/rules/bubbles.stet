@@ -40,13 +40,7 @@ pub fn blow(outline: [Point], pockets: [Pocket], edit rng: Rng) -> List<List<Poi
   List.filled_by(placed.size, index => swell(placed[index], walls[index], edit rng))
 }
 
-fn find_place(
-  rim: Rim,
-  placed: [Placed],
-  grid: Grid,
-  pocket: Pocket,
-  edit rng: Rng,
-) -> Point? {
+fn find_place(rim: Rim, placed: [Placed], grid: Grid, pocket: Pocket, edit rng: Rng) -> Point? {
   for _ in 0..tries_for_a_place {
     spot = Point { x: (2.0 * rng.float() - 1.0) * grid.right, y: rng.float() * grid.top }
     is_free = spot.y - pocket.radius >= pocket.lowest

@@ -13,6 +13,13 @@ pub Change is Json
 pub fn Change.is_of_timing(self) -> Bool { self is :warm(_) | :cold(_) }
 
 pub fn Change.applied_to(self, recipe: Recipe) -> Recipe {
+  // It's the same order, of the same flour, and differs in no more than one amount.
+  claim result.order == recipe.order and result.wheat == recipe.wheat and result.rye == recipe.rye
+  claim [
+    result.hours != recipe.hours, result.cold_hours != recipe.cold_hours,
+    result.starter != recipe.starter, result.water != recipe.water,
+  ].count(differs => differs) <= 1
+
   match self {
     :warm(hours) => Recipe { ..recipe, hours }
     :cold(cold_hours) => Recipe { ..recipe, cold_hours }

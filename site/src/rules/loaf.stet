@@ -82,6 +82,26 @@ pub fn bake(source: Batch, recipe: Recipe, number: Int, jar: JarName, hour: Size
   Loaf { ..loaf, remedy: Remedy(loaf, source) }
 }
 
+// Whoever undoes a loaf and bakes what she named isn't refused, gets just the score that she said,
+// and is no worse off.
+pub proof fn advice_comes_true(
+  source: Batch,
+  recipe: Recipe,
+  number: Int,
+  jar: JarName,
+  hour: Size,
+) {
+  require recipe.starter <= source.weight()
+  claim if bake(source, recipe, number, jar, hour) returns first {
+    if first.remedy.suggestion is some(named) {
+      named.change.applied_to(recipe).starter <= source.weight()
+        and if bake(source, named.change.applied_to(recipe), number, jar, hour) returns second {
+          second.score() == named.score and second.score() >= first.score()
+        }
+    }
+  }
+}
+
 fn starter_for(take source: Batch, recipe: Recipe) -> Batch { source.scoop(recipe.starter) }
 
 pub fn kneaded(source: Batch, recipe: Recipe) -> Batch {

@@ -68,6 +68,8 @@ pub fn Remedy.new(loaf: Loaf, source: Batch) -> Remedy {
       and named.score == score(loaf.recipe.order, instead(loaf, source, named.change))
   }
 
+  claim if result.suggestion is some(named) { named.score >= loaf.score() }
+
   // She overlooks none that helps, and names the best of them.
   claim every other: Change {
     if is_tried(other, loaf.recipe, source.weight()) and helps(loaf, source, other) {
@@ -123,9 +125,7 @@ fn unsliced(loaf: Loaf, source: Batch, change: Change) -> Trial {
 fn best_help(loaf: Loaf, source: Batch, trials: [Trial]) -> Trial? {
   proved require every it in trials { flatters(it, loaf, source) }
   claim if result is some(best) {
-    trials.any(it => it.change == best.change)
-      and helps(loaf, source, best.change)
-      and best.measures == instead(loaf, source, best.change)
+    trials.any(it => it.change == best.change) and is_sliced_help(best, loaf, source)
   }
 
   claim every it in trials {
@@ -135,13 +135,41 @@ fn best_help(loaf: Loaf, source: Batch, trials: [Trial]) -> Trial? {
   }
 
   var best: Trial? = none
-  for trial in trials.sorted_by(it => it.rank(loaf)) {
-    if not trial.wins(loaf, best) { continue }
-    sliced = Trial { ..trial, measures: instead(loaf, source, trial.change) }
-    if sliced.wins(loaf, best) { best = sliced }
+  ranked = trials.sorted_by(it => it.rank(loaf))
+  for at, trial in ranked {
+    invariant if best is some(found) { is_sliced_help(found, loaf, source) }
+    invariant every it in ranked[..at] {
+      if helps(loaf, source, it.change) {
+        best is some(found) and is_as_good(loaf, source, found.change, it.change)
+      }
+    }
+
+    if sliced_if_better(loaf, source, trial, best) is some(better) { best = better }
   }
 
   best
+}
+
+fn sliced_if_better(loaf: Loaf, source: Batch, trial: Trial, best: Trial?) -> Trial? {
+  proved require flatters(trial, loaf, source)
+  proved require if best is some(rival) { is_sliced_help(rival, loaf, source) }
+  claim if result is some(better) {
+    better.change == trial.change
+      and is_sliced_help(better, loaf, source)
+      and if best is some(rival) { is_as_good(loaf, source, better.change, rival.change) }
+  }
+
+  claim if result is none and helps(loaf, source, trial.change) {
+    best is some(rival) and is_as_good(loaf, source, rival.change, trial.change)
+  }
+
+  if not trial.wins(loaf, best) { return none }
+  sliced = Trial { ..trial, measures: instead(loaf, source, trial.change) }
+  if sliced.wins(loaf, best) { sliced } else { none }
+}
+
+spec fn is_sliced_help(trial: Trial, loaf: Loaf, source: Batch) -> Bool {
+  helps(loaf, source, trial.change) and trial.measures == instead(loaf, source, trial.change)
 }
 
 // Whether it helps, and beats the best so far.

@@ -85,7 +85,8 @@ view Measurement(loaf: Loaf, gauge: Gauge) {
     class.largest={loaf.largest_fault()?.gauge == gauge}
   >
     <dt>
-      <span>{gauge.label}</span> " " <small><Prose text={target(loaf.recipe.order, gauge).show(gauge)}/></small>
+      <span>{gauge.label}</span> " "
+      <small><Prose text={target(loaf.recipe.order, gauge).show(gauge)}/></small>
     </dt>
     <dd class="measured">{gauge.show(loaf.measures.on(gauge))}</dd>
     <dd class="lost">

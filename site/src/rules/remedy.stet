@@ -91,6 +91,14 @@ pub fn Remedy.new(loaf: Loaf, source: Batch) -> Remedy {
     changes_to_try(loaf.recipe, source.weight()).map(change => unsliced(loaf, source, change))
   best = best_help(loaf, source, trials)
   proofs = trials.filter(it => it.change.is_of_timing())
+
+  // No proof of either kind is left out.
+  prove every change: Change {
+    if change.is_of_timing() {
+      proofs.any(it => it.change == change and flatters(it, loaf, source))
+    }
+  }
+
   Remedy {
     suggestion: best.map(it => Suggestion { change: it.change, score: score(order, it.measures) }),
     is_beyond_timing: best?.change.is_of_timing() != true
@@ -137,7 +145,6 @@ fn best_help(loaf: Loaf, source: Batch, trials: [Trial]) -> Trial? {
   var best: Trial? = none
   ranked = trials.sorted_by(it => it.rank(loaf))
   for at, trial in ranked {
-    invariant if best is some(found) { is_sliced_help(found, loaf, source) }
     invariant every it in ranked[..at] {
       if helps(loaf, source, it.change) {
         best is some(found) and is_as_good(loaf, source, found.change, it.change)

@@ -10,8 +10,8 @@ Keep three sourdough starters whose microbes shift with your feeding habits, the
 ## How to use it
 
 - **In the kitchen,** choose a jar. Feed it, discard some, blend it into another, or move it between the icebox and the hearth. Then wait, and watch it climb past its rubber band. Give it a routine and wait a week, and the microscope and the chart show which of six strains your habits favor.
-- **In the bakery,** your starter raises a loaf, which is cut open and measured. Five villagers want five different loaves, and a score of 95 wins that order's rosette.
-- **To follow the baker's advice,** undo the loaf and bake again. The dialog opens with the recipe that you last baked in this tab, cut to what the jar has. After a reload, starting over or another tab's change, it goes by the bread book's last loaf.
+- **In the bakery,** your starter raises a loaf by your recipe, and it's cut open and measured. Five villagers want five different loaves, and a score of 95 wins that order's rosette.
+- **To follow the baker's advice,** undo the loaf and bake again with the amount that she names. The dialog opens with the recipe that you last baked in this tab, cut to what the jar has. After a reload, starting over or another tab's change, it goes by the bread book's last loaf.
 - **The ledger** shows where every gram went.
 
 A jar in the icebox that has a routine is warned if, after 672 hours of that routine, the baker would call it barely alive. The warning looks four weeks ahead and no further, and it's never shown for a jar that's empty, fed only by hand or kept anywhere else.
@@ -28,11 +28,11 @@ Time passes only when you ask. The kitchen is saved in your browser, which can l
 | Warm proof, at 25°C | 2 to 16 h | 1 h |
 | Cold proof, at 8°C, which follows with no stirring | 0 to 48 h | 4 h |
 
-Choosing another order sets the flour to that order's usual, and leaves the rest. A loaf's *hydration* is all its water as a share of all its flour, the starter's included, to the nearest percent, with a half going up. A wetter dough bakes lower, with wider holes, and a stiffer one taller and tighter. That goes by the water that you chose, so at 350 g the starter's own water doesn't change the shape.
+Choosing another order sets the flour to that order's usual, and leaves the rest. A loaf's *hydration* is all its water as a share of all its flour, the starter's included, to the nearest percent, with a half going up. A wetter dough bakes lower, with wider holes, and a stiffer one taller and tighter. That goes by the water that you chose, and not by the starter's own. Bubbles fall by chance, so the widest hole may not grow at every step, and in a collapsed loaf it can even shrink a little.
 
 The baker tries changing one thing: every warm proof, every cold proof, four weights of starter and every amount of water. She leaves the flour to you. Of the changes that help, she names the one that loses fewest points in all, with its score unless that's 0. A tie goes to the earlier in that list, then the smaller change, then the lower amount.
 
-A loaf that was saved before you could choose has its order's usual flour, 350 g of water and no cold proof. It keeps its slice, and its remedy, which names no amount.
+A loaf that was saved before you could choose has its order's usual flour, 350 g of water and no cold proof. It keeps its slice, and its remedy, which names no amount. If that says that timing won't mend a fault, it means the warm proof.
 
 ## The rules, and what's proved
 
@@ -43,13 +43,14 @@ A *step* is a feeding, a discard, a pour, a loaf, a move, a change of habit or a
 - A feeding, a discard, a pour or a loaf changes a jar's weight by just the grams asked for, and no other step changes it. No jar holds over 350 g.
 - Whatever is taken from a jar has its fair share of the water to within half a gram, of the white flour to within a gram, and of the whole wheat and the rye to within a gram and a half.
 - For each flour, and for water, a step changes every total and every jar by just what its new lines in the ledger add up to. Each of those lines has the hour, the jars, the loaf and the grams that the step called for.
+- The line for a loaf's fresh dough has just the whole wheat, the rye and the water of its recipe, and the white that makes the flour up to 500 g.
 - The ledger keeps its latest 100 lines, numbered in order. No step rewrites one, and only the oldest are dropped.
 - A step is refused just when the jar has too little, or a pour has no room or goes into the same jar. The reason that's given is a true one, and a refused step changes nothing.
 - No step changes the clock, a habit or a jar's place unless it's asked to.
 
 One limit is that each scoop is rounded by itself, so small ones don't even out. Fifty pours of 1 g from a wet jar move only water, and 3 g of rye can outlast any number of small feedings, though no gram is lost.
 
-When a routine's feeding is due, what the bakery adds to a dough, and the wording of a refusal are only tested.
+When a routine's feeding is due, that the dialog's sliders make the recipe, and the wording of a refusal are only tested. The rounding of a hydration is proved, but that the page works it out from the whole dough is only tested.
 
 **A strain appears only if it came from a parent jar or added flour.** It's proved that:
 - After any step, each strain in a jar was there before, or lives in the flour that the jar was just fed, or was in the jar that was just poured into it. An empty jar has none.
@@ -67,38 +68,41 @@ The three jars that you begin with were raised from empty by those same steps. W
 
 Taking the measurements, each order's targets, what each miss costs, the sentence that quotes the measurement, and that the page draws the card's rows in their order, are only tested.
 
-**A change of recipe that she suggests can be made, lessens the fault that she named, and loses no more points in all.** A recipe *helps* if it differs from yours in just the proof or just the starter, the jar had enough for it, and baking it instead, as after Undo, makes that fault cost fewer points, while the card's rows lose no more in all. That total counts past 100, though the score stops at 0. She tries recipes on a copy of the jar as it was before the bake. Of the remedy that a new loaf is given, it's proved that:
-- She says to proof longer, bake sooner, use more starter or use less only if some recipe in that direction helps. She doesn't say how far to go, and not every step that way need help.
-- She says that timing won't mend a fault only if no proof time removes it.
-- If any proof time helps, she says which way to move it, and that's toward a rosette if one that helps wins it.
-- If no proof time helps, but half the starter does (rounded down, and at least 20 g), she says to use less.
+**The recipe that she names can be baked, is the best that she tries, and gets the score that she said.** A change *helps* if baking it instead, as after Undo, makes the fault that she named cost fewer points, while the card's rows lose no more in all. That total counts past 100, though the score stops at 0. She tries changes on a copy of the jar as it was before the bake. Of the remedy that a new loaf is given, it's proved that:
+- The change that she names is one of those that she tries, and it helps. It alters one amount, and not the order or the flour, and the jar had enough for it.
+- Baking it from that jar, as the same loaf's number, gets just the score that she said, which is no lower than yours.
+- If any change that she tries helps, she names one. None that helps loses fewer points in all, or as few and wins the tie.
+- She says that timing won't mend a fault only if no warm proof and no cold proof, changed alone, removes it.
 
-Putting that remedy into words, and that Undo gives that jar back, are only tested.
+Putting that remedy into words, and that Undo gives back that jar and that number, are only tested. The test slices every recipe that she tries, and then bakes what her words say.
 
-She tries only four weights: half, the most that you could have used, and halfway to each. When nothing helps, she says how to raise a better starter. Those tips, and the causes that she gives, are rules of thumb, though it's tested that what she says of a strain agrees with the loaf's leaders, and that she says "It rose" only of a dough that stood 50% or more above its start when it was baked, to the nearest percent. Loaves that were saved before she made these promises keep their old remedies, which may be wrong.
+Her four weights are half (rounded down, and at least 20 g), the most that you could have used, and halfway to each. She never rules out timing while she names a proof, nor for too little air, a hole or a seam. When nothing helps, she says how to raise a better starter. Those tips, and the causes that she gives, are rules of thumb, though it's tested that what she says of a strain agrees with the loaf's leaders, and that she says "It rose" only of a dough that stood 50% or more above its start when it was baked, to the nearest percent. Loaves that were saved before she made these promises keep their old remedies, which may be wrong.
+
+She slices only the trials that could still win. For a dense loaf from a weak starter that's nearly all three dozen, which took about half a second in Chromium on the machine where it was written.
 
 **Your kitchen isn't replaced by accident.** It's proved that the page starts over only after you've agreed, and the compiler checks that only three functions save anything: those for a step, for Undo and for starting over. Both rest on Stet's experimental model of a page. What those three save is only tested, and so is leaving alone a kitchen that can't be read.
 
 ## What's checked at run time
 
-A saved kitchen is checked as it's read. It isn't loaded if it can't be parsed, its grams don't balance, a jar is overfull, an empty jar has a strain, a strain traces to a flour that doesn't carry it, or the ledger has over 100 lines or a gap in their numbers. The page then says so, and takes no step until you've agreed to start over, which keeps the old text under the key `kitchen.unread`. What its lines and its loaves say is taken on trust.
+A saved kitchen is checked as it's read. It isn't loaded if it can't be parsed, its grams don't balance, a jar is overfull, an empty jar has a strain, a strain traces to a flour that doesn't carry it, a loaf's recipe has an amount that can't be chosen, or the ledger has over 100 lines or a gap in their numbers. The page then says so, and takes no step until you've agreed to start over, which keeps the old text under the key `kitchen.unread`. What its lines and its loaves say is taken on trust.
 
 ## What's only tested
 
 - Fermentation: each strain has a habit under which it wins, a fed jar rises and falls, and cold keeps a neglected jar alive.
 - The icebox's warning: its forecast is just what 672 real hours bring, and it agrees with the baker's words. It's worked out on a copy of the jar, so it changes nothing in the kitchen.
 - The slice: bubbles stay inside the crust, and none runs into the largest ones. Height, air, the widest hole and the gummy seam are measured from the shapes that are drawn, though the picture rounds off their corners. When a hole is the largest fault, the chalk rings the one that the card measures.
+- Water's effect on the height and the holes, that every slice fits the bench, and that a usual recipe measures as it did before there was a choice.
 - Each order can be won by following its hint.
 - All that the page shows and does, including its pictures, saving, Undo, the recipe that's offered and two tabs at once.
 
 ## Choices that the brief left open
 
 - The rubber band marks where the paste would stand with no gas in it, so it moves when paste goes in or out.
-- The kitchen's clock doesn't run while a loaf proofs, and the bakery's flour brings no microbes, so a loaf is all its starter's work.
+- The kitchen's clock doesn't run while a loaf proofs, warm or cold, and the bakery's flour brings no microbes, so a loaf is all its starter's work.
 - Nothing evaporates, and gas weighs nothing.
 
 ## The code
 
-In site/src, rules/ has the model and its claims, with no vars or views. Start at kitchen.stet, whose claims about the ledger are spelled out in audit.stet. paint/ draws on the canvases, views/ has the markup, and game.stet holds the page's state.
+In site/src, rules/ has the model and its claims, with no vars or views. Start at kitchen.stet, whose claims about the ledger are spelled out in audit.stet. paint/ draws on the canvases, views/ has the markup, and game.stet holds the page's state. A sentence with an amount in it goes through views/prose.stet, which keeps a number on the same line as its unit. Slicing would be faster as Wasm, but Stet can't then prove that the page asks before it starts over.
 
 The page uses Stet's look, tabs, dialogs, toasts, icons, undo and data tables. The scorecard is a description list and not a data table, since it describes one loaf and its order settles ties. Tooltips were left out because a finger can't hover, so hints are written on the page. Shortcuts were left out because there are few commands, and each has a button.

@@ -16,7 +16,7 @@ dl { flex: 1; display: grid; grid-template-columns: 1fr; gap: 0 }
   display: grid; grid-template-columns: 1fr auto 2.2rem; gap: .5rem; align-items: center;
   margin: 0 -.5rem; padding: .3rem .5rem; border-top: 1px solid var(--rule);
 }
-dt { color: inherit }
+dt { color: inherit; white-space: nowrap }
 dd { margin: 0; text-align: right }
 .measured { font: 600 1.15rem var(--font-heading); white-space: nowrap }
 .lost { font-weight: 600; color: #35704f }

@@ -86,7 +86,7 @@ view Measurement(loaf: Loaf, gauge: Gauge) {
   >
     <dt>
       <span>{gauge.label}</span> " "
-      <small><Prose text={target(loaf.recipe.order, gauge).show(gauge)}/></small>
+      <small>{target(loaf.recipe.order, gauge).show(gauge)}</small>
     </dt>
     <dd class="measured">{gauge.show(loaf.measures.on(gauge))}</dd>
     <dd class="lost">

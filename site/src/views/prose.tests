@@ -39,5 +39,6 @@ test "no sentence on the page breaks between a number and its unit" with test_ta
 
   bake(tab, 100, 6)
   expect is_unbroken(tab, "#advice") and is_unbroken(tab, "#recipe")
-  expect is_unbroken(tab, ".measurement dt small")
+  tab.resize(320, 740)
+  expect tab.bounding_boxes(css(".measurement :is(small, dd)")).all(box => box.height <= 26.0)
 }

@@ -10,13 +10,23 @@ Keep three sourdough starters whose microbes shift with your feeding habits, the
 ## How to use it
 
 - **In the kitchen,** choose a jar. Feed it, discard some, blend it into another, or move it between the icebox and the hearth. Then wait, and watch it climb past its rubber band. Give it a routine and wait a week, and the microscope and the chart show which of six strains your habits favor.
+- **To compare two habits,** empty a jar, and choose "Split in two" in another's Blend dialog. Then change one thing about one of the twins.
 - **In the bakery,** your starter raises a loaf by your recipe, and it's cut open and measured. Five villagers want five different loaves, and a score of 95 wins that order's rosette.
 - **To follow the baker's advice,** undo the loaf and bake again with the amount that she names. The dialog opens with the recipe that you last baked in this tab, cut to what the jar has. After a reload, starting over or another tab's change, it goes by the bread book's last loaf.
+- **The bread book** shows each loaf's score at any width, without scrolling sideways.
 - **The ledger** shows where every gram went.
 
 A jar in the icebox that has a routine is warned if, after 672 hours of that routine, the baker would call it barely alive. The warning looks four weeks ahead and no further, and it's never shown for a jar that's empty, fed only by hand or kept anywhere else.
 
 Time passes only when you ask. The kitchen is saved in your browser, which can lose the last minute if it's killed. Undo takes back up to 50 steps, until you reload or use another tab. It takes a whole wait as one step, and likewise a run of changes to one jar's habit. A step that you took during a wait goes back with the rest of that wait. The species are real, but their numbers are invented, so don't bake by them.
+
+## A split
+
+"Split in two" is offered only for an empty jar, and pays no attention to "Amount". Each jar ends with half of each flour and half of the water, and with the same microbes, acid, sugar and gluten, and both are stirred down. The twin takes its parent's place, habit and time since the last feeding, and keeps its own name and chart. The ledger and the microscope show a pour from the parent. No time passes, and one Undo takes it all back.
+
+While you treat them alike, twins read alike hour after hour, and bake the same loaf. That takes two rules that the ticket didn't give:
+- **An odd gram is discarded.** The ledger counts whole grams, so 125 g has no exact half, and a jar that kept the odd gram would be no twin. So one gram of each odd ingredient, 4 g at most, goes on the compost heap, in a line just before the pour. The dialog says so first. A jar that hasn't 2 g of any one ingredient can't be split.
+- **Twins' bubbles fall alike.** Chance can move a score by a few points, and it usually goes by the loaf's number. After a split, each twin's first loaf has the same luck as the other's, and so has its second, and so on.
 
 ## A recipe
 

@@ -50,6 +50,19 @@ pub fn Batch.scoop(edit self, grams: Grams) -> Batch {
   Batch { paste: @paste.scoop(grams), culture: @culture.scoop(grams, whole), chemistry }
 }
 
+// One of two equal halves, stirred down. Everything rounds down, so that neither half gets more.
+pub fn Batch.half(self) -> Batch {
+  require not @is_empty()
+
+  paste = @paste.half()
+  (grams, whole) = (paste.weight(), @weight())
+  Batch {
+    paste,
+    culture: @culture.recounted(Strain.all.map(strain => @culture.cells(strain) * grams / whole)),
+    chemistry: Chemistry { ..@chemistry.portion(grams, whole), gas: 0 },
+  }
+}
+
 // Its size in milliliters, taking a gram of still paste as one.
 pub fn Batch.volume(self) -> Int { @weight() + @chemistry.gas / 1000 }
 

@@ -31,3 +31,16 @@ test "a pour moves its share of the cells, sugar, gluten and acid, to within rou
     expect amount - share - 1 <= amounts(from)[index] <= amount - share
   }
 }
+
+test "a half has its share of the cells, sugar, gluten and acid, and no gas" (
+  flour: Flour,
+  hours: Hours,
+  scooped: Scoop,
+) {
+  var batch = ripened(flour, hours)
+  _ = batch.scoop(scooped)
+  if batch.is_empty() { return }
+  half = batch.half()
+  expect amounts(half) == amounts(batch).map(amount => amount * half.weight() / batch.weight())
+  expect half.chemistry.gas == 0
+}

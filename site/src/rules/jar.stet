@@ -85,6 +85,9 @@ pub fn Jar.hours_to_feeding(self) -> Int? {
 
 pub fn Jar.is_due(self) -> Bool { @hours_to_feeding() == 0 }
 
+// Whether each half would have anything in it.
+pub fn Jar.can_split(self) -> Bool { @batch.paste.half().weight() > 0 }
+
 pub fn Jar.scoop(edit self, grams: Grams) -> Batch {
   require grams <= @batch.weight()
 

@@ -1,6 +1,7 @@
 // The whole kitchen. `Kitchen.apply` is the only way to change one, so its claims cover the page.
 import json { Json }
 import ./audit { is_booked, is_called_for, lines_add_up, lines_are_called_for }
+import ./batch { Batch }
 import ./culture { Origin }
 import ./jar { Habit, Jar, Place, capacity }
 import ./ledger { Ledger }
@@ -15,6 +16,7 @@ pub type Step =
   | feed(JarName)
   | discard(JarName, Grams)
   | pour(from: JarName, into: JarName, grams: Grams)
+  | split(from: JarName, into: JarName)
   | move(JarName, Place)
   | adopt(JarName, Habit)
   | bake(JarName, Recipe)
@@ -24,6 +26,7 @@ pub table Refusal | reason: Str {
   too_little      | "There isn’t that much in the jar."
   too_full        | "The other jar hasn’t room for that much."
   same_jar        | "A jar can’t be poured into itself."
+  not_empty       | "A split needs an empty jar."
 }
 
 pub type Kitchen {
@@ -81,6 +84,7 @@ spec fn brings(before: Kitchen, step: Step, name: JarName, strain: Strain) -> Bo
     :feed(fed) => fed == name and is_in_flour
     :pass_hour => before.jar(name).is_due() and is_in_flour
     :pour(from, into, grams) => into == name and grams > 0 and before.hosts(from, strain)
+    :split(from, into) => into == name and before.hosts(from, strain)
     else => false
   }
 }
@@ -95,7 +99,7 @@ spec fn origin_after(before: Kitchen, step: Step, name: JarName, strain: Strain)
   habit = before.jar(name).habit
   is_afresh = is_fed(before, step, name) and habit.keep == 0
   if before.hosts(name, strain) and not is_afresh { return before.origin(name, strain) }
-  if step is :pour(from, _, _) {
+  if step is :pour(from, _, _) | :split(from, _) {
     Origin { flour: (try before.origin(from, strain)).flour, hour: before.hour, parent: from }
   } else {
     Origin { flour: habit.flour, hour: before.hour }
@@ -116,6 +120,7 @@ spec fn weight_after(before: Kitchen, step: Step, name: JarName) -> Int {
     :discard(from, grams) if from == name => weight - grams
     :pour(from, _, grams) if from == name => weight - grams
     :pour(_, into, grams) if into == name => weight + grams
+    :split(from, into) if from == name or into == name => mass(before.jar(from).batch.paste.half())
     :bake(from, recipe) if from == name => weight - recipe.starter
     else => weight
   }
@@ -126,9 +131,13 @@ spec fn is_grounded(refusal: Refusal, before: Kitchen, step: Step) -> Bool {
   match (refusal, step) {
     (:too_little, :discard(from, grams)) => grams > before.weight(from)
     (:too_little, :pour(from, _, grams)) => grams > before.weight(from)
+    (:too_little, :split(from, _)) => every item in Ingredient.all {
+      before.jar(from).batch.paste.grams(item) < 2
+    }
     (:too_little, :bake(from, recipe)) => recipe.starter > before.weight(from)
     (:too_full, :pour(_, into, grams)) => before.weight(into) + grams > capacity
-    (:same_jar, :pour(from, into, _)) => from == into
+    (:same_jar, :pour(from, into, _) | :split(from, into)) => from == into
+    (:not_empty, :split(_, into)) => before.weight(into) > 0
     else => false
   }
 }
@@ -173,7 +182,9 @@ pub fn Kitchen.apply(edit self, step: Step) {
   // Time passes only when it's asked to, and a jar keeps its habit and its place until it's told.
   claim @hour == old @hour + (if step == :pass_hour { 1 } else { 0 })
   claim every name: JarName {
-    (was, now) = ((old self).jar(name), @jar(name))
+    // A twin takes its parent's.
+    model = if succeeds and step is :split(from, into) and into == name { from } else { name }
+    (was, now) = ((old self).jar(model), @jar(name))
     now.habit == (if step is :adopt(jar, habit) and jar == name { habit } else { was.habit })
       and now.place == (if step is :move(jar, place) and jar == name { place } else { was.place })
   }
@@ -187,6 +198,7 @@ pub fn Kitchen.apply(edit self, step: Step) {
     :feed(name) => @feed(name)
     :discard(name, grams) => @discard(name, grams)
     :pour(from, into, grams) => @pour(from, into, grams)
+    :split(from, into) => @split(from, into)
     :move(name, place) => @jars[Int(name)].place = place
     :adopt(name, habit) => @jars[Int(name)].habit = habit
     :bake(name, recipe) => @bake(name, recipe)
@@ -234,7 +246,6 @@ fn Kitchen.compost(edit self, name: JarName, grams: Grams) {
   @ledger.write(@hour, name, :discarded, scoop.paste)
 }
 
-// Pouring into an empty jar splits a starter, and pouring into any other blends two.
 fn Kitchen.pour(edit self, from: JarName, into: JarName, grams: Grams) {
   claim succeeds
     == (from != into and grams <= old @weight(from) and old @weight(into) + grams <= capacity)
@@ -253,12 +264,32 @@ fn Kitchen.pour(edit self, from: JarName, into: JarName, grams: Grams) {
   if grams > @weight(from) { fail Refusal.too_little }
   if grams > @jar(into).room() { fail Refusal.too_full }
 
-  // A starter that's split off is as hungry as its parent.
+  // A starter that's poured into an empty jar is as hungry as its parent.
   if @weight(into) == 0 { @jars[Int(into)].hours_unfed = @jar(from).hours_unfed }
   scoop = @jars[Int(from)].scoop(grams)
   @jars[Int(into)].batch.blend(scoop, from, @hour)
   @jars[Int(into)].high_mark = 0
   @ledger.write(@hour, from, :poured(into), scoop.paste)
+}
+
+// Grams are whole, and a jar that kept an odd one would be no twin, so those are discarded.
+fn Kitchen.split(edit self, from: JarName, into: JarName) {
+  claim is_booked(old self, self, 2)
+  claim lines_are_called_for(old self, :split(from, into), self)
+
+  if from == into { fail Refusal.same_jar }
+  if @weight(into) > 0 { fail Refusal.not_empty }
+  if not @jar(from).can_split() { fail Refusal.too_little }
+
+  odd_grams = @jar(from).batch.paste.odd_grams()
+  parent = Jar { ..@jar(from), batch: @jar(from).batch.half(), high_mark: 0 }
+  var twin = Jar { ..parent, batch: Batch {}, diary: @jar(into).diary }
+  twin.batch.blend(parent.batch, from, @hour)
+  @discarded.add(odd_grams)
+  @ledger.write(@hour, from, :discarded, odd_grams)
+  @ledger.write(@hour, from, :poured(into), parent.batch.paste)
+  @jars[Int(from)] = parent
+  @jars[Int(into)] = twin
 }
 
 // The dough proofs at the bakery, and the kitchen's clock doesn't wait for it.

@@ -1,3 +1,5 @@
+import ./opening
+
 fn after(steps: [Step]) -> Kitchen {
   var kitchen = Kitchen()
   for step in steps { kitchen.apply(step) }
@@ -107,10 +109,86 @@ test "a jar can be filled to just 350 g, and give up its last gram" {
   expect kitchen.weight(:boris) == 350 and kitchen.weight(:agnes) == 0
 }
 
+test "a split needs an empty jar, and 2 g of something to halve" {
+  var kitchen = after([:feed(:agnes), :feed(:boris), :discard(:agnes, 198)])
+  expect kitchen.jar(:agnes).batch.paste == Paste { white: 1, water: 1 }
+  expect kitchen.apply(:split(:agnes, :clover)) fails Refusal.too_little
+  expect kitchen.apply(:split(:boris, :agnes)) fails Refusal.not_empty
+  expect kitchen.apply(:split(:boris, :boris)) fails Refusal.same_jar
+  kitchen.apply(:discard(:boris, 197))
+  kitchen.apply(:split(:boris, :clover))
+  expect kitchen.weight(:boris) == 1 and kitchen.weight(:clover) == 1
+}
+
+test "a split discards one gram of each odd ingredient, in a line before the pour" {
+  var kitchen = Kitchen()
+  for (flour, flour_grams) in [(paste.Flour.white, 11), (:wheat, 15), (:rye, 21)] {
+    kitchen.apply(:adopt(:agnes, Habit { keep: 100, flour, flour_grams, water: 13 }))
+    kitchen.apply(:feed(:agnes))
+  }
+
+  kitchen.apply(:split(:agnes, :boris))
+  half = Paste { white: 5, wheat: 7, rye: 10, water: 19 }
+  expect kitchen.jar(:agnes).batch.paste == half and kitchen.jar(:boris).batch.paste == half
+  expect kitchen.discarded == Paste { white: 1, wheat: 1, rye: 1, water: 1 }
+  expect kitchen.ledger.entries[3..].map(it => (it.jar, it.movement, it.paste))
+    == [(:agnes, :discarded, kitchen.discarded), (:agnes, :poured(:boris), half)]
+}
+
+test "a split leaves each jar its own chart, and the third jar and the clock as they were" {
+  var kitchen = opening.inherited_kitchen()
+  kitchen.apply(:discard(:clover, 250))
+  before = copy kitchen
+  kitchen.apply(:split(:agnes, :clover))
+  expect before.jar(:agnes).diary != before.jar(:clover).diary
+  expect JarName.all.all(name => kitchen.jar(name).diary == before.jar(name).diary)
+  expect kitchen.jar(:boris) == before.jar(:boris) and kitchen.hour == before.hour
+}
+
+// All of a jar but its chart, and the record of where its strains came from.
+fn state_of(jar: Jar) -> (Jar, List<Int>) {
+  batch = Batch { ..jar.batch, culture: culture.Culture() }
+  (Jar { ..jar, batch, diary: [] }, Strain.all.map(strain => jar.batch.culture.cells(strain)))
+}
+
+type Treatment = feed | discard(u8) | move(Place) | adopt(Habit) | wait(u8)
+
+fn treat(edit kitchen: Kitchen, names: [JarName], treatment: Treatment) {
+  for name in names {
+    match treatment {
+      :feed => kitchen.apply(:feed(name))
+      :discard(grams) => kitchen.apply(:discard(name, min(Int(grams), kitchen.weight(name))))
+      :move(place) => kitchen.apply(:move(name, place))
+      :adopt(habit) => kitchen.apply(:adopt(name, habit))
+      :wait(_) => {}
+    }
+  }
+
+  if treatment is :wait(hours) { pass(edit kitchen, hours % 32) }
+}
+
+test "whatever each jar went through before, twins stay alike while they're treated alike" (
+  earlier: List<(JarName, Treatment)>,
+  later: List<Treatment>,
+) {
+  set_time_limit(180s)
+  var kitchen = after([:adopt(:agnes, Habit { flour: :rye, flour_grams: 75 }), :feed(:agnes)])
+  for (name, treatment) in earlier { treat(edit kitchen, [name], treatment) }
+  if not kitchen.jar(:agnes).can_split() { kitchen.apply(:feed(:agnes)) }
+  kitchen.apply(:discard(:clover, kitchen.weight(:clover)))
+  kitchen.apply(:split(:agnes, :clover))
+  expect state_of(kitchen.jar(:agnes)) == state_of(kitchen.jar(:clover))
+  for treatment in later {
+    treat(edit kitchen, [:agnes, :clover], treatment)
+    expect state_of(kitchen.jar(:agnes)) == state_of(kitchen.jar(:clover))
+  }
+}
+
 test "each refusal is put in its own words" {
   expect Refusal.too_little.reason == "There isn’t that much in the jar."
   expect Refusal.too_full.reason == "The other jar hasn’t room for that much."
   expect Refusal.same_jar.reason == "A jar can’t be poured into itself."
+  expect Refusal.not_empty.reason == "A split needs an empty jar."
 }
 
 test "no jar overflows, and an empty one is lifeless" (turns: List<(Step, u8)>) {

@@ -76,6 +76,16 @@ pub fn Paste.add(edit self, other: Paste) {
   @water += other.water
 }
 
+// Half of each ingredient, rounded down.
+pub fn Paste.half(self) -> Paste {
+  Paste { white: @white / 2, wheat: @wheat / 2, rye: @rye / 2, water: @water / 2 }
+}
+
+// What's left over from two halves.
+pub fn Paste.odd_grams(self) -> Paste {
+  Paste { white: @white % 2, wheat: @wheat % 2, rye: @rye % 2, water: @water % 2 }
+}
+
 // Whether a scoop of `whole` has about its fair share of everything: water to within half a gram,
 // white flour a gram, and the other flours a gram and a half.
 pub spec fn is_fair(scoop: Paste, whole: Paste) -> Bool {

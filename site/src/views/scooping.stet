@@ -1,7 +1,7 @@
-// The dialogs for discarding some starter, and for pouring it into another jar.
+// The dialogs for discarding some starter, and for pouring or splitting it into another jar.
 import widgets/dialog
 import ../game
-import ../rules/jar { capacity }
+import ../rules/jar { Jar, capacity }
 import ../rules/names { JarName }
 import ./prose { Prose }
 import ./slider { Slider }
@@ -35,6 +35,7 @@ pub view BlendDialog(on.close) {
   var wanted = 50
   live most = min(game.chosen_jar.batch.weight(), game.home.jar(@into).room())
   live grams = min(@wanted, @most)
+  live is_into_empty = game.home.jar(@into).batch.is_empty()
 
   <dialog.Dialog aria-label="Blend" on.close={on.close()}>
     <form on.submit={if game.take_step(:pour(game.chosen, @into, @grams)) { on.close() }}>
@@ -48,8 +49,21 @@ pub view BlendDialog(on.close) {
       </div>
       <Slider label="Amount" amount={@grams} least={0} most={@most} on.slide={@wanted = value}/>
       <p class="outcome"><Prose text={blend_outcome(@into, @grams)}/></p>
+      if @is_into_empty {
+        <p id="split" class="muted"><Prose text={split_outcome(game.chosen_jar)}/></p>
+      }
       <footer>
         <button type="button" on.click={on.close()}>"Cancel"</button>
+        if @is_into_empty {
+          <button
+            type="button"
+            aria-describedby="split"
+            disabled={not game.chosen_jar.can_split()}
+            on.click={if game.take_step(:split(game.chosen, @into)) { on.close() }}
+          >
+            "Split in two"
+          </button>
+        }
         <button class="primary" disabled={@grams == 0}>"Pour {@grams} g"</button>
       </footer>
     </form>
@@ -64,8 +78,20 @@ fn blend_outcome(into: JarName, grams: Int) -> Text {
 
   keeps = "{game.chosen.label} keeps {game.chosen_jar.batch.weight() - grams} g"
   if there == 0 {
-    return "{keeps}, and {into.label} becomes a twin to raise another way."
+    return "{keeps}, and {into.label} will hold {grams} g, in its own place and with its own habit."
   }
 
   "{keeps}. {into.label} will hold {there + grams} g, with the microbes of both."
+}
+
+fn split_outcome(parent: Jar) -> Text {
+  if not parent.can_split() { return "There’s too little to split in two." }
+
+  (half, odd) = (parent.batch.paste.half().weight(), parent.batch.paste.odd_grams().weight())
+  shares = "Or split it in two: each jar gets {half} g, and {game.chosen.label}’s place and habit."
+  if odd == 0 {
+    shares
+  } else {
+    "{shares} The odd {odd} g won’t halve, and will be discarded."
+  }
 }

@@ -1,5 +1,5 @@
 import test_tabs { BrowserTab, css, wait }
-import ../helpers { choose, date, open_kitchen, vitals }
+import ../helpers { bake, choose, date, open_kitchen, vitals }
 
 with test_tabs
 
@@ -55,4 +55,227 @@ test "opening a dialog stops the clock, so that the jar doesn't change behind it
   stopped_at = date(tab)
   wait(2s)
   expect date(tab) == stopped_at
+}
+
+fn discard(tab: BrowserTab, jar: Str, grams: Int) {
+  choose(tab, jar)
+  tab.click("Discard")
+  tab.type("Amount", "{grams}")
+  tab.click("Discard {grams} g")
+}
+
+fn offer_clover(tab: BrowserTab, parent: Str) {
+  choose(tab, parent)
+  tab.click("Blend")
+  tab.click("Clover room for 350 g")
+}
+
+// Agnes and Clover have 100 g each, and Agnes is chosen.
+fn open_twins() -> BrowserTab {
+  tab = open_kitchen()
+  discard(tab, "Clover", 250)
+  discard(tab, "Agnes", 50)
+  offer_clover(tab, "Agnes")
+  tab.click("Split in two")
+  tab
+}
+
+// The chosen jar's place and its whole habit.
+fn upkeep(tab: BrowserTab) -> Text {
+  fields = ["Keep", "Flour", "Water", "Repeat"].map(field => tab.value(field))
+  (tab.texts(css(".care [aria-pressed=true]")) + fields).join(" | ")
+}
+
+// The ledger's newest lines, without their numbers and dates.
+fn newest_lines(tab: BrowserTab, count: Int) -> List<Text> {
+  tab.click("Ledger")
+  rows = tab.texts(css("#movements tbody td")).chunks(6).list()
+  lines = rows[..count].map(row => "{row[3]}: {row[0]}, {row[4]} + {row[5]}")
+  tab.click("Kitchen")
+  lines
+}
+
+test "a split gives the twin half of its parent, and its place, its habit and its hunger" {
+  set_time_limit(180s)
+  tab = open_kitchen()
+  discard(tab, "Clover", 250)
+  discard(tab, "Agnes", 50)
+  choose(tab, "Boris")
+  boris = (vitals(tab), upkeep(tab))
+  offer_clover(tab, "Agnes")
+  tab.type("Amount", "7")
+  expect tab.texts(css("#split"))
+    == ["Or split it in two: each jar gets 100 g, and Agnes’s place and habit."]
+  tab.click("Split in two")
+  expect tab.count(css("dialog[open]")) == 0 and tab.texts(css(".care h2")) == ["Agnes"]
+  expect newest_lines(tab, 2) == ["Agnes: Poured into Clover, 50 + 50", "Agnes: Discarded, 25 + 25"]
+
+  shares = tab.texts(css(".share"))
+  tab.reload()
+  for name in ["Agnes", "Clover"] {
+    choose(tab, name)
+    expect vitals(tab) == ["100 g", "+0%", "3.1 g/kg", "6 h ago"]
+    expect upkeep(tab) == "Window 22°C | whole wheat | 50 | 100 | 100 | daily"
+    expect tab.texts(css("#next-feeding")) == ["Next in 18 h"]
+    expect tab.texts(css(".share")) == shares
+  }
+
+  expect tab.texts(css(".origin")).count(it => it.starts_with("Came from Agnes on day 8")) == 5
+  choose(tab, "Boris")
+  expect (vitals(tab), upkeep(tab)) == boris and date(tab) == "Day 8, noon"
+}
+
+fn pass(tab: BrowserTab, buttons: [Text]) {
+  for button in buttons {
+    tab.click(button)
+    wait(if button == "A week" { 7s } else { 1500ms })
+  }
+}
+
+fn twins_read(tab: BrowserTab) -> List<Text> {
+  ["Agnes", "Clover"].map(name => {
+    choose(tab, name)
+    vitals(tab)[..3].join(" ")
+  })
+}
+
+test "twins read alike after an hour, at their peak and once they've been fed" {
+  set_time_limit(180s)
+  tab = open_twins()
+  pass(tab, ["An hour"])
+  expect twins_read(tab) == List.filled(2, "100 g +45% 3.6 g/kg")
+  pass(tab, List.filled(5, "An hour"))
+  expect twins_read(tab) == List.filled(2, "100 g +127% 5.4 g/kg")
+  expect tab.is_visible("Agnes At its peak") and tab.is_visible("Clover At its peak")
+  pass(tab, List.filled(3, "6 hours"))
+  expect twins_read(tab) == List.filled(2, "250 g +129% 3.2 g/kg")
+}
+
+// The score, every measurement and the baker's words.
+fn verdict(tab: BrowserTab) -> List<Text> { tab.texts(css("#score, .measured, #advice")) }
+
+test "a loaf that's undone and baked from the twin is the same loaf" {
+  set_time_limit(180s)
+  tab = open_twins()
+  bake(tab, 50, 9)
+  expect tab.texts(css(".measured"))[0] == "103 mm" and tab.texts(css("#score")) == ["95"]
+  expect tab.is_visible("“Too bland.”")
+  first = verdict(tab)
+  tab.click("Undo")
+  tab.click("Kitchen")
+  choose(tab, "Clover")
+  bake(tab, 50, 9)
+  expect tab.has_text(css("#recipe"), "50 g of Clover") and first.size == 9
+  expect verdict(tab) == first
+}
+
+fn leading_bacterium(tab: BrowserTab) -> Text? {
+  (names, shares) = (tab.texts(css(".strain strong")), tab.texts(css(".share")))
+  [3, 4, 5].max_by(at => shares[at].cut('%').0.to_int() else 0).map(at => names[at])
+}
+
+test "a twin that's moved to the hearth goes its own way" {
+  set_time_limit(180s)
+  tab = open_twins()
+  choose(tab, "Clover")
+  tab.click("Hearth 30°C")
+  pass(tab, ["A week"])
+  expect date(tab) == "Day 15, noon" and leading_bacterium(tab) == "Yogurt rods"
+  choose(tab, "Agnes")
+  expect upkeep(tab).starts_with("Window") and leading_bacterium(tab) == "Vinegar rods"
+}
+
+test "one Undo takes back the whole split" {
+  set_time_limit(180s)
+  tab = open_twins()
+  tab.click("Undo")
+  expect vitals(tab)[..2] == ["200 g", "+130%"]
+  choose(tab, "Clover")
+  expect tab.is_visible("Clover Empty")
+  expect upkeep(tab) == "Hearth 30°C | white | 50 | 100 | 100 | by_hand"
+  expect newest_lines(tab, 1) == ["Agnes: Discarded, 25 + 25"]
+}
+
+test "a blend is split flour by flour, with the habit that it was just given" {
+  set_time_limit(180s)
+  tab = open_kitchen()
+  discard(tab, "Clover", 250)
+  discard(tab, "Boris", 150)
+  choose(tab, "Agnes")
+  tab.click("Blend")
+  tab.type("Amount", "100")
+  tab.click("Pour 100 g")
+  choose(tab, "Boris")
+  tab.type("Keep", "20")
+  offer_clover(tab, "Boris")
+  tab.click("Split in two")
+  for name in ["Boris", "Clover"] {
+    choose(tab, name)
+    expect vitals(tab) == ["100 g", "+0%", "6.4 g/kg", "13 h ago"]
+    expect upkeep(tab) == "Cellar 14°C | rye | 20 | 100 | 100 | daily"
+  }
+
+  tab.click("Ledger")
+  expect tab.texts(css("#balances tbody td")).chunks(7).list().map(row => row[3..5].join(" "))
+    == ["0 0", "25 25", "25 25", "50 50"]
+}
+
+test "only an empty jar is offered a split, and an ordinary pour into it makes no twin" {
+  set_time_limit(180s)
+  tab = open_kitchen()
+  discard(tab, "Clover", 250)
+  offer_clover(tab, "Agnes")
+  expect tab.is_visible("Split in two")
+  tab.click("Boris room for 100 g")
+  expect not tab.is_visible("Split in two") and tab.count(css("#split")) == 0
+  tab.click("Clover room for 350 g")
+  tab.type("Amount", "100")
+  expect tab.texts(css(".outcome"))
+    == ["Agnes keeps 150 g, and Clover will hold 100 g, in its own place and with its own habit."]
+  tab.click("Pour 100 g")
+  expect vitals(tab)[..2] == ["150 g", "+130%"]
+  choose(tab, "Clover")
+  expect upkeep(tab) == "Hearth 30°C | white | 50 | 100 | 100 | by_hand"
+}
+
+test "the dialog says which grams won't halve, and one Undo brings those back too" {
+  set_time_limit(180s)
+  tab = open_kitchen()
+  discard(tab, "Clover", 250)
+  before = tab.stored(:local, "kitchen") else panic("a discard is saved")
+  offer_clover(tab, "Agnes")
+  expect tab.texts(css("#split")) == [
+    "Or split it in two: each jar gets 124 g, and Agnes’s place and habit. The odd 2 g won’t halve, and will be discarded.",
+  ]
+  tab.click("Split in two")
+  expect twins_read(tab) == List.filled(2, "124 g +0% 3.1 g/kg")
+  expect newest_lines(tab, 2) == ["Agnes: Poured into Clover, 62 + 62", "Agnes: Discarded, 1 + 1"]
+  tab.click("Undo")
+  expect tab.stored(:local, "kitchen") == before
+}
+
+test "a jar with nothing to halve can be poured, but not split" {
+  set_time_limit(180s)
+  tab = open_kitchen()
+  discard(tab, "Clover", 250)
+  discard(tab, "Agnes", 248)
+  offer_clover(tab, "Agnes")
+  expect tab.texts(css("#split")) == ["There’s too little to split in two."]
+  expect tab.is_disabled("Split in two") and tab.is_enabled("Pour 2 g")
+}
+
+test "the dialog fits a phone when it offers a split" {
+  set_time_limit(180s)
+  tab = open_kitchen()
+  discard(tab, "Clover", 250)
+  offer_clover(tab, "Agnes")
+  tab.type("Amount", "250")
+  for (width, height) in [(320, 568), (375, 667)] {
+    tab.resize(width, height)
+    expect not tab.overflows_horizontally(css("dialog[open]"))
+    for button in ["Cancel", "Split in two", "Pour 250 g"] {
+      box = tab.bounding_box(button)
+      expect box.x >= 0.0 and box.x + box.width <= F64(width) and box.y + box.height <= F64(height)
+    }
+  }
 }

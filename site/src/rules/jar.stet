@@ -65,6 +65,8 @@ pub data Jar {
   // The most milliliters that this much paste has reached since it was last stirred.
   high_mark: Int = 0,
   diary: List<Reading> = [],
+  // Where its next loaf's bubbles will lie. Until it's been split, that goes by the loaf's number.
+  next_seed: Int? = none,
 }
 
 pub Jar is Json

@@ -172,7 +172,8 @@ pub fn Kitchen.apply(edit self, step: Step) {
 
   // Only a bake adds a loaf, which is made from that jar as it stood. No step alters an older one.
   claim if succeeds and step is :bake(name, recipe) {
-    bread = loaf.bake((old self).jar(name).batch, recipe, old @loaves.size + 1, name, old @hour)
+    (source, seed) = ((old self).jar(name).batch, (old self).next_seed(name))
+    bread = loaf.bake(source, recipe, seed, old @loaves.size + 1, name, old @hour)
     @loaves == old @loaves + [bread]
       and every leader in bread.leaders { (old self).hosts(name, leader) }
   } else {
@@ -207,6 +208,9 @@ pub fn Kitchen.apply(edit self, step: Step) {
 }
 
 fn Kitchen.weight(self, name: JarName) -> Grams { @jar(name).batch.weight() }
+
+// Twins count on from the same seed, or chance would tell their loaves apart.
+fn Kitchen.next_seed(self, name: JarName) -> Int { @jar(name).next_seed else (@loaves.size + 1) }
 
 fn Kitchen.feed(edit self, name: JarName) {
   spec usual = (old self).jar(name).habit
@@ -282,12 +286,13 @@ fn Kitchen.split(edit self, from: JarName, into: JarName) {
   if not @jar(from).can_split() { fail Refusal.too_little }
 
   odd_grams = @jar(from).batch.paste.odd_grams()
-  parent = Jar { ..@jar(from), batch: @jar(from).batch.half(), high_mark: 0 }
+  half = @jar(from).batch.half()
+  parent = Jar { ..@jar(from), batch: half, high_mark: 0, next_seed: @next_seed(from) }
   var twin = Jar { ..parent, batch: Batch {}, diary: @jar(into).diary }
-  twin.batch.blend(parent.batch, from, @hour)
+  twin.batch.blend(half, from, @hour)
   @discarded.add(odd_grams)
   @ledger.write(@hour, from, :discarded, odd_grams)
-  @ledger.write(@hour, from, :poured(into), parent.batch.paste)
+  @ledger.write(@hour, from, :poured(into), half.paste)
   @jars[Int(from)] = parent
   @jars[Int(into)] = twin
 }
@@ -305,7 +310,8 @@ fn Kitchen.bake(edit self, name: JarName, recipe: Recipe) {
   }
 
   if recipe.starter > @weight(name) { fail Refusal.too_little }
-  bread = loaf.bake(@jar(name).batch, recipe, @loaves.size + 1, name, @hour)
+  bread = loaf.bake(@jar(name).batch, recipe, @next_seed(name), @loaves.size + 1, name, @hour)
+  if edit @jars[Int(name)].next_seed is some(seed) { seed += 1 }
   scoop = @jars[Int(name)].scoop(recipe.starter)
   @drawn.add(recipe.fresh_paste())
   @baked.add(bread.paste)

@@ -184,6 +184,38 @@ test "whatever each jar went through before, twins stay alike while they're trea
   }
 }
 
+fn baked_from(edit kitchen: Kitchen, name: JarName, recipe: Recipe) -> Loaf {
+  kitchen.apply(:bake(name, recipe))
+  kitchen.loaves.last() else panic("a loaf was just baked")
+}
+
+test "twins bake the same loaf one after the other, and a jar that's no twin goes by its number" {
+  set_time_limit(180s)
+  var kitchen = opening.inherited_kitchen()
+  for step in [Step.discard(:clover, 250), :split(:agnes, :clover)] { kitchen.apply(step) }
+
+  // This is underproofed, so its score turns on where its bubbles fall.
+  recipe = Recipe(:country, 50, 5)
+  for round in 1..=2 {
+    first = baked_from(edit kitchen, :agnes, recipe)
+    other = baked_from(edit kitchen, :boris, Recipe(:country, 100, 12))
+    second = baked_from(edit kitchen, :clover, recipe)
+    expect second == Loaf { ..first, number: first.number + 2, jar: :clover }
+    expect first.dough.seed == round and other.dough.seed == other.number
+  }
+}
+
+test "a twin's loaf gets the score that she said, though its seed isn't its number" {
+  set_time_limit(180s)
+  var kitchen = opening.inherited_kitchen()
+  for step in [Step.discard(:clover, 250), :split(:agnes, :clover)] { kitchen.apply(step) }
+  recipe = Recipe(:nursery, 50, each(3, 5, 14))
+  kitchen.apply(:bake(:agnes, recipe))
+  var undone = copy kitchen
+  named = baked_from(edit kitchen, :clover, recipe).remedy.suggestion else panic("she names one")
+  expect baked_from(edit undone, :clover, named.change.applied_to(recipe)).score() == named.score
+}
+
 test "each refusal is put in its own words" {
   expect Refusal.too_little.reason == "There isn’t that much in the jar."
   expect Refusal.too_full.reason == "The other jar hasn’t room for that much."

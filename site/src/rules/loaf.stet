@@ -34,7 +34,14 @@ pub Loaf is Json {
 }
 
 // `source` is all that's in the jar, from which the caller still has to take the starter.
-pub fn bake(source: Batch, recipe: Recipe, number: Int, jar: JarName, hour: Size) -> Loaf {
+pub fn bake(
+  source: Batch,
+  recipe: Recipe,
+  seed: Int,
+  number: Int,
+  jar: JarName,
+  hour: Size,
+) -> Loaf {
   require recipe.starter <= source.weight()
   claim every item: Ingredient {
     result.paste.grams(item)
@@ -57,16 +64,16 @@ pub fn bake(source: Batch, recipe: Recipe, number: Int, jar: JarName, hour: Size
   }
 
   // What's measured is the dough that the loaf keeps, from which its slice is drawn.
-  claim result.dough == proofed(source, recipe, number)
+  claim result.dough == proofed(source, recipe, seed)
 
   // The baker's trials are measured just as a real loaf is.
-  claim result.measures == measure(proofed(source, recipe, number))
+  claim result.measures == measure(proofed(source, recipe, seed))
 
   // Its remedy is the one that she chose for this loaf and this jar, so it keeps her promises.
   claim result.remedy == Remedy(Loaf { ..result, remedy: Remedy {} }, source)
 
   starter = starter_for(source, recipe)
-  dough = proofed(source, recipe, number)
+  dough = proofed(source, recipe, seed)
   loaf = Loaf {
     number,
     jar,
@@ -87,15 +94,17 @@ pub fn bake(source: Batch, recipe: Recipe, number: Int, jar: JarName, hour: Size
 pub proof fn advice_comes_true(
   source: Batch,
   recipe: Recipe,
+  seed: Int,
   number: Int,
   jar: JarName,
   hour: Size,
 ) {
   require recipe.starter <= source.weight()
-  claim if bake(source, recipe, number, jar, hour) returns first {
+  claim if bake(source, recipe, seed, number, jar, hour) returns first {
     if first.remedy.suggestion is some(named) {
-      named.change.applied_to(recipe).starter <= source.weight()
-        and if bake(source, named.change.applied_to(recipe), number, jar, hour) returns second {
+      advised = named.change.applied_to(recipe)
+      advised.starter <= source.weight()
+        and if bake(source, advised, seed, number, jar, hour) returns second {
           second.score() == named.score and second.score() >= first.score()
         }
     }

@@ -18,7 +18,7 @@ fn raised(place: Place, habit: Habit) -> Batch {
 }
 
 fn baked(starter: Batch, order: Order, hours: ProofHours) -> Loaf {
-  bake(starter, Recipe(order, 150, hours), 1, :agnes, 0)
+  bake(starter, Recipe(order, 150, hours), 1, 1, :agnes, 0)
 }
 
 test "each order can be won by following its hint" {
@@ -66,7 +66,7 @@ test "a dead starter's loaf has no leader, no gas and no acid, whatever the bake
   var starter = Batch {}
   starter.stir_in(Paste { white: 100, water: 100 })
   usual = Recipe(each(:country, :dark), 150, 16, cold_hours: each(0, 48))
-  loaf = bake(starter, Recipe { ..usual, wheat: each(0, 200) }, 1, :agnes, 0)
+  loaf = bake(starter, Recipe { ..usual, wheat: each(0, 200) }, 1, 1, :agnes, 0)
   expect loaf.leaders.is_empty() and loaf.dough.rise == 0 and loaf.dough.acid == 0
 }
 
@@ -81,7 +81,7 @@ test "a loaf knows whether its proof or its starter held it back" {
 
 // A new kitchen's first loaf, as its height, air, hole, seam, sourness, vinegar and color.
 fn card(name: JarName, recipe: Recipe) -> List<Int> {
-  loaf = bake(inherited_kitchen().jar(name).batch, recipe, 1, name, 0)
+  loaf = bake(inherited_kitchen().jar(name).batch, recipe, 1, 1, name, 0)
   Gauge.all.map(row => Int(loaf.measures.on(row)))
 }
 

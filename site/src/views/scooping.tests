@@ -169,6 +169,17 @@ test "a loaf that's undone and baked from the twin is the same loaf" {
   expect verdict(tab) == first
 }
 
+test "twins bake the same loaf without Undo too, even after a reload" {
+  set_time_limit(180s)
+  tab = open_twins()
+  bake(tab, 50, 5)
+  first = verdict(tab)
+  tab.reload()
+  choose(tab, "Clover")
+  bake(tab, 50, 5)
+  expect tab.is_visible("No. 2, Country loaf") and verdict(tab) == first
+}
+
 fn leading_bacterium(tab: BrowserTab) -> Text? {
   (names, shares) = (tab.texts(css(".strain strong")), tab.texts(css(".share")))
   [3, 4, 5].max_by(at => shares[at].cut('%').0.to_int() else 0).map(at => names[at])

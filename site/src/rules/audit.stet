@@ -13,16 +13,14 @@ pub spec fn is_called_for(line: Entry, before: Kitchen, step: Step) -> Bool {
     (:fed, _) =>
       is_feeding and paste == Paste.mixed(jar.habit.flour, jar.habit.flour_grams, jar.habit.water)
     (:discarded, :discard(from, grams)) => line.jar == from and mass(paste) == grams
-    (:discarded, :split(from, _)) =>
-      line.jar == from
-        and every item: Ingredient { paste.grams(item) == jar.batch.paste.grams(item) % 2 }
+    (:discarded, :split(from, _)) => line.jar == from
+      and every item: Ingredient { paste.grams(item) == jar.batch.paste.grams(item) % 2 }
     (:discarded, _) => is_feeding and mass(paste) == mass(jar.batch.paste) - jar.habit.keep
     (:poured(to), :pour(from, into, grams)) =>
       line.jar == from and to == into and mass(paste) == grams
-    (:poured(to), :split(from, into)) =>
-      line.jar == from
-        and to == into
-        and every item: Ingredient { paste.grams(item) == jar.batch.paste.grams(item) / 2 }
+    (:poured(to), :split(from, into)) => line.jar == from
+      and to == into
+      and every item: Ingredient { paste.grams(item) == jar.batch.paste.grams(item) / 2 }
     (:leavened(_), :bake(from, recipe)) => line.jar == from and mass(paste) == recipe.starter
     (:kneaded(_), :bake(from, recipe)) => line.jar == from and paste == recipe.fresh_paste()
     else => false
@@ -31,7 +29,9 @@ pub spec fn is_called_for(line: Entry, before: Kitchen, step: Step) -> Bool {
   is_as_asked
     and line.hour == before.hour
     and (if line.movement is :leavened(loaf) | :kneaded(loaf) { loaf == before.loaves.size + 1 })
-    and (line.movement is :fed | :kneaded(_) or step is :split(_, _) or is_fair(paste, jar.batch.paste))
+    and (line.movement is :fed | :kneaded(_)
+      or step is :split(_, _)
+      or is_fair(paste, jar.batch.paste))
 }
 
 pub spec fn lines_are_called_for(before: Kitchen, step: Step, after: Kitchen) -> Bool {

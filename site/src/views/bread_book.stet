@@ -45,12 +45,13 @@ fn Line.new(loaf: Loaf) -> Line {
 }
 
 pub view BreadBook() {
+  // The score comes early, since the last columns are out of sight in a window of middling width.
   live columns = [
-    column("order", "Loaf"), column("number", "No."), column("day", "Day"), column("jar", "Jar"),
-    column("starter", "Starter (g)"), column("white", "White (g)"),
-    column("wheat", "Whole wheat (g)"), column("rye", "Rye (g)"), column("water", "Water (g)"),
-    column("hydration", "Hydration (%)"), column("hours", "Warm (h)"),
-    column("cold_hours", "Cold (h)"), column("verdict", "The baker said"), column("score", "Score"),
+    column("order", "Loaf"), column("score", "Score"), column("number", "No."),
+    column("day", "Day"), column("jar", "Jar"), column("starter", "Starter (g)"),
+    column("white", "White (g)"), column("wheat", "Whole wheat (g)"), column("rye", "Rye (g)"),
+    column("water", "Water (g)"), column("hydration", "Hydration (%)"), column("hours", "Warm (h)"),
+    column("cold_hours", "Cold (h)"), column("verdict", "The baker said"),
   ]
   live table = data_table.table(
     game.home.loaves.map(it => Line(it)),

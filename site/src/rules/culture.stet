@@ -55,6 +55,10 @@ pub fn Culture.absorb(edit self, other: Culture, parent: JarName, hour: Size) {
   }
 
   claim every strain: Strain {
+    @cells(strain) == (old self).cells(strain) + other.cells(strain)
+  }
+
+  claim every strain: Strain {
     if other.origin(strain) is some(theirs) and not (old self).has(strain) {
       @origin(strain) == Origin { flour: theirs.flour, hour, parent }
     } else {
@@ -91,6 +95,10 @@ pub fn Culture.recounted(self, counts: [Int]) -> Culture {
 
   claim every strain: Strain {
     if result.has(strain) { result.origin(strain) == @origin(strain) }
+  }
+
+  claim every strain: Strain {
+    if result.has(strain) { result.cells(strain) == counts[Int(strain)] }
   }
 
   var colonies = Map<Strain, Colony>()

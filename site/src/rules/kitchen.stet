@@ -11,6 +11,7 @@ import ./names { JarName }
 import ./order { Order }
 import ./paste { Grams, Ingredient, Paste, mass }
 import ./strain { Strain, is_carried }
+import ./twins { is_split }
 
 pub type Step =
   | feed(JarName)
@@ -180,6 +181,8 @@ pub fn Kitchen.apply(edit self, step: Step) {
     @loaves == old @loaves
   }
 
+  claim if succeeds and step is :split(from, into) { is_split(old self, self, from, into) }
+
   // Time passes only when it's asked to, and a jar keeps its habit and its place until it's told.
   claim @hour == old @hour + (if step == :pass_hour { 1 } else { 0 })
   claim every name: JarName {
@@ -280,6 +283,7 @@ fn Kitchen.pour(edit self, from: JarName, into: JarName, grams: Grams) {
 fn Kitchen.split(edit self, from: JarName, into: JarName) {
   claim is_booked(old self, self, 2)
   claim lines_are_called_for(old self, :split(from, into), self)
+  claim if succeeds { is_split(old self, self, from, into) }
 
   if from == into { fail Refusal.same_jar }
   if @weight(into) > 0 { fail Refusal.not_empty }

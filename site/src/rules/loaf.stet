@@ -122,6 +122,8 @@ pub fn kneaded(source: Batch, recipe: Recipe) -> Batch {
 }
 
 pub fn proofed(source: Batch, recipe: Recipe, seed: Int) -> Dough {
+  claim result.seed == seed
+
   // No strain is ever at work in a dough unless it was in the jar.
   claim before ferment(dough, _) {
     every strain: Strain {

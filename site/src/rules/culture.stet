@@ -40,6 +40,11 @@ pub fn Culture.seed(edit self, flour: Flour, grams: Grams, hour: Size) {
     }
   }
 
+  claim every strain: Strain {
+    @cells(strain) - (old self).cells(strain)
+      == (if is_carried(strain, flour) { grams * wild_cells } else { 0 })
+  }
+
   if grams == 0 { return }
   for strain in Strain.all {
     if is_carried(strain, flour) {
@@ -128,6 +133,10 @@ pub fn Culture.scoop(edit self, grams: Grams, whole: Grams) -> Culture {
   // Whatever is left behind still has every strain.
   claim if grams < whole {
     every strain: Strain { @origin(strain) == (old self).origin(strain) }
+  }
+
+  claim every strain: Strain {
+    @cells(strain) == (old self).cells(strain) - (old self).cells(strain) * grams / whole
   }
 
   taken = Strain.all.map(strain => @cells(strain) * grams / whole)

@@ -3,6 +3,7 @@
 import ./batch { Batch }
 import ./chemistry { Amount, Chemistry }
 import ./strain { Strain, products, tastes }
+import ./twins { hold_the_same }
 
 // A colony that's thinner than this many cells to the gram has died out.
 const fewest_cells = 10
@@ -23,6 +24,35 @@ pub fn ferment(edit batch: Batch, celsius: F64) {
   counts = Strain.all.map(strain => next_count(batch, strain, celsius))
   batch.chemistry = next_chemistry(batch, celsius)
   batch.culture = batch.culture.recounted(counts)
+}
+
+fn fermented(take batch: Batch, celsius: F64) -> Batch {
+  ferment(edit batch, celsius)
+  batch
+}
+
+// Where a strain came from makes no difference to how it lives.
+pub proof fn ferments_alike(one: Batch, other: Batch, celsius: F64) {
+  require hold_the_same(one, other)
+  claim if fermented(one, celsius) returns first and fermented(other, celsius) returns second {
+    hold_the_same(first, second)
+  }
+
+  prove every strain: Strain { identical(one.density(strain), other.density(strain)) }
+  prove every strain: Strain {
+    identical(one.crowding(strain.kind), other.crowding(strain.kind))
+  }
+
+  prove every strain: Strain {
+    identical(pace(one, strain, celsius), pace(other, strain, celsius))
+  }
+
+  prove every strain: Strain {
+    next_count(one, strain, celsius) == next_count(other, strain, celsius)
+  }
+
+  prove identical(meals(one, celsius), meals(other, celsius))
+  prove next_chemistry(one, celsius) == next_chemistry(other, celsius)
 }
 
 // How fast a strain is living, as the share by which it would grow in an hour if it had room.

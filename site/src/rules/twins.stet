@@ -1,13 +1,14 @@
-// What it means for two jars to be twins. These are words for claims, and none of them runs.
+// What it means for two jars to be twins, and the proof that they stay so. None of this runs.
 import ./batch { Batch }
+import ./ferment { ferments_alike }
 import ./jar { Jar }
 import ./kitchen { Kitchen }
 import ./names { JarName }
-import ./paste { Ingredient, mass }
+import ./paste { Grams, Ingredient, mass }
 import ./strain { Strain }
 
 // They may differ only in the record of where their strains came from.
-spec fn hold_the_same(one: Batch, other: Batch) -> Bool {
+pub spec fn hold_the_same(one: Batch, other: Batch) -> Bool {
   one.paste == other.paste
     and one.chemistry == other.chemistry
     and every strain: Strain { one.culture.cells(strain) == other.culture.cells(strain) }
@@ -35,4 +36,26 @@ pub spec fn is_split(before: Kitchen, after: Kitchen, from: JarName, into: JarNa
       identical(after.jar(name).diary, before.jar(name).diary)
         and (name == from or name == into or identical(after.jar(name), before.jar(name)))
     }
+}
+
+// What the kitchen's steps do to the paste in a jar, short of pouring more in.
+pub type Treatment = scoop(Grams) | meal(hour: Size) | pass_hour
+
+fn treated(take jar: Jar, treatment: Treatment) -> Jar {
+  match treatment {
+    :scoop(grams) => _ = jar.scoop(grams)
+    :meal(hour) => jar.add_meal(hour)
+    :pass_hour => jar.pass_hour()
+  }
+
+  jar
+}
+
+pub proof fn twins_stay_alike(one: Jar, other: Jar, treatment: Treatment) {
+  require are_twins(one, other)
+  claim if treated(one, treatment) returns first and treated(other, treatment) returns second {
+    are_twins(first, second)
+  }
+
+  ferments_alike(one.batch, other.batch, F64(one.place.celsius))
 }

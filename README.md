@@ -13,7 +13,7 @@ Keep three sourdough starters whose microbes shift with your feeding habits, the
 - **To compare two habits,** empty a jar, and choose "Split in two" in another's Blend dialog. Then change one thing about one of the twins.
 - **In the bakery,** your starter raises a loaf by your recipe, and it's cut open and measured. Five villagers want five different loaves, and a score of 95 wins that order's rosette.
 - **To follow the baker's advice,** undo the loaf and bake again with the amount that she names. The dialog opens with the recipe that you last baked in this tab, cut to what the jar has. After a reload, starting over or another tab's change, it goes by the bread book's last loaf.
-- **The bread book** shows each loaf's score at any width, without scrolling sideways.
+- **The bread book** has each loaf's score beside its name, where it shows at any width.
 - **The ledger** shows where every gram went.
 
 A jar in the icebox that has a routine is warned if, after 672 hours of that routine, the baker would call it barely alive. The warning looks four weeks ahead and no further, and it's never shown for a jar that's empty, fed only by hand or kept anywhere else.
@@ -46,29 +46,35 @@ A loaf that was saved before you could choose has its order's usual flour, 350 g
 
 ## The rules, and what's proved
 
-A *step* is a feeding, a discard, a pour, a loaf, a move, a change of habit or an hour's wait. What's said here of steps is proved of `Kitchen.apply`, which takes them all. The proofs cover calls that return, so they don't rule out a panic, and none covers what the page draws.
+A *step* is a feeding, a discard, a pour, a split, a loaf, a move, a change of habit or an hour's wait. What's said here of steps is proved of `Kitchen.apply`, which takes them all. The proofs cover calls that return, so they don't rule out a panic, and none covers what the page draws.
 
 **Flour and water are accounted for to the gram.** It's proved that:
 - For each flour, and for water, all that was ever used equals what's in the jars, plus what was discarded, plus what was baked.
-- A feeding, a discard, a pour or a loaf changes a jar's weight by just the grams asked for, and no other step changes it. No jar holds over 350 g.
-- Whatever is taken from a jar has its fair share of the water to within half a gram, of the white flour to within a gram, and of the whole wheat and the rye to within a gram and a half.
+- A feeding, a discard, a pour or a loaf changes a jar's weight by just the grams asked for. A split leaves both jars with half of each ingredient, rounded down, and discards the odd grams. No other step changes a jar's weight. No jar holds over 350 g.
+- Except in a split, whatever is taken from a jar has its fair share of the water to within half a gram, of the white flour to within a gram, and of the whole wheat and the rye to within a gram and a half.
 - For each flour, and for water, a step changes every total and every jar by just what its new lines in the ledger add up to. Each of those lines has the hour, the jars, the loaf and the grams that the step called for.
 - The line for a loaf's fresh dough has just the whole wheat, the rye and the water of its recipe, and the white that makes the flour up to 500 g.
 - The ledger keeps its latest 100 lines, numbered in order. No step rewrites one, and only the oldest are dropped.
-- A step is refused just when the jar has too little, or a pour has no room or goes into the same jar. The reason that's given is a true one, and a refused step changes nothing.
-- No step changes the clock, a habit or a jar's place unless it's asked to.
+- A step is refused just when the jar has too little, a pour has no room, a split's other jar isn't empty, or either goes into the same jar. The reason that's given is a true one, and a refused step changes nothing.
+- No step changes the clock, a habit or a jar's place unless it's asked to, and a split gives the twin its parent's habit and place.
 
 One limit is that each scoop is rounded by itself, so small ones don't even out. Fifty pours of 1 g from a wet jar move only water, and 3 g of rye can outlast any number of small feedings, though no gram is lost.
 
 When a routine's feeding is due, that the dialog's sliders make the recipe, and the wording of a refusal are only tested. The rounding of a hydration is proved, but that the page works it out from the whole dough is only tested.
 
 **A strain appears only if it came from a parent jar or added flour.** It's proved that:
-- After any step, each strain in a jar was there before, or lives in the flour that the jar was just fed, or was in the jar that was just poured into it. An empty jar has none.
+- After any step, each strain in a jar was there before, or lives in the flour that the jar was just fed, or was in the jar that was just poured or split into it. An empty jar has none.
 - A jar's record of a strain has the hour when it arrived, the jar that it was poured from if there was one, and a flour that carries it.
 - A loaf is made from the jar that was named, as it stood. No strain ferments its dough unless it was in that jar.
 - A loaf is "led by" only strains that were in its starter, and so in its jar: the commonest yeast and the commonest bacterium, where it had any. No later step alters a loaf.
 
 The three jars that you begin with were raised from empty by those same steps. Which flours carry which strains, and how many cells and how much acid, sugar and gluten come along in a scoop, are only tested.
+
+**Twins are alike, and stay so.** Two jars are *alike* if they differ only in their charts and their record of where each strain came from. It's proved that:
+- A split leaves the two jars alike, with no gas, neither of them empty, and with the parent's time since its last feeding. It changes no chart, and nothing about the third jar.
+- Two jars that are alike still are after the same scoop is taken from each, the same meal is stirred in, or an hour's fermenting.
+
+That each half has its share of the cells, acid, sugar and gluten is only tested. So is it that the kitchen's steps, its routines and its loaves keep twins alike when they're treated alike, that twins bake the same loaf, and that one Undo takes back a split.
 
 **The baker's advice names the largest measured fault.** A fault's size is the points that it costs, which the scorecard shows. It's proved that:
 - Her headline is true of the loaf. For instance, she says "Too dense" only if it has less air than the order asks for. What each headline means is written out apart from the table that she takes it from.
@@ -80,11 +86,11 @@ Taking the measurements, each order's targets, what each miss costs, the sentenc
 
 **The recipe that she names can be baked, is the best that she tries, and gets the score that she said.** A change *helps* if baking it instead, as after Undo, makes the fault that she named cost fewer points, while the card's rows lose no more in all. That total counts past 100, though the score stops at 0. She tries changes on a copy of the jar as it was before the bake. Of the remedy that a new loaf is given, it's proved that:
 - The change that she names is one of those that she tries, and it helps. It alters one amount, and not the order or the flour, and the jar had enough for it.
-- Baking it from that jar, as the same loaf's number, gets just the score that she said, which is no lower than yours.
+- Baking it from that jar, with the same luck in its bubbles, gets just the score that she said, which is no lower than yours.
 - If any change that she tries helps, she names one. None that helps loses fewer points in all, or as few and wins the tie.
 - She says that timing won't mend a fault only if no warm proof and no cold proof, changed alone, removes it.
 
-Putting that remedy into words, and that Undo gives back that jar and that number, are only tested. The test slices every recipe that she tries, and then bakes what her words say.
+Putting that remedy into words, and that Undo gives back that jar and that luck, are only tested. The test slices every recipe that she tries, and then bakes what her words say.
 
 Her four weights are half (rounded down, and at least 20 g), the most that you could have used, and halfway to each. She never rules out timing while she names a proof, nor for too little air, a hole or a seam. When nothing helps, she says how to raise a better starter. Those tips, and the causes that she gives, are rules of thumb, though it's tested that what she says of a strain agrees with the loaf's leaders, and that she says "It rose" only of a dough that stood 50% or more above its start when it was baked, to the nearest percent. Loaves that were saved before she made these promises keep their old remedies, which may be wrong.
 
@@ -113,6 +119,6 @@ A saved kitchen is checked as it's read. It isn't loaded if it can't be parsed, 
 
 ## The code
 
-In site/src, rules/ has the model and its claims, with no vars or views. Start at kitchen.stet, whose claims about the ledger are spelled out in audit.stet. paint/ draws on the canvases, views/ has the markup, and game.stet holds the page's state. A sentence with an amount in it goes through views/prose.stet, which keeps a number on the same line as its unit. Slicing would be faster as Wasm, but Stet can't then prove that the page asks before it starts over.
+In site/src, rules/ has the model and its claims, with no vars or views. Start at kitchen.stet, whose claims about the ledger are spelled out in audit.stet, and those about a split in twins.stet. paint/ draws on the canvases, views/ has the markup, and game.stet holds the page's state. A sentence with an amount in it goes through views/prose.stet, which keeps a number on the same line as its unit. Slicing would be faster as Wasm, but Stet can't then prove that the page asks before it starts over.
 
 The page uses Stet's look, tabs, dialogs, toasts, icons, undo and data tables. The scorecard is a description list and not a data table, since it describes one loaf and its order settles ties. Tooltips were left out because a finger can't hover, so hints are written on the page. Shortcuts were left out because there are few commands, and each has a button.

@@ -46,21 +46,21 @@ A loaf that was saved before you could choose has its order's usual flour, 350 g
 
 ## The rules, and what's proved
 
-A *step* is a feeding, a discard, a pour, a split, a loaf, a move, a change of habit or an hour's wait. What's said here of steps is proved of `Kitchen.apply`, which takes them all. The proofs cover calls that return, so they don't rule out a panic, and none covers what the page draws.
+A *step* is a feeding, a discard, a pour, a split, a loaf, a move, a change of habit or an hour's wait, which includes any feeding that a routine has due. What's said here of steps is proved of `Kitchen.apply`, which takes them all. The proofs cover calls that return, so they don't rule out a panic, and none covers what the page draws.
 
 **Flour and water are accounted for to the gram.** It's proved that:
 - For each flour, and for water, all that was ever used equals what's in the jars, plus what was discarded, plus what was baked.
-- A feeding, a discard, a pour or a loaf changes a jar's weight by just the grams asked for. A split leaves both jars with half of each ingredient, rounded down, and discards the odd grams. No other step changes a jar's weight. No jar holds over 350 g.
+- A feeding, a discard, a pour or a loaf changes a jar's weight by just the grams asked for. A split leaves both jars with half of each ingredient, rounded down, and discards the odd grams. Nothing else changes a jar's weight. No jar holds over 350 g.
 - Except in a split, whatever is taken from a jar has its fair share of the water to within half a gram, of the white flour to within a gram, and of the whole wheat and the rye to within a gram and a half.
 - For each flour, and for water, a step changes every total and every jar by just what its new lines in the ledger add up to. Each of those lines has the hour, the jars, the loaf and the grams that the step called for.
 - The line for a loaf's fresh dough has just the whole wheat, the rye and the water of its recipe, and the white that makes the flour up to 500 g.
 - The ledger keeps its latest 100 lines, numbered in order. No step rewrites one, and only the oldest are dropped.
-- A step is refused just when the jar has too little, a pour has no room, a split's other jar isn't empty, or either goes into the same jar. The reason that's given is a true one, and a refused step changes nothing.
+- A step is refused just when the jar has too little, a pour has no room, a split's other jar isn't empty, or a jar would be poured or split into itself. The reason that's given is a true one, and a refused step changes nothing.
 - No step changes the clock, a habit or a jar's place unless it's asked to, and a split gives the twin its parent's habit and place.
 
 One limit is that each scoop is rounded by itself, so small ones don't even out. Fifty pours of 1 g from a wet jar move only water, and 3 g of rye can outlast any number of small feedings, though no gram is lost.
 
-When a routine's feeding is due, that the dialog's sliders make the recipe, and the wording of a refusal are only tested. The rounding of a hydration is proved, but that the page works it out from the whole dough is only tested.
+These are only tested: that a routine feeds on time, that the dialog's sliders make the recipe, and the wording of a refusal. The rounding of a hydration is proved, but that the page works it out from the whole dough is only tested.
 
 **A strain appears only if it came from a parent jar or added flour.** It's proved that:
 - After any step, each strain in a jar was there before, or lives in the flour that the jar was just fed, or was in the jar that was just poured or split into it. An empty jar has none.
@@ -70,11 +70,13 @@ When a routine's feeding is due, that the dialog's sliders make the recipe, and 
 
 The three jars that you begin with were raised from empty by those same steps. Which flours carry which strains, and how many cells and how much acid, sugar and gluten come along in a scoop, are only tested.
 
-**Twins are alike, and stay so.** Two jars are *alike* if they differ only in their charts and their record of where each strain came from. It's proved that:
+**Twins stay alike while you treat them alike.** Two jars are *alike* if they differ only in their charts and their record of where each strain came from. Only part of this rule is proved:
 - A split leaves the two jars alike, with no gas, neither of them empty, and with the parent's time since its last feeding. It changes no chart, and nothing about the third jar.
-- Two jars that are alike still are after the same scoop is taken from each, the same meal is stirred in, or an hour's fermenting.
+- Two jars that are alike stay alike when the same weight is taken from each, when the same flour and water are stirred into each, and when both ferment for an hour.
 
-That each half has its share of the cells, acid, sugar and gluten is only tested. So is it that the kitchen's steps, its routines and its loaves keep twins alike when they're treated alike, that twins bake the same loaf, and that one Undo takes back a split.
+These are only tested: that each half has its share of the cells, acid, sugar and gluten, that twins stay alike through whole feedings, discards, moves, changes of habit and waits, that they bake the same loaf, and that one Undo takes back a split.
+
+Pouring into twins is neither proved nor tested, and today it can break the rule. After the same pour from the third jar into each, their readings can differ a little, and their scores by several points. REVIEWS.md has a case.
 
 **The baker's advice names the largest measured fault.** A fault's size is the points that it costs, which the scorecard shows. It's proved that:
 - Her headline is true of the loaf. For instance, she says "Too dense" only if it has less air than the order asks for. What each headline means is written out apart from the table that she takes it from.
@@ -82,7 +84,7 @@ That each half has its share of the cells, acid, sugar and gluten is only tested
 - She says "Not a fault in it" just when every measurement meets the order.
 - A row loses points just when it misses its target, and the score is 100 less what the rows lose, down to 0.
 
-Taking the measurements, each order's targets, what each miss costs, the sentence that quotes the measurement, and that the page draws the card's rows in their order, are only tested.
+These are only tested: that the dough proofs for the hours that you chose, how the loaf is measured, each order's targets, what each miss costs, the sentence that quotes the measurement, and that the page draws the card's rows in their order.
 
 **The recipe that she names can be baked, is the best that she tries, and gets the score that she said.** A change *helps* if baking it instead, as after Undo, makes the fault that she named cost fewer points, while the card's rows lose no more in all. That total counts past 100, though the score stops at 0. She tries changes on a copy of the jar as it was before the bake. Of the remedy that a new loaf is given, it's proved that:
 - The change that she names is one of those that she tries, and it helps. It alters one amount, and not the order or the flour, and the jar had enough for it.
@@ -90,11 +92,11 @@ Taking the measurements, each order's targets, what each miss costs, the sentenc
 - If any change that she tries helps, she names one. None that helps loses fewer points in all, or as few and wins the tie.
 - She says that timing won't mend a fault only if no warm proof and no cold proof, changed alone, removes it.
 
-Putting that remedy into words, and that Undo gives back that jar and that luck, are only tested. The test slices every recipe that she tries, and then bakes what her words say.
+These are only tested: that her words give the amount that she tried, and that Undo gives back that jar and that luck. The test slices every recipe that she tries, and then bakes what her words say.
 
-Her four weights are half (rounded down, and at least 20 g), the most that you could have used, and halfway to each. She never rules out timing while she names a proof, nor for too little air, a hole or a seam. When nothing helps, she says how to raise a better starter. Those tips, and the causes that she gives, are rules of thumb, though it's tested that what she says of a strain agrees with the loaf's leaders, and that she says "It rose" only of a dough that stood 50% or more above its start when it was baked, to the nearest percent. Loaves that were saved before she made these promises keep their old remedies, which may be wrong.
+Her four weights are half (rounded down, and at least 20 g), the most that you could have used, and halfway to each. She never rules out timing while she names a proof, nor for too little air, a hole or a seam. When nothing helps, she says how to raise a better starter, even if your flour is to blame. Those tips, and the causes that she gives, are rules of thumb and aren't proved. It's tested that what she says of a strain agrees with the loaf's leaders, and that she says "It rose" only of a dough that stood 50% or more above its start when it was baked, to the nearest percent. Loaves that were saved before she made these promises keep their old remedies, which may be wrong.
 
-She slices only the trials that could still win. For a dense loaf from a weak starter that's nearly all three dozen, which took about half a second in Chromium on the machine where it was written.
+She slices only the trials that could still win. For a dense loaf from a weak starter, she has to slice nearly all three dozen, which took about half a second in Chromium on the machine where it was written.
 
 **Your kitchen isn't replaced by accident.** It's proved that the page starts over only after you've agreed, and the compiler checks that only three functions save anything: those for a step, for Undo and for starting over. Both rest on Stet's experimental model of a page. What those three save is only tested, and so is leaving alone a kitchen that can't be read.
 

@@ -1,5 +1,50 @@
 # Reviews
 
+## 2027-01-08, at bd7951a
+
+A second look at the same code, so the review below still stands. Two more bugs, both on a touch screen, and four more gaps. Touch was Chromium's emulation of a 390 × 844 phone, and not a real one.
+
+### Bug 1: scrolling past the sliders changes a jar's habit, and can end its culture
+
+**Input.** In a new kitchen, on a phone:
+1. Discard all of Clover, and split Agnes into Clover.
+2. Scroll down toward the microscope by a swipe straight up, with a finger that happens to land on the left end of the "Keep" slider.
+3. Wait a week, and bake a Country loaf from 50 g of each twin at 9 h warm.
+
+**Right answer.** The page scrolls and no habit changes, since nothing was slid or tapped. Without the swipe, both twins show 250 g and +122%, and both score 93.
+
+**What it did.** The page scrolled, and Agnes's "Keep" went from 50 g to 0 g and was saved, with no message. Her routine then threw out her whole culture at its next feeding.
+
+| After the week | Agnes | Clover |
+|-|-|-|
+| Weight and rise | 200 g, +2% | 250 g, +122% |
+| Vinegar rods | none | 87% |
+| Score | **0** | **93** |
+
+A swipe from elsewhere on a track sets another amount. All six that were tried, on "Keep", "Flour" and "Water", changed the habit. The sliders lie across the middle of the screen, on the way to the microscope and the chart. A bare slider in Chromium jumps in the same way, but here the jump is a saved step. The slider does show its new amount, and Undo is there until a reload.
+
+### Bug 2: a double tap on "Split in two" gives the twins different habits
+
+**Input.** In a new kitchen, on a phone, discard all of Clover. Scroll just far enough to reach Agnes's "Blend", open it, choose Clover, and tap "Split in two" twice, 80 to 250 ms apart.
+
+**Right answer.** Twins with the same habit, and one Undo that takes back the split, as the ticket says. That's what one tap gives, and a mouse's double click leaves them alike too.
+
+**What it did.** The second tap moved the slider that had been behind the dialog. Agnes is now fed 60 g of flour and Clover 100 g, with no message, and one Undo leaves the split in place. A week later, Agnes has 210 g, +89% and 31% vinegar rods, and Clover has 250 g, +122% and 87%. What's hit depends on the screen and the scroll: at 360 × 740 her water became 115 g, and at 375 × 667 nothing changed.
+
+### Gaps for the owner to decide
+
+1. **The ledger's "Jar" filter hides what was poured into that jar.** Split Agnes into an emptied Clover, and filter by Clover. The newest line discards all 250 g, and the lines add up to nothing, while the table above has 124 g in Clover. The pour is listed only under Agnes, though a search for "Clover" finds it.
+2. **A second wait drops the rest of the first.** Two quick clicks on "6 hours" pass 7 hours, and two on "A day" pass 25. Neither the page nor README.md says so.
+3. **A starter that's six hours old wins a rosette.** Discard all of Agnes, feed her, and wait 6 hours, when she shows +2%. A Country loaf from 100 g at 16 h warm scores 99, with no culture raised at all.
+4. **A click that changes nothing uses up an Undo.** Feed Agnes, click "Window", where she already is, and Undo. Nothing seems to happen, and she's still fed.
+
+### What else was tried, with no bug found
+
+- **The proved rules, on the built page:** 672 random steps by its controls, with 96 splits and 72 loaves, checked by a separate script for weights, balances, where strains came from, the headline and the score. All 63 Undos gave back the very kitchen, and all 67 remedies that were followed got the score that she said.
+- **Twins,** through a caller that isn't committed: 150 pairs that were poured from, split again, fed, moved and baked alike. They always read alike, and so did their 249 pairs of loaves.
+- **Her words** for jars that were just started, or neglected for up to four weeks.
+- **The browser:** dark mode, storage that's blocked (it warns and plays on), the bake dialog in windows down to 320 × 256, the Blend and Bake dialogs by keyboard, a slider dragged out of its dialog, double taps on each button that opens a dialog, a week's wait with the icebox's warning showing, and memory over 180 changes of room.
+
 ## 2027-01-08, at 6a940d5
 
 One bug, and four gaps for the owner to decide.

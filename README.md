@@ -28,6 +28,8 @@ While you treat them alike, twins read alike hour after hour, and bake the same 
 - **An odd gram is discarded.** The ledger counts whole grams, so 125 g has no exact half, and a jar that kept the odd gram would be no twin. So one gram of each odd ingredient, 4 g at most, goes on the compost heap, in a line just before the pour. The dialog says so first. A jar that hasn't 2 g of any one ingredient can't be split.
 - **Twins' bubbles fall alike.** Chance can move a score by a few points, and it usually goes by the loaf's number. After a split, each twin's first loaf has the same luck as the other's, and so has its second, and so on.
 
+The limit of that rule is a pour. Whole grams can't always match, so the same pour into each twin can part them, by a little in their readings and by several points in their scores. When the jar to pour into and the third jar are alike and not empty, the Blend dialog names them, and says that it's best to blend before you split. The pour is still allowed.
+
 ## A recipe
 
 | What you choose | From | In steps of |
@@ -40,7 +42,9 @@ While you treat them alike, twins read alike hour after hour, and bake the same 
 
 Choosing another order sets the flour to that order's usual, and leaves the rest. A loaf's *hydration* is all its water as a share of all its flour, the starter's included, to the nearest percent, with a half going up. A wetter dough bakes lower, with wider holes, and a stiffer one taller and tighter. That goes by the water that you chose, and not by the starter's own. Bubbles fall by chance, so the widest hole may not grow at every step, and in a collapsed loaf it can even shrink a little.
 
-The baker tries changing one thing: every warm proof, every cold proof, four weights of starter and every amount of water. She leaves the flour to you. Of the changes that help, she names the one that loses fewest points in all, with its score unless that's 0. A tie goes to the earlier in that list, then the smaller change, then the lower amount.
+The baker tries changing one thing: every warm proof, every cold proof, four weights of starter and every amount of water. Of the changes that help, she names the one that loses fewest points in all, with its score unless that's 0. A tie goes to the earlier in that list, then the smaller change, then the lower amount.
+
+If none of those helps, she last tries the same recipe with the order's usual flour. If that helps, she names it in place of her tip about the starter. What she says first, about timing or a barely alive starter, stays.
 
 A loaf that was saved before you could choose has its order's usual flour, 350 g of water and no cold proof. It keeps its slice, and its remedy, which names no amount. If that says that timing won't mend a fault, it means the warm proof.
 

@@ -1,8 +1,16 @@
 import test_tabs { BrowserTab, css, open_blank_tab, wait }
 
 // Opens the page with its pictures held still, so that each frame shows the true levels.
-pub fn open_kitchen() -> BrowserTab {
+pub fn open_kitchen() -> BrowserTab { opened(open_blank_tab()) }
+
+pub fn open_phone(width: Int, height: Int) -> BrowserTab {
   tab = open_blank_tab()
+  tab.add_touch_screen()
+  tab.resize(width, height)
+  opened(tab)
+}
+
+fn opened(tab: BrowserTab) -> BrowserTab {
   tab.set_reduced_motion(true)
   tab.visit("/")
   tab.set_frame_rate(1)

@@ -1,3 +1,4 @@
+import random
 import test_tabs { BrowserTab, css }
 import ../helpers { open_phone, slider }
 
@@ -45,4 +46,28 @@ test "a swipe up from a dialog's slider leaves its amount" {
   tab.tap("Bake")
   swipe(tab, slider("Starter"), 2.0, 0.0, -100.0)
   expect tab.value(slider("Starter")) == "100" and tab.texts(css("dialog .slider b"))[0] == "100 g"
+}
+
+// This finds the controls itself, so it covers one that's added later. A real swipe is seldom
+// straight, so each is drawn with a slant.
+test "a swipe up or down changes nothing, whichever control it begins on and wherever on it" {
+  set_time_limit(180s)
+  opener = each("", "Discard", "Blend", "Bake")
+  tab = open_phone(390, 844)
+  if opener != "" { tab.tap(opener) }
+  area = if opener == "" { ".care" } else { "dialog[open]" }
+  controls = css("{area} :is(input, select, button)")
+  before = tab.screen()
+  var rng = random.new(opener.size)
+  for at in 0..tab.count(controls) {
+    for down in [-80.0, 80.0] {
+      (box, frame) = (tab.bounding_boxes(controls)[at], tab.bounding_box(css(area)))
+      x = box.x - frame.x + 2.0 + rng.float() * (box.width - 4.0)
+      y = box.y - frame.y + box.height / 2.0
+      tab.finger_down(css(area), x, y)
+      tab.finger_move(css(area), x + 80.0 * rng.float() - 40.0, y + down)
+      tab.finger_up()
+      expect tab.screen() == before and tab.stored(:local, "kitchen") is none
+    }
+  }
 }

@@ -40,6 +40,25 @@ test "a finger slides a handle sideways, and one Undo puts it back" {
   expect habit(tab) == ["50", "100", "100", "50 g", "100 g", "100 g"] and tab.is_disabled("Undo")
 }
 
+test "a tap, the keys and the mouse each move a handle after a swipe, which leaves it there" {
+  set_time_limit(180s)
+  tab = open_phone(390, 844)
+  for (way, grams) in [("tap", "0"), ("key", "5"), ("mouse", "100")] {
+    swipe(tab, "Keep", 150.0, 0.0, -50.0)
+    match way {
+      "tap" => {
+        tab.finger_down("Keep", 2.0, 12.0)
+        tab.finger_up()
+      }
+      "key" => tab.press_in("Keep", "right")
+      else => tab.drag("Keep", css(".slider b", text: "5 g"))
+    }
+
+    swipe(tab, "Keep", 150.0, 0.0, 50.0)
+    expect habit(tab) == [grams, "100", "100", "{grams} g", "100 g", "100 g"]
+  }
+}
+
 test "a swipe up from a dialog's slider leaves its amount" {
   set_time_limit(180s)
   tab = open_phone(375, 500)
@@ -70,4 +89,12 @@ test "a swipe up or down changes nothing, whichever control it begins on and whe
       expect tab.screen() == before and tab.stored(:local, "kitchen") is none
     }
   }
+}
+
+test "a finger that catches a scrolling page, or that creeps up a little, makes no tap" {
+  place = Point { x: 50.0, y: 50.0 }
+  tap = Landing { place, may_be_tap: true, amount: 35 }
+  expect Finger.landed(tap).tapped(Point { x: 52.0, y: 47.0 }) == 35
+  expect Finger.landed(tap).tapped(Point { x: 52.0, y: 40.0 }) is none
+  expect Finger.landed(Landing { ..tap, may_be_tap: false }).tapped(place) is none
 }

@@ -1,3 +1,4 @@
+import random
 import test_tabs { BoundingBox, BrowserTab, css, wait }
 import ./helpers { choose, open_phone, vitals }
 
@@ -54,4 +55,40 @@ test "a double tap on Split in two makes twins, which one Undo takes back" {
   for jar in ["Clover", "Agnes"] { expect upkeep(tab, jar) == ["124 g", "50", "100", "100"] }
   tab.tap("Undo")
   expect upkeep(tab, "Agnes") == ["250 g", "50", "100", "100"] and tab.is_visible("Clover Empty")
+}
+
+// All that a tap could change: the page, where the focus is, and the saved kitchen.
+fn state(tab: BrowserTab) -> (Text, List<Text>, Text?) {
+  (tab.screen(), tab.texts(css(":focus")), tab.stored(:local, "kitchen"))
+}
+
+// This finds each dialog's closing buttons itself, and scrolls one control after another behind
+// them. A second tap seldom lands just where the first did, so its place and its delay are drawn.
+test "a second tap on a button that closed a dialog changes nothing, whatever was behind it" {
+  set_time_limit(300s)
+  opener = each("Discard", "Blend", "Bake", "Start over")
+  tab = open_with_room(390, 844)
+  choose(tab, "Boris")
+  (saved, buttons) = (state(tab).2, css("dialog[open] :is(footer, .confirm-buttons) button"))
+  tab.click(opener)
+  labels = tab.texts(buttons)
+  expect labels.size >= 2
+  tab.press("escape")
+  var rng = random.new(opener.size)
+  for label in labels {
+    for foot in 660..=840 by 36 {
+      tab.store(:local, "kitchen", saved)
+      tab.click("Kitchen")
+      choose(tab, "Boris")
+      scroll_to(tab, opener, F64(foot))
+      tab.tap(opener)
+      button = tab.bounding_box(label)
+      tab.tap(label)
+      wait(Duration.from_ms(80 + rng.below(171)))
+      once = state(tab)
+      tap_in(tab, button, 0.1 + 0.8 * rng.float())
+      wait(1s)
+      expect state(tab) == once
+    }
+  }
 }

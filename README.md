@@ -18,7 +18,7 @@ Keep three sourdough starters whose microbes shift with your feeding habits, the
 
 A jar in the icebox that has a routine is warned if, after 672 hours of that routine, the baker would call it barely alive. The warning looks four weeks ahead and no further, and it's never shown for a jar that's empty, fed only by hand or kept anywhere else.
 
-On a touch screen, a swipe up or down that begins on a slider only scrolls. To move a handle, slide it sideways or tap its track.
+On a touch screen, a swipe up or down that begins on a slider only scrolls. To move a handle, slide it sideways or tap its track. A double tap that closes a dialog does what one tap does, since for half a second a tap within 100 pixels of it is ignored.
 
 Time passes only when you ask. The kitchen is saved in your browser, which can lose the last minute if it's killed. Undo takes back up to 50 steps, until you reload or use another tab. It takes a whole wait as one step, and likewise a run of changes to one jar's habit. A step that you took during a wait goes back with the rest of that wait. The species are real, but their numbers are invented, so don't bake by them.
 

@@ -1,8 +1,10 @@
+import browser
 import icons { Icon }
 import widgets/dialog
 import widgets/tabs
 import widgets/toasts
 import ./game { Room }
+import ./taps
 import ./views/accounts { Accounts }
 import ./views/bakery { Bakery }
 import ./views/care { Care }
@@ -17,7 +19,7 @@ claim never uses Storage.set except [game.apply, game.take_back, game.start_over
 claim before game.start_over() { dialog.confirm returned true }
 
 view Page() {
-  <main id="top" class="light">
+  <main id="top" class="light" on.mount={taps.drop_second_taps(element)}>
     <header class="masthead">
       <hgroup>
         <h1>"The Jar " <em>"and the"</em> " Loaf"</h1>

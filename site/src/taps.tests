@@ -92,3 +92,19 @@ test "a second tap on a button that closed a dialog changes nothing, whatever wa
     }
   }
 }
+
+test "a tap counts if it's later, elsewhere or in a dialog that's still open" {
+  set_time_limit(180s)
+  tab = open_with_room(390, 844)
+  scroll_to(tab, "Blend", 844.0)
+  button = split(tab)
+  wait(600ms)
+  tap_in(tab, button, 0.5)
+  expect tab.value("Flour") == "60"
+  tab.tap("Bake")
+  tab.tap("Boris 250 g")
+  tab.tap("Clover 124 g")
+  tab.tap("Cancel")
+  tab.tap("Hearth 30°C")
+  expect tab.texts(css(".care h2, .care [aria-pressed=true]"))[..2] == ["Clover", "Hearth 30°C"]
+}

@@ -1,5 +1,6 @@
 import browser
 import ../rules/shape { Point }
+import ../taps
 
 // A finger has to go this many pixels before its direction means anything.
 const least_travel = 6.0
@@ -7,7 +8,7 @@ const least_travel = 6.0
 // Where a finger came down on a slider, and the amount that's there, if that would be a change.
 data Landing { place: Point, may_be_tap: Bool, amount: Int? = none }
 
-// What a finger on a slider is doing.
+// What a finger on a slider is doing. One that's `passing` isn't meant for it.
 type Finger = landed(Landing) | sliding | passing
 
 // A labeled slider for a whole number, which shows its value.
@@ -68,9 +69,12 @@ fn place_of(event: TouchEvent) -> Point {
   Point { x: touch.client_x, y: touch.client_y }
 }
 
-// A touch can't be canceled if it catches a page that's still scrolling.
 fn Finger.new(start: TouchEvent) -> Finger {
-  :landed(Landing { place: place_of(start), may_be_tap: start.cancelable })
+  place = place_of(start)
+  if taps.is_second(place) { return :passing }
+
+  // A touch can't be canceled if it catches a page that's still scrolling.
+  :landed(Landing { place, may_be_tap: start.cancelable })
 }
 
 // The way that it sets off holds until it lifts, as it does for the browser.

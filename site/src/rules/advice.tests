@@ -341,6 +341,16 @@ test "she names the nearest amount of water that closes a wet dough's holes" {
     == "The wetter a dough, the wider its holes. Try 375 g of water, for a score of 100."
 }
 
+test "she names neither of two recipes that only trade one fault for another" {
+  recipe = Recipe(:dairy, 100, 10, water: 325)
+  warm = baked(inherited_kitchen(), :agnes, recipe)
+  chilled = baked(inherited_kitchen(), :agnes, Recipe { ..recipe, cold_hours: 4 })
+  expect judged(warm) == ("Too bland", 78) and judged(chilled) == ("Too vinegary", 78)
+  expect Advice(warm).remedy == "It needs more rods, and they like acid. Keep more at each feeding."
+  expect Advice(chilled).remedy
+    == "Vinegar comes from cool, stiff jars. Keep yours warmer and wetter."
+}
+
 fn draw(edit rng: Rng, least: Int, most: Int) -> Int { least + rng.below(most - least + 1) }
 
 fn one_of<T: Copy>(edit rng: Rng, choices: [T]) -> T { choices[rng.below(choices.size)] }

@@ -68,7 +68,12 @@ pub fn Remedy.new(loaf: Loaf, source: Batch) -> Remedy {
       and named.score == score(loaf.recipe.order, instead(loaf, source, named.change))
   }
 
-  claim if result.suggestion is some(named) { named.score >= loaf.score() }
+  // Whatever counts as help, following her gets you somewhere.
+  claim if result.suggestion is some(named) {
+    named.score >= loaf.score()
+      and lost_on_card(loaf.recipe.order, instead(loaf, source, named.change))
+        < lost_on_card(loaf.recipe.order, loaf.measures)
+  }
 
   // She overlooks none that helps, and names the best of them.
   claim every other: Change {

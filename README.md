@@ -92,9 +92,10 @@ Pouring into twins is neither proved nor tested, and today it can break the rule
 
 These are only tested: that the dough proofs for the hours that you chose, how the loaf is measured, each order's targets, what each miss costs, the sentence that quotes the measurement, and that the page draws the card's rows in their order.
 
-**The recipe that she names can be baked, is the best that she tries, and gets the score that she said.** A change *helps* if baking it instead, as after Undo, makes the fault that she named cost fewer points, while the card's rows lose no more in all. That total counts past 100, though the score stops at 0. She tries changes on a copy of the jar as it was before the bake. Of the remedy that a new loaf is given, it's proved that:
+**The recipe that she names can be baked, is the best that she tries, and gets the score that she said.** A change *helps* if baking it instead, as after Undo, makes the fault that she named cost fewer points, and the card's rows lose fewer in all. That total counts past 100, though the score stops at 0. She tries changes on a copy of the jar as it was before the bake. Of the remedy that a new loaf is given, it's proved that:
 - The change that she names is one of those that she tries, and it helps. It alters one amount, and not the order or the flour, and the jar had enough for it.
-- Baking it from that jar, with the same luck in its bubbles, gets just the score that she said, which is no lower than yours.
+- Baking it from that jar, with the same luck in its bubbles, gets just the score that she said, which is no lower than yours, and loses fewer points in all.
+- So however often you undo a loaf and do as she said, you never come back to a recipe.
 - If any change that she tries helps, she names one. None that helps loses fewer points in all, or as few and wins the tie.
 - She says that timing won't mend a fault only if no warm proof and no cold proof, changed alone, removes it.
 

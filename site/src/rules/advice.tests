@@ -283,7 +283,7 @@ test "she suggests no recipe for a loaf that scores 0, if each that's taller los
   expect not says(loaf, "try") and says(loaf, "livelier yeast")
 }
 
-test "she asks for a longer proof of a loaf that scores 0 only while that loses no more" {
+test "she asks for a longer proof of a loaf that scores 0 only while that loses less" {
   early = baked(inherited_kitchen(), :boris, nursery(5))
   later = baked(inherited_kitchen(), :boris, nursery(6))
   expect lost(early) == 109 and lost(later) == 108 and later.measures.height > early.measures.height
@@ -430,7 +430,7 @@ test "whatever she says of the recipe is borne out by baking it" (seed: Int) {
   fault = mine.largest_fault() else return
   order = mine.recipe.order
 
-  var best: (Recipe, Text)? = none, fewest = lost(mine) + 1
+  var best: (Recipe, Text)? = none, fewest = lost(mine)
   for (recipe, words) in rivals(mine.recipe, most) {
     other = Loaf { ..mine, measures: measure(proofed(kitchen.jar(name).batch, recipe, 1)) }
     left = fault.size(order, other.measures)

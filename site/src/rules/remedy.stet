@@ -34,7 +34,7 @@ fn instead(loaf: Loaf, source: Batch, change: Change) -> Measures {
   measure(proofed(source, change.applied_to(loaf.recipe), loaf.dough.seed))
 }
 
-// Whether a change lessens the loaf's largest fault, and loses no more points in all.
+// Whether a change lessens the loaf's largest fault, and loses fewer points in all.
 spec fn helps(loaf: Loaf, source: Batch, change: Change) -> Bool {
   opaque
   fault = loaf.largest_fault() else return false
@@ -42,7 +42,7 @@ spec fn helps(loaf: Loaf, source: Batch, change: Change) -> Bool {
   change.applied_to(loaf.recipe) != loaf.recipe
     and instead(loaf, source, change) returns _
     and fault.size(order, instead(loaf, source, change)) < fault.size(order, loaf.measures)
-    and lost_on_card(order, instead(loaf, source, change)) <= lost_on_card(order, loaf.measures)
+    and lost_on_card(order, instead(loaf, source, change)) < lost_on_card(order, loaf.measures)
 }
 
 // Whether `one` loses fewer points in all than `other`, or as many without losing the tie.
@@ -190,7 +190,7 @@ fn Trial.wins(self, loaf: Loaf, best: Trial?) -> Bool {
   order = loaf.recipe.order
   @change.added_to(loaf.recipe) != 0
     and fault.size(order, @measures) < fault.size(order, loaf.measures)
-    and total_lost(order, @measures) <= total_lost(order, loaf.measures)
+    and total_lost(order, @measures) < total_lost(order, loaf.measures)
     and (if best is some(rival) { @rank(loaf) < rival.rank(loaf) } else { true })
 }
 

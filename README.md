@@ -12,7 +12,7 @@ Keep three sourdough starters whose microbes shift with your feeding habits, the
 - **In the kitchen,** choose a jar. Feed it, discard some, blend it into another, or move it between the icebox and the hearth. Then wait, and watch it climb past its rubber band. Give it a routine and wait a week, and the microscope and the chart show which of six strains your habits favor.
 - **To compare two habits,** empty a jar, and choose "Split in two" in another's Blend dialog. Then change one thing about one of the twins.
 - **In the bakery,** your starter raises a loaf by your recipe, and it's cut open and measured. Five villagers want five different loaves, and a score of 95 wins that order's rosette.
-- **To follow the baker's advice,** undo the loaf and bake again with the amount that she names. The dialog opens with the recipe that you last baked in this tab, cut to what the jar has. After a reload, starting over or another tab's change, it goes by the bread book's last loaf.
+- **To follow the baker's advice,** undo the loaf and bake again with the amount or the flour that she names. The dialog opens with the recipe that you last baked in this tab, cut to what the jar has. After a reload, starting over or another tab's change, it goes by the bread book's last loaf.
 - **The bread book** has each loaf's score beside its name, where it shows at any width.
 - **The ledger** shows where every gram went.
 
@@ -93,15 +93,15 @@ Pouring into twins is neither proved nor tested, and today it can break the rule
 These are only tested: that the dough proofs for the hours that you chose, how the loaf is measured, each order's targets, what each miss costs, the sentence that quotes the measurement, and that the page draws the card's rows in their order.
 
 **The recipe that she names can be baked, is the best that she tries, and gets the score that she said.** A change *helps* if baking it instead, as after Undo, makes the fault that she named cost fewer points, and the card's rows lose fewer in all. That total counts past 100, though the score stops at 0. She tries changes on a copy of the jar as it was before the bake. Of the remedy that a new loaf is given, it's proved that:
-- The change that she names is one of those that she tries, and it helps. It alters one amount, and not the order or the flour, and the jar had enough for it.
+- The change that she names is one of those that she tries, and it helps. It alters one amount or goes back to the usual flour, and nothing else, and the jar had enough for it.
 - Baking it from that jar, with the same luck in its bubbles, gets just the score that she said, which is no lower than yours, and loses fewer points in all.
 - So however often you undo a loaf and do as she said, you never come back to a recipe.
-- If any change that she tries helps, she names one. None that helps loses fewer points in all, or as few and wins the tie.
+- If any change that she tries helps, she names one. It's the usual flour only if no amount helps. If it's an amount, no other amount that helps loses fewer points in all, or as few and wins the tie.
 - She says that timing won't mend a fault only if no warm proof and no cold proof, changed alone, removes it.
 
-These are only tested: that her words give the amount that she tried, and that Undo gives back that jar and that luck. The test slices every recipe that she tries, and then bakes what her words say.
+These are only tested: that her words give the amount or the flour that she tried, and that Undo gives back that jar and that luck. The test slices every recipe that she tries, and then bakes what her words say.
 
-Her four weights are half (rounded down, and at least 20 g), the most that you could have used, and halfway to each. She never rules out timing while she names a proof, nor for too little air, a hole or a seam. When nothing helps, she says how to raise a better starter, even if your flour is to blame. Those tips, and the causes that she gives, are rules of thumb and aren't proved. It's tested that what she says of a strain agrees with the loaf's leaders, and that she says "It rose" only of a dough that stood 50% or more above its start when it was baked, to the nearest percent. Loaves that were saved before she made these promises keep their old remedies, which may be wrong.
+Her four weights are half (rounded down, and at least 20 g), the most that you could have used, and halfway to each. She never rules out timing while she names a proof, nor for too little air, a hole or a seam. When nothing helps, not even the usual flour, she says how to raise a better starter. Those tips, and the causes that she gives, are rules of thumb and aren't proved. It's tested that what she says of a strain agrees with the loaf's leaders, and that she says "It rose" only of a dough that stood 50% or more above its start when it was baked, to the nearest percent. A saved loaf keeps its remedy, so one from before she made these promises may be wrong.
 
 She slices only the trials that could still win. For a dense loaf from a weak starter, she has to slice nearly all three dozen, which took about half a second in Chromium on the machine where it was written.
 

@@ -87,10 +87,10 @@ fn evidence(loaf: Loaf, fault: Fault) -> Text {
 const least_rise = 50
 
 fn remedy_text(fault: Fault, loaf: Loaf) -> Text {
-  (remedy, has_risen) = (loaf.remedy, loaf.dough.rise >= least_rise)
+  (remedy, order, has_risen) = (loaf.remedy, loaf.recipe.order, loaf.dough.rise >= least_rise)
   if remedy.is_barely_alive {
     revive = "That starter was barely alive. Bring it back when it can double."
-    if remedy.suggestion is some(named) { return "{revive} {suggestion_text(named)}" }
+    if remedy.suggestion is some(named) { return "{revive} {suggestion_text(named, order)}" }
     direction = remedy.direction else return revive
     return "{revive} Until then, {instruction(direction).lower_ascii()}"
   }
@@ -98,9 +98,9 @@ fn remedy_text(fault: Fault, loaf: Loaf) -> Text {
   words: Text = if remedy.suggestion is some(named) {
     why = cause(fault, named.change, named.change.added_to(loaf.recipe) > 0, has_risen)
     if why is some(sentence) {
-      "{sentence} {suggestion_text(named)}"
+      "{sentence} {suggestion_text(named, order)}"
     } else {
-      suggestion_text(named)
+      suggestion_text(named, order)
     }
   } else if remedy.direction is some(direction) {
     explained(fault, direction, has_risen)
@@ -111,13 +111,15 @@ fn remedy_text(fault: Fault, loaf: Loaf) -> Text {
   if remedy.is_beyond_timing { "Timing won’t mend this. {words}" } else { words }
 }
 
-fn suggestion_text(named: Suggestion) -> Text {
+fn suggestion_text(named: Suggestion, order: Order) -> Text {
   amount: Text = match named.change {
     :warm(hours) => "a warm proof of {hours} h"
     :cold(0) => "no cold proof"
     :cold(hours) => "a cold proof of {hours} h"
     :starter(grams) => "{grams} g of starter"
     :water(grams) => "{grams} g of water"
+    :usual_flour if order.rye == 0 => "all white flour"
+    :usual_flour => "{order.rye} g of rye and the rest white"
   }
 
   if named.score == 0 { "Try {amount}." } else { "Try {amount}, for a score of {named.score}." }

@@ -100,6 +100,8 @@ test "each change has its own form of words, which leaves out a score of 0" {
   expect ending(:starter(25), 100) == "Try 25 g of starter, for a score of 100."
   expect ending(:water(400), 96) == "Try 400 g of water, for a score of 96."
   expect ending(:water(400), 0) == "Try 400 g of water."
+  expect ending(:usual_flour, 100) == "Try all white flour, for a score of 100."
+  expect ending(:usual_flour, 0) == "Try all white flour."
 }
 
 test "her words ask for the change that she found, and for no other" (
@@ -116,7 +118,8 @@ test "her words ask for the change that she found, and for no other" (
   }
 
   if remedy.suggestion is some(named) {
-    cause = said.strip_suffix(suggestion_text(named)) else panic("it ends with the change")
+    cause =
+      said.strip_suffix(suggestion_text(named, :country)) else panic("it ends with the change")
     expect not ["try", "use ", "proof", "bake", "water", "flour", "rye"].any(
       it => cause.lower_ascii().contains(it)
     )
@@ -351,6 +354,38 @@ test "she names neither of two recipes that only trade one fault for another" {
     == "Vinegar comes from cool, stiff jars. Keep yours warmer and wetter."
 }
 
+test "when no amount helps, she names the usual flour and leaves a good starter alone" {
+  usual = Recipe(:country, 100, 9, water: 300)
+  loaf = baked(inherited_kitchen(), :agnes, Recipe { ..usual, rye: 500 })
+  expect judged(loaf) == ("Too flat", 60)
+  expect Advice(loaf).remedy == "Timing won’t mend this. Try all white flour, for a score of 100."
+  expect baked(inherited_kitchen(), :agnes, usual).score() == 100
+}
+
+test "a Dark rye's usual flour keeps its rye" {
+  usual = Recipe(:dark, 200, 10, water: 375)
+  loaf = baked(inherited_kitchen(), :boris, Recipe { ..usual, rye: 475 })
+  expect judged(loaf) == ("Too dense", 35)
+  expect Advice(loaf).remedy == "Try 300 g of rye and the rest white, for a score of 43."
+  expect baked(inherited_kitchen(), :boris, usual).score() == 43
+}
+
+test "she still speaks of the starter when the usual flour would do worse" {
+  usual = Recipe(:country, 20, 16, water: 450)
+  loaf = baked(inherited_kitchen(), :boris, Recipe { ..usual, wheat: 125 })
+  expect judged(loaf) == ("Too flat", 13) and baked(inherited_kitchen(), :boris, usual).score() == 4
+  expect Advice(loaf).remedy
+    == "Timing won’t mend this. It needs a starter with livelier yeast. Feed yours often, and keep it out of the cold."
+}
+
+test "she says that a starter was barely alive before she names the flour" {
+  expect advice_for(marred(:flat), Remedy {
+    ..naming(:usual_flour, 0),
+    is_barely_alive: true,
+  }).remedy
+    == "That starter was barely alive. Bring it back when it can double. Try all white flour."
+}
+
 fn draw(edit rng: Rng, least: Int, most: Int) -> Int { least + rng.below(most - least + 1) }
 
 fn one_of<T: Copy>(edit rng: Rng, choices: [T]) -> T { choices[rng.below(choices.size)] }
@@ -437,6 +472,16 @@ test "whatever she says of the recipe is borne out by baking it" (seed: Int) {
     if says(mine, "timing") and words.contains("proof") { expect left > 0 }
     if left < fault.size(order, mine.measures) and lost(other) < fewest {
       (best, fewest) = (some((recipe, words)), lost(other))
+    }
+  }
+
+  if best is none {
+    usual = Recipe { ..mine.recipe, wheat: 0, rye: if order == :dark { 300 } else { 0 } }
+    other = Loaf { ..mine, measures: measure(proofed(kitchen.jar(name).batch, usual, 1)) }
+    if fault.size(order, other.measures) < fault.size(order, mine.measures)
+        and lost(other) < fewest {
+      words = if order == :dark { "300 g of rye and the rest white" } else { "all white flour" }
+      best = (usual, words)
     }
   }
 

@@ -6,15 +6,33 @@ import ./recipe {
   longest_cold_proof, longest_proof, most_starter, most_water, shortest_proof, weighing_step,
 }
 
-// One amount to set. She leaves the flour alone.
-pub type Change = warm(ProofHours) | cold(ColdHours) | starter(StarterGrams) | water(WaterGrams)
+// One amount to set, or else a return to the order's usual flour.
+pub type Change =
+  | warm(ProofHours)
+  | cold(ColdHours)
+  | starter(StarterGrams)
+  | water(WaterGrams)
+  | usual_flour
+
 pub Change is Json
 
 pub fn Change.is_of_timing(self) -> Bool { self is :warm(_) | :cold(_) }
 
 pub fn Change.applied_to(self, recipe: Recipe) -> Recipe {
-  // It's the same order, of the same flour, and differs in no more than one amount.
-  claim result.order == recipe.order and result.wheat == recipe.wheat and result.rye == recipe.rye
+  // It's the same order, and differs in no more than one amount, or else only in its flour.
+  claim result.order == recipe.order
+  claim if self == :usual_flour {
+    result == Recipe(
+      recipe.order,
+      recipe.starter,
+      recipe.hours,
+      water: recipe.water,
+      cold_hours: recipe.cold_hours,
+    )
+  } else {
+    result.wheat == recipe.wheat and result.rye == recipe.rye
+  }
+
   claim [
     result.hours != recipe.hours, result.cold_hours != recipe.cold_hours,
     result.starter != recipe.starter, result.water != recipe.water,
@@ -25,21 +43,24 @@ pub fn Change.applied_to(self, recipe: Recipe) -> Recipe {
     :cold(cold_hours) => Recipe { ..recipe, cold_hours }
     :starter(starter) => Recipe { ..recipe, starter }
     :water(water) => Recipe { ..recipe, water }
+    :usual_flour => Recipe { ..recipe, wheat: 0, rye: recipe.order.rye }
   }
 }
 
-// How many hours or grams it adds to a recipe, which is negative if it takes some away.
+// How many hours or grams it adds to a recipe, which is negative if it takes some away. The
+// usual flour adds white.
 pub fn Change.added_to(self, recipe: Recipe) -> Int {
   match self {
     :warm(hours) => hours - recipe.hours
     :cold(hours) => hours - recipe.cold_hours
     :starter(grams) => grams - recipe.starter
     :water(grams) => grams - recipe.water
+    :usual_flour => @applied_to(recipe).white() - recipe.white()
   }
 }
 
-// She tries every proof and every amount of water. Her four weights of starter are half, the most
-// that the jar allows, and halfway to each.
+// She tries every proof, every amount of water and the usual flour. Her four weights of starter are
+// half, the most that the jar allows, and halfway to each.
 pub spec fn is_tried(change: Change, recipe: Recipe, in_jar: Int) -> Bool {
   :starter(grams) = change else return true
   (half, most) = (max(recipe.starter / 2, 20), min(in_jar, 200))
@@ -62,6 +83,7 @@ pub fn changes_to_try(recipe: Recipe, in_jar: Grams) -> List<Change> {
   }
 
   for grams in least_water..=most_water by weighing_step { changes.push(:water(grams)) }
+  changes.push(:usual_flour)
   changes
 }
 
@@ -90,6 +112,7 @@ pub fn Change.precedence(self, recipe: Recipe) -> (Int, Int, Int) {
     :cold(_) => 1
     :starter(_) => 2
     :water(_) => 3
+    :usual_flour => 4
   }
 
   (place, @added_to(recipe).abs(), @added_to(recipe))

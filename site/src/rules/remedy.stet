@@ -45,8 +45,10 @@ spec fn helps(loaf: Loaf, source: Batch, change: Change) -> Bool {
     and lost_on_card(order, instead(loaf, source, change)) < lost_on_card(order, loaf.measures)
 }
 
-// Whether `one` loses fewer points in all than `other`, or as many without losing the tie.
+// Whether `one` loses fewer points in all than `other`, or as many without losing the tie. The usual
+// flour is her last resort, whatever it loses.
 spec fn is_as_good(loaf: Loaf, source: Batch, one: Change, other: Change) -> Bool {
+  if one == :usual_flour or other == :usual_flour { return other == :usual_flour }
   lost = lost_on_card(loaf.recipe.order, instead(loaf, source, one))
   rival = lost_on_card(loaf.recipe.order, instead(loaf, source, other))
   one == other or lost < rival or (lost == rival and wins_tie(one, other, loaf.recipe))
@@ -81,6 +83,9 @@ pub fn Remedy.new(loaf: Loaf, source: Batch) -> Remedy {
       result.suggestion is some(named) and is_as_good(loaf, source, named.change, other)
     }
   }
+
+  // She never sends you off to mend a jar when the usual flour would help.
+  claim if helps(loaf, source, :usual_flour) { result.suggestion is not none }
 
   // She rules out timing only if every warm proof and every cold proof leaves some of the fault.
   claim if result.is_beyond_timing and loaf.largest_fault() is some(named) {
@@ -194,7 +199,7 @@ fn Trial.wins(self, loaf: Loaf, best: Trial?) -> Bool {
     and (if best is some(rival) { @rank(loaf) < rival.rank(loaf) } else { true })
 }
 
-// The lower, the better.
-fn Trial.rank(self, loaf: Loaf) -> (Int, (Int, Int, Int)) {
-  (total_lost(loaf.recipe.order, @measures), @change.precedence(loaf.recipe))
+// The lower, the better. You chose the flour, so any other change that helps comes first.
+fn Trial.rank(self, loaf: Loaf) -> (Bool, Int, (Int, Int, Int)) {
+  (@change == :usual_flour, total_lost(loaf.recipe.order, @measures), @change.precedence(loaf.recipe))
 }

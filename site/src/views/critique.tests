@@ -1,5 +1,5 @@
 import test_tabs { css }
-import ../helpers { bake, choose, date, open_kitchen }
+import ../helpers { bake, choose, date, open_kitchen, set_amounts }
 
 with test_tabs
 
@@ -106,4 +106,25 @@ test "36 hours in the cold, as she says, wins Boris a rosette, and takes no time
   expect tab.texts(css("#score")) == ["100"] and tab.is_visible("Rosette")
   tab.click("Kitchen")
   expect date(tab) == "Day 8, noon"
+}
+
+test "all white flour scores what she said, and a saved loaf keeps those words" {
+  set_time_limit(180s)
+  tab = open_kitchen()
+  tab.click("Bake")
+  set_amounts(tab, [("Rye", 500), ("Water", 300), ("Warm proof", 9)])
+  tab.click("Bake and slice")
+  saved = tab.stored(:local, "kitchen")
+  tab.click("Undo")
+  tab.click("Bake a Country loaf")
+  set_amounts(tab, [("Rye", 0)])
+  tab.click("Bake and slice")
+  expect tab.texts(css("#score")) == ["100"]
+  tab.store(:local, "kitchen", saved)
+  tab.reload()
+  tab.click("Bakery")
+  expect tab.texts(css("#score, #advice")) == [
+    "Height is 68 mm, and I asked for at least 95 mm. Timing won’t mend this. Try all white flour, for a score of 100.",
+    "60",
+  ]
 }

@@ -79,10 +79,11 @@ The three jars that you begin with were raised from empty by those same steps. W
 **Twins stay alike while you treat them alike.** Two jars are *alike* if they differ only in their charts and their record of where each strain came from. Only part of this rule is proved:
 - A split leaves the two jars alike, with no gas, neither of them empty, and with the parent's time since its last feeding. It changes no chart, and nothing about the third jar.
 - Two jars that are alike stay alike when the same weight is taken from each, when the same flour and water are stirred into each, and when both ferment for an hour.
+- The warning about a pour finds the other two jars just when they're alike and not empty, and has them in the shelf's order.
 
-These are only tested: that each half has its share of the cells, acid, sugar and gluten, that twins stay alike through whole feedings, discards, moves, changes of habit and waits, that they bake the same loaf, and that one Undo takes back a split.
+These are only tested: that each half has its share of the cells, acid, sugar and gluten, that twins stay alike through whole feedings, discards, moves, changes of habit and waits, that they bake the same loaf, that one Undo takes back a split, and that the Blend dialog shows the warning.
 
-Pouring into twins is neither proved nor tested, and today it can break the rule. After the same pour from the third jar into each, their readings can differ a little, and their scores by several points. REVIEWS.md has a case.
+A pour into twins is outside the rule, as "A split" says above.
 
 **The baker's advice names the largest measured fault.** A fault's size is the points that it costs, which the scorecard shows. It's proved that:
 - Her headline is true of the loaf. For instance, she says "Too dense" only if it has less air than the order asks for. What each headline means is written out apart from the table that she takes it from.

@@ -50,6 +50,8 @@ button:not(.primary, .ghost, .plain, .link, .danger, [role=tab], .segmented *, t
 .choices button[aria-pressed=true] { background: var(--dresser); color: var(--paper) }
 .choices small { display: block; color: inherit; font-size: .72rem; white-space: nowrap }
 
+.caution { font-size: .85rem; font-weight: 600; color: #b02f1c }
+
 dialog { background: var(--paper) }
 dialog .outcome { min-height: 2lh; color: var(--muted-foreground) }
 

@@ -1,4 +1,4 @@
-// What it means for two jars to be twins, and the proof that they stay so. None of this runs.
+// What it means for two jars to be twins, how to spot them, and the proof that they stay so.
 import ./batch { Batch }
 import ./ferment { ferments_alike }
 import ./jar { Jar }
@@ -18,6 +18,32 @@ pub spec fn hold_the_same(one: Batch, other: Batch) -> Bool {
 spec fn are_twins(one: Jar, other: Jar) -> Bool {
   hold_the_same(one.batch, other.batch)
     and identical(Jar { ..one, batch: other.batch, diary: other.diary }, other)
+}
+
+// The two jars that `from` could be poured into, if they're twins with something in them.
+pub fn twins_besides(kitchen: Kitchen, from: JarName) -> (JarName, JarName)? {
+  claim every one: JarName {
+    every other: JarName {
+      (result == some((one, other)))
+        == (one != from
+          and other != from
+          and Int(one) < Int(other)
+          and are_twins(kitchen.jar(one), kitchen.jar(other))
+          and mass(kitchen.jar(one).batch.paste) > 0)
+    }
+  }
+
+  names: (JarName, JarName) = match from {
+    :agnes => (:boris, :clover)
+    :boris => (:agnes, :clover)
+    :clover => (:agnes, :boris)
+  }
+
+  (first, second) = (kitchen.jar(names.0), kitchen.jar(names.1))
+  relabeled = Batch { ..first.batch, culture: second.batch.culture }
+  is_alike = Jar { ..first, batch: relabeled, diary: second.diary } == second
+    and Strain.all.all(it => first.batch.culture.cells(it) == second.batch.culture.cells(it))
+  if is_alike and not first.batch.is_empty() { names } else { none }
 }
 
 pub spec fn is_split(before: Kitchen, after: Kitchen, from: JarName, into: JarName) -> Bool {

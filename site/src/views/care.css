@@ -13,4 +13,3 @@
 #plan { min-height: 2lh; text-wrap: balance; font-size: .85rem }
 
 .chores { display: grid; grid-auto-flow: column; grid-auto-columns: 1fr; gap: .45rem }
-.caution { font-size: .85rem; font-weight: 600; color: #b02f1c }

@@ -3,6 +3,7 @@ import widgets/dialog
 import ../game
 import ../rules/jar { Jar, capacity }
 import ../rules/names { JarName }
+import ../rules/twins { twins_besides }
 import ./prose { Prose }
 import ./slider { Slider }
 
@@ -49,6 +50,11 @@ pub view BlendDialog(on.close) {
       </div>
       <Slider label="Amount" amount={@grams} least={0} most={@most} on.slide={@wanted = value}/>
       <p class="outcome"><Prose text={blend_outcome(@into, @grams)}/></p>
+      if twins_besides(game.home, game.chosen) is some((one, other)) {
+        <p id="twins" class="caution">
+          "{one.label} and {other.label} are twins. Two pours may not match to the gram, so it's best to blend before you split."
+        </p>
+      }
       if @is_into_empty {
         <p id="split" class="muted"><Prose text={split_outcome(game.chosen_jar)}/></p>
       }

@@ -290,3 +290,53 @@ test "the dialog fits a phone when it offers a split" {
     }
   }
 }
+
+// What a jar's Blend dialog says of twins, with each of the other jars chosen in turn.
+fn warnings(tab: BrowserTab, jar: Str) -> List<Text> {
+  choose(tab, jar)
+  tab.click("Blend")
+  said = [1, 2].flat_map(place => {
+    tab.click(css("dialog .choices button:nth-child({place})"))
+    tab.texts(css("dialog p", showing: "twins"))
+  })
+
+  tab.click("Cancel")
+  said
+}
+
+const of_twins =
+  "are twins. Two pours may not match to the gram, so it's best to blend before you split."
+
+test "a pour into twins is warned of, for as long as they're alike" {
+  set_time_limit(180s)
+  tab = open_kitchen()
+  expect warnings(tab, "Boris") == []
+  discard(tab, "Clover", 250)
+  offer_clover(tab, "Agnes")
+  tab.click("Split in two")
+  expect warnings(tab, "Boris") == List.filled(2, "Agnes and Clover {of_twins}")
+  pass(tab, ["A day"])
+  wait(4s)
+  expect date(tab) == "Day 9, noon" and warnings(tab, "Agnes") == []
+  expect warnings(tab, "Boris") == List.filled(2, "Agnes and Clover {of_twins}")
+  choose(tab, "Clover")
+  tab.click("Hearth 30°C")
+  expect warnings(tab, "Boris") == []
+}
+
+test "twins are named in the shelf's order, may still be poured into, and aren't empty" {
+  set_time_limit(180s)
+  tab = open_kitchen()
+  discard(tab, "Boris", 250)
+  choose(tab, "Clover")
+  tab.click("Blend")
+  tab.click("Boris room for 350 g")
+  tab.click("Split in two")
+  expect warnings(tab, "Agnes") == List.filled(2, "Boris and Clover {of_twins}")
+  tab.click("Blend")
+  tab.click("Pour 50 g")
+  expect weights(tab) == ["Boris 174 g", "Clover 124 g", "Agnes 200 g"]
+  tab.click("Undo")
+  for twin in ["Boris", "Clover"] { discard(tab, twin, 124) }
+  expect warnings(tab, "Agnes") == []
+}

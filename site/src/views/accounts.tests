@@ -1,4 +1,6 @@
+import json
 import test_tabs { BrowserTab, css, wait }
+import ../rules/opening { inherited_kitchen }
 import ../helpers { bake, choose, open_kitchen, set_amounts }
 
 with test_tabs
@@ -66,4 +68,33 @@ test "after more than 100 lines, the newest is still on top, and the totals coun
   // The neighbor wrote 39 lines, and each jar has since had 14 feedings of two lines each.
   expect row(tab, "movements", 1) == "Discarded | 124 | Day 15, noon | Clover | 15 | 15"
   expect row(tab, "balances", 4) == "Water | 6300 | 125 | 125 | 110 | 5940 | 0"
+}
+
+// It ends with the filter's boxes showing, and room for every line.
+fn open_ledger(kitchen: Kitchen) -> BrowserTab {
+  tab = open_kitchen()
+  tab.store(:local, "kitchen", json.encode(kitchen))
+  tab.click("Ledger")
+  tab.type("Rows per page", "100")
+  tab.click("Filter by Jar")
+  tab
+}
+
+fn toggle(tab: BrowserTab, jar: Str) { tab.click(css("#movements label", showing: jar)) }
+
+fn numbers(tab: BrowserTab) -> List<Text> { tab.texts(css("#movements tbody td:nth-child(2)")) }
+
+test "a split is among the lines of both its jars, once, and says where it came from" {
+  set_time_limit(180s)
+  var kitchen = inherited_kitchen()
+  kitchen.apply(:discard(:clover, 250))
+  kitchen.apply(:split(:agnes, :clover))
+  tab = open_ledger(kitchen)
+  toggle(tab, "Clover")
+  expect numbers(tab).size == 13 and numbers(tab)[..2] == ["42", "40"]
+  expect row(tab, "movements", 1) == "Poured into Clover | 42 | Day 8, noon | Agnes | 62 | 62"
+  for (jar, times) in [("Agnes", 1), ("Clover", 1), ("Boris", 1), ("Agnes", 0)] {
+    toggle(tab, jar)
+    expect numbers(tab).count(it => it == "42") == times
+  }
 }

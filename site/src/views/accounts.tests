@@ -1,6 +1,9 @@
 import json
+import random { Rng }
 import test_tabs { BrowserTab, css, wait }
+import ../rules/names { JarName }
 import ../rules/opening { inherited_kitchen }
+import ../rules/recipe { Recipe }
 import ../helpers { bake, choose, open_kitchen, set_amounts }
 
 with test_tabs
@@ -96,5 +99,53 @@ test "a split is among the lines of both its jars, once, and says where it came 
   for (jar, times) in [("Agnes", 1), ("Clover", 1), ("Boris", 1), ("Agnes", 0)] {
     toggle(tab, jar)
     expect numbers(tab).count(it => it == "42") == times
+  }
+}
+
+// It has too few steps for the ledger to drop a line.
+fn drawn_kitchen(edit rng: Rng) -> Kitchen {
+  var kitchen = inherited_kitchen()
+  for _ in 0..20 {
+    at = rng.below(3)
+    (jar, other) = (JarName.all[at], JarName.all[(at + 1 + rng.below(2)) % 3])
+    weight = kitchen.jar(jar).batch.weight()
+    match rng.below(5) {
+      0 => kitchen.apply(:feed(jar))
+      1 => kitchen.apply(:discard(jar, rng.below(weight + 1)))
+      2 if weight >= 20 => kitchen.apply(:bake(jar, Recipe(:country, 20, 9)))
+      3 if kitchen.jar(jar).can_split() => {
+        kitchen.apply(:discard(other, kitchen.jar(other).batch.weight()))
+        kitchen.apply(:split(jar, other))
+      }
+      else => kitchen.apply(:pour(jar, other, min(weight, kitchen.jar(other).room()) / 2))
+    }
+  }
+
+  kitchen
+}
+
+// Whether a reader takes a line to have added to a jar, taken from it or passed it by.
+fn sign(line: [Text], jar: Str) -> Int {
+  if line[0] == "Poured into {jar}" { return 1 }
+  if line[3] != jar { panic("line {line[1]} has nothing to do with {jar}") }
+  if line[0] == "Fed" { 1 } else if line[0].starts_with("Fresh dough") { 0 } else { -1 }
+}
+
+test "whatever was done, the lines that are shown for a jar add up to what it holds" {
+  set_time_limit(180s)
+  var rng = random.new(each(0..4))
+  kitchen = drawn_kitchen(edit rng)
+  tab = open_ledger(kitchen)
+  for jar in JarName.all {
+    toggle(tab, jar.label)
+    lines = tab.texts(css("#movements tbody td")).chunks(6).list()
+    totals = [4, 5].map(
+      column => lines.sum(
+        line => sign(line, jar.label) * (line[column].to_int() else panic("it's a number"))
+      )
+    )
+    paste = kitchen.jar(jar).batch.paste
+    expect totals == [paste.flour(), paste.water]
+    toggle(tab, jar.label)
   }
 }

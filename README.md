@@ -14,7 +14,7 @@ Keep three sourdough starters whose microbes shift with your feeding habits, the
 - **In the bakery,** your starter raises a loaf by your recipe, and it's cut open and measured. Five villagers want five different loaves, and a score of 95 wins that order's rosette.
 - **To follow the baker's advice,** undo the loaf and bake again with the amount or the flour that she names. The dialog opens with the recipe that you last baked in this tab, cut to what the jar has. After a reload, starting over or another tab's change, it goes by the bread book's last loaf.
 - **The bread book** has each loaf's score beside its name, where it shows at any width.
-- **The ledger** shows where every gram went.
+- **The ledger** shows where every gram went. Filtered by a jar, it also has each pour or split into that jar, with the one that it came from under "Jar".
 
 A jar in the icebox that has a routine is warned if, after 672 hours of that routine, the baker would call it barely alive. The warning looks four weeks ahead and no further, and it's never shown for a jar that's empty, fed only by hand or kept anywhere else.
 
@@ -66,7 +66,7 @@ A *step* is a feeding, a discard, a pour, a split, a loaf, a move, a change of h
 
 One limit is that each scoop is rounded by itself, so small ones don't even out. Fifty pours of 1 g from a wet jar move only water, and 3 g of rye can outlast any number of small feedings, though no gram is lost.
 
-These are only tested: that a routine feeds on time, that the dialog's sliders make the recipe, and the wording of a refusal. The rounding of a hydration is proved, but that the page works it out from the whole dough is only tested.
+These are only tested: that a routine feeds on time, that the dialog's sliders make the recipe, that the ledger's filter shows all of a jar's lines, and the wording of a refusal. The rounding of a hydration is proved, but that the page works it out from the whole dough is only tested.
 
 **A strain appears only if it came from a parent jar or added flour.** It's proved that:
 - After any step, each strain in a jar was there before, or lives in the flour that the jar was just fed, or was in the jar that was just poured or split into it. An empty jar has none.

@@ -5,6 +5,7 @@ import ../game
 import ../rules/calendar { date_of }
 import ../rules/kitchen { Kitchen }
 import ../rules/ledger { Entry, lines_kept }
+import ../rules/names { JarName }
 import ../rules/paste { Ingredient }
 
 pub view Accounts() {
@@ -59,7 +60,9 @@ view Balances() {
   </section>
 }
 
-pub data Line { number: Int, jar: Text, date: Text, what: Text, flour: Int, water: Int }
+// A line's own jar is the first of its `jars`, and is the one that's shown and sorted by. A pour
+// also has the jar that it went into, since the filter finds a line by any of them.
+pub data Line { number: Int, jars: List<Text>, date: Text, what: Text, flour: Int, water: Int }
 pub Line is fields.Fields
 
 fn Line.new(entry: Entry) -> Line {
@@ -71,9 +74,11 @@ fn Line.new(entry: Entry) -> Line {
     :kneaded(loaf) => "Fresh dough for loaf {loaf}"
   }
 
+  var jars: List<JarName> = [entry.jar]
+  if entry.movement is :poured(into) { jars.push(into) }
   Line {
     number: entry.number,
-    jar: entry.jar.label,
+    jars: jars.map(name => name.label),
     date: date_of(entry.hour),
     what,
     flour: entry.paste.flour(),
@@ -86,7 +91,7 @@ view Movements() {
     column("what", "Movement"),
     column("number", "Line"),
     column("date", "When", sortable: false, cell_class: "when"),
-    column("jar", "Jar", filter: true),
+    column("jars", "Jar", filter: true),
     column("flour", "Flour (g)"),
     column("water", "Water (g)"),
   ]
@@ -102,6 +107,10 @@ view Movements() {
       <h2>"Line by line"</h2>
       <p class="muted">"The latest {lines_kept} are kept. The totals above count them all."</p>
     </header>
-    <DataTable table={@table} label="Movements"/>
+    <DataTable table={@table} label="Movements">
+      view cell(line, field) {
+        if field == "jars" { {line.jars[0]} } else { "{@table.cell_text(line, field)}" }
+      }
+    </DataTable>
   </section>
 }

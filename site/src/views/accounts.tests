@@ -149,3 +149,14 @@ test "whatever was done, the lines that are shown for a jar add up to what it ho
     toggle(tab, jar.label)
   }
 }
+
+test "a pour sorts among the lines of the jar that it left" {
+  set_time_limit(180s)
+  var kitchen = inherited_kitchen()
+  kitchen.apply(:pour(:agnes, :clover, 10))
+  kitchen.apply(:discard(:agnes, 10))
+  tab = open_ledger(kitchen)
+  tab.press("escape")
+  tab.click(css("#movements th button", text: "Jar"))
+  expect numbers(tab)[14..18] == ["39", "40", "41", "3"]
+}

@@ -100,7 +100,7 @@ These are only tested: that the dough proofs for the hours that you chose, how t
 - If any change that she tries helps, she names one. It's the usual flour only if no amount helps. If it's an amount, no other amount that helps loses fewer points in all, or as few and wins the tie.
 - She says that timing won't mend a fault only if no warm proof and no cold proof, changed alone, removes it.
 
-These are only tested: that her words give the amount or the flour that she tried, and that Undo gives back that jar and that luck. The test slices every recipe that she tries, and then bakes what her words say.
+These are only tested: that her words give the amount or the flour that she tried, and that Undo gives back that jar and that luck, on which her score and never going in circles both rest. The test slices every recipe that she tries, and then bakes what her words say.
 
 Her four weights are half (rounded down, and at least 20 g), the most that you could have used, and halfway to each. She never rules out timing while she names a proof, nor for too little air, a hole or a seam. When nothing helps, not even the usual flour, she says how to raise a better starter. Those tips, and the causes that she gives, are rules of thumb and aren't proved. It's tested that what she says of a strain agrees with the loaf's leaders, and that she says "It rose" only of a dough that stood 50% or more above its start when it was baked, to the nearest percent. A saved loaf keeps its remedy, so one from before she made these promises may be wrong.
 
@@ -120,6 +120,7 @@ A saved kitchen is checked as it's read. It isn't loaded if it can't be parsed, 
 - Water's effect on the height and the holes, that every slice fits the bench, and that a usual recipe measures as it did before there was a choice.
 - Each order can be won by following its hint.
 - All that the page shows and does, including its pictures, saving, Undo, the recipe that's offered and two tabs at once.
+- That a swipe, or a second tap on a dialog's button, changes nothing. That's in Chromium's emulation of a touch screen, and hasn't been tried on a real phone.
 
 ## Choices that the brief left open
 
@@ -129,6 +130,6 @@ A saved kitchen is checked as it's read. It isn't loaded if it can't be parsed, 
 
 ## The code
 
-In site/src, rules/ has the model and its claims, with no vars or views. Start at kitchen.stet, whose claims about the ledger are spelled out in audit.stet, and those about a split in twins.stet. paint/ draws on the canvases, views/ has the markup, and game.stet holds the page's state. A sentence with an amount in it goes through views/prose.stet, which keeps a number on the same line as its unit. Slicing would be faster as Wasm, but Stet can't then prove that the page asks before it starts over.
+In site/src, rules/ has the model and its claims, with no vars or views. Start at kitchen.stet, whose claims about the ledger are spelled out in audit.stet, and those about a split in twins.stet. paint/ draws on the canvases, views/ has the markup, game.stet holds the page's state, and taps.stet drops the second half of a double tap. A sentence with an amount in it goes through views/prose.stet, which keeps a number on the same line as its unit. Slicing would be faster as Wasm, but Stet can't then prove that the page asks before it starts over.
 
 The page uses Stet's look, tabs, dialogs, toasts, icons, undo and data tables. The scorecard is a description list and not a data table, since it describes one loaf and its order settles ties. Tooltips were left out because a finger can't hover, so hints are written on the page. Shortcuts were left out because there are few commands, and each has a button.

@@ -127,18 +127,12 @@ pub proof fn advice_never_circles(source: Batch, seed: Int, loaves: [Loaf]) {
 
   advice_gains(source, seed, loaves[0], loaves[1])
   if loaves.size > 2 { advice_never_circles(source, seed, loaves[1..]) }
-  same_recipe_same_loaf(source, seed, loaves[0], last)
 }
 
 proof fn advice_gains(source: Batch, seed: Int, first: Loaf, second: Loaf) {
   require is_baked_from(source, seed, first) and is_baked_from(source, seed, second)
   require second.recipe == advised_by(first)
   claim lost_by(second) < lost_by(first)
-}
-
-proof fn same_recipe_same_loaf(source: Batch, seed: Int, one: Loaf, other: Loaf) {
-  require is_baked_from(source, seed, one) and is_baked_from(source, seed, other)
-  claim if one.recipe == other.recipe { one.measures == other.measures }
 }
 
 spec fn is_baked_from(source: Batch, seed: Int, loaf: Loaf) -> Bool {

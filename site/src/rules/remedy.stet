@@ -45,8 +45,8 @@ spec fn helps(loaf: Loaf, source: Batch, change: Change) -> Bool {
     and lost_on_card(order, instead(loaf, source, change)) < lost_on_card(order, loaf.measures)
 }
 
-// Whether `one` loses fewer points in all than `other`, or as many without losing the tie. The usual
-// flour is her last resort, whatever it loses.
+// Whether `one` loses fewer points in all than `other`, or as many without losing the tie. The
+// usual flour is her last resort, whatever it loses.
 spec fn is_as_good(loaf: Loaf, source: Batch, one: Change, other: Change) -> Bool {
   if one == :usual_flour or other == :usual_flour { return other == :usual_flour }
   lost = lost_on_card(loaf.recipe.order, instead(loaf, source, one))
@@ -201,5 +201,9 @@ fn Trial.wins(self, loaf: Loaf, best: Trial?) -> Bool {
 
 // The lower, the better. You chose the flour, so any other change that helps comes first.
 fn Trial.rank(self, loaf: Loaf) -> (Bool, Int, (Int, Int, Int)) {
-  (@change == :usual_flour, total_lost(loaf.recipe.order, @measures), @change.precedence(loaf.recipe))
+  (
+    @change == :usual_flour,
+    total_lost(loaf.recipe.order, @measures),
+    @change.precedence(loaf.recipe),
+  )
 }

@@ -322,6 +322,10 @@ fn Kitchen.bake(edit self, name: JarName, recipe: Recipe) {
   @ledger.write(@hour, name, :leavened(bread.number), scoop.paste)
   @ledger.write(@hour, name, :kneaded(bread.number), recipe.fresh_paste())
   @loaves.push(bread)
+
+  // Without these steps, `is_booked` takes a long search.
+  prove @ledger.last_number() == (old @ledger).last_number() + 2
+  prove @ledger.continues(old @ledger)
 }
 
 fn Kitchen.pass_hour(edit self) {

@@ -2,6 +2,7 @@ import json
 import random { Rng }
 import test_tabs { BrowserTab, TestColor, css, wait }
 import ./helpers { offered, open_kitchen }
+import ./rules/fixtures { draw, one_of, pass }
 import ./rules/jar { Habit, Jar, Place }
 import ./rules/ledger { Ledger }
 import ./rules/order { Order }
@@ -47,17 +48,12 @@ test "undoing a chore takes back no time and no other chore, whatever was done d
 }
 
 // Each of these has one loaf, so only what's in it tells it from another's.
-fn drawn_kitchen(edit rng: Rng) -> Kitchen {
+fn other_tabs_kitchen(edit rng: Rng) -> Kitchen {
   var kitchen = inherited_kitchen()
-  kitchen.apply(:move(:agnes, Place.all[rng.below(Place.all.size)]))
-  for _ in 0..rng.below(48) { kitchen.apply(:pass_hour) }
-  kitchen.apply(
-    :bake(
-      :agnes,
-      Recipe(Order.all[rng.below(Order.all.size)], 20 + rng.below(181), 2 + rng.below(15)),
-    )
-  )
-
+  kitchen.apply(:move(:agnes, one_of(edit rng, Place.all)))
+  pass(edit kitchen, rng.below(48))
+  recipe = Recipe(one_of(edit rng, Order.all), draw(edit rng, 20, 200), draw(edit rng, 2, 16))
+  kitchen.apply(:bake(:agnes, recipe))
   kitchen
 }
 
@@ -89,7 +85,7 @@ test "after another tab's change, a room has the words and the pictures that a r
   tab = open_kitchen()
   tab.click(shown.label)
   for _ in 0..2 {
-    tab.store(:local, "kitchen", json.encode(drawn_kitchen(edit rng)))
+    tab.store(:local, "kitchen", json.encode(other_tabs_kitchen(edit rng)))
     wait(2s)
   }
 
@@ -115,7 +111,7 @@ fn undergo(tab: BrowserTab, event: Event, remembered: Recipe?, edit rng: Rng) ->
     :feeding => tab.click("Feed Agnes")
     :reloading => tab.reload()
     :starting_over => for button in ["Start over", "Clear the kitchen"] { tab.click(button) }
-    :other_tab => tab.store(:local, "kitchen", json.encode(drawn_kitchen(edit rng)))
+    :other_tab => tab.store(:local, "kitchen", json.encode(other_tabs_kitchen(edit rng)))
   }
 
   tab.click("Kitchen")

@@ -1,7 +1,8 @@
 import random { Rng }
 import ./dough { Dough, Percent }
+import ./fixtures { baked, draw, drawn_habit, one_of, pass }
 import ./gauge { Gauge, Measures, measure }
-import ./jar { Habit, Place, Routine }
+import ./jar { Habit, Place }
 import ./kitchen { Kitchen }
 import ./recipe { ColdHours, ProofHours, Recipe, StarterGrams }
 import ./loaf { proofed }
@@ -9,7 +10,7 @@ import ./names { JarName }
 import ./old_loaf { Direction }
 import ./opening { inherited_kitchen }
 import ./order { Order }
-import ./paste { Flour, Paste }
+import ./paste { Paste }
 import ./remedy { Remedy }
 import ./strain { Strain }
 import ./verdict { points_lost }
@@ -181,15 +182,6 @@ test "whatever the fault and the remedy, only a dough that stood 50% up is said 
       expect words.contains("rose") == (rise >= 50 and words.contains("acid ate its gluten"))
     }
   }
-}
-
-fn baked(take kitchen: Kitchen, name: JarName, recipe: Recipe) -> Loaf {
-  kitchen.apply(:bake(name, recipe))
-  kitchen.loaves.last() else panic("a loaf was just baked")
-}
-
-fn pass(edit kitchen: Kitchen, hours: Int) {
-  for _ in 0..hours { kitchen.apply(:pass_hour) }
 }
 
 fn country(starter: StarterGrams, hours: ProofHours) -> Recipe { Recipe(:country, starter, hours) }
@@ -386,22 +378,11 @@ test "she says that a starter was barely alive before she names the flour" {
     == "That starter was barely alive. Bring it back when it can double. Try all white flour."
 }
 
-fn draw(edit rng: Rng, least: Int, most: Int) -> Int { least + rng.below(most - least + 1) }
-
-fn one_of<T: Copy>(edit rng: Rng, choices: [T]) -> T { choices[rng.below(choices.size)] }
-
 // Keeps a jar to some habit for up to a week, and may leave it with too little for some recipes.
-fn drawn_kitchen(edit rng: Rng, name: JarName) -> Kitchen {
+fn kitchen_to_bake_from(edit rng: Rng, name: JarName) -> Kitchen {
   var kitchen = inherited_kitchen()
   kitchen.apply(:move(name, one_of(edit rng, Place.all)))
-  kitchen.apply(:adopt(name, Habit {
-    keep: draw(edit rng, 0, 100),
-    flour: one_of(edit rng, Flour.all),
-    flour_grams: draw(edit rng, 10, 125),
-    water: draw(edit rng, 10, 125),
-    routine: one_of(edit rng, Routine.all),
-  }))
-
+  kitchen.apply(:adopt(name, drawn_habit(edit rng)))
   pass(edit kitchen, draw(edit rng, 0, 7 * 24))
   if rng.below(3) == 0 {
     kitchen.apply(:discard(name, draw(edit rng, 0, kitchen.jar(name).batch.weight() - 20)))
@@ -459,7 +440,7 @@ test "whatever she says of the recipe is borne out by baking it" (seed: Int) {
   set_time_limit(180s)
   var rng = random.new(seed)
   name = one_of(edit rng, JarName.all)
-  kitchen = drawn_kitchen(edit rng, name)
+  kitchen = kitchen_to_bake_from(edit rng, name)
   most = min(kitchen.jar(name).batch.weight(), 200)
   mine = baked(kitchen, name, drawn_recipe(edit rng, most))
   fault = mine.largest_fault() else return

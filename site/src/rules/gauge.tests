@@ -12,8 +12,6 @@ fn box(left: F64, bottom: F64, width: F64, tall: F64) -> List<Point> {
   ]
 }
 
-fn measured(dough: Dough) -> Measures { Measures(dough, Crumb(dough)) }
-
 test "a slice with square holes measures as it does with a ruler" {
   // The holes are 1,200 and 25 of its 6,000 square millimeters. The small one doesn't end the seam.
   crumb = Crumb {
@@ -26,9 +24,9 @@ test "a slice with square holes measures as it does with a ruler" {
 }
 
 test "a half-proofed dough has tunnels, and a slack one slumps onto a seam" {
-  good = measured(plain)
-  young = measured(Dough { ..plain, rise: 45 })
-  slack = measured(Dough { ..plain, strength: 40 })
+  good = measure(plain)
+  young = measure(Dough { ..plain, rise: 45 })
+  slack = measure(Dough { ..plain, strength: 40 })
   expect young.hole > good.hole and young.air < good.air
   expect slack.height < good.height and slack.seam > good.seam + 4
 }
@@ -44,6 +42,6 @@ test "each step of water lowers any dough" (dough: Dough) {
 
 test "water widens the holes, whether a dough is young or ripe, and slack or firm" {
   dough = Dough { ..plain, rise: each(20, 45, 100, 170), strength: each(30, 60, 90) }
-  holes = [300, 350, 450].map(water => measured(Dough { ..dough, water }).hole)
+  holes = [300, 350, 450].map(water => measure(Dough { ..dough, water }).hole)
   expect holes[0] <= holes[1] <= holes[2] and holes[0] < holes[2]
 }

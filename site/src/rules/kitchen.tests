@@ -1,13 +1,10 @@
+import ./fixtures { baked, pass }
 import ./opening
 
 fn after(steps: [Step]) -> Kitchen {
   var kitchen = Kitchen()
   for step in steps { kitchen.apply(step) }
   kitchen
-}
-
-fn pass(edit kitchen: Kitchen, hours: Int) {
-  for _ in 0..hours { kitchen.apply(:pass_hour) }
 }
 
 test "a feeding keeps what the habit says, and the rest is discarded" {
@@ -184,11 +181,6 @@ test "whatever each jar went through before, twins stay alike while they're trea
   }
 }
 
-fn baked_from(edit kitchen: Kitchen, name: JarName, recipe: Recipe) -> Loaf {
-  kitchen.apply(:bake(name, recipe))
-  kitchen.loaves.last() else panic("a loaf was just baked")
-}
-
 test "twins bake the same loaf one after the other, and a jar that's no twin goes by its number" {
   set_time_limit(180s)
   var kitchen = opening.inherited_kitchen()
@@ -197,9 +189,10 @@ test "twins bake the same loaf one after the other, and a jar that's no twin goe
   // This is underproofed, so its score turns on where its bubbles fall.
   recipe = Recipe(:country, 50, 5)
   for round in 1..=2 {
-    first = baked_from(edit kitchen, :agnes, recipe)
-    other = baked_from(edit kitchen, :boris, Recipe(:country, 100, 12))
-    second = baked_from(edit kitchen, :clover, recipe)
+    kitchen.apply(:bake(:agnes, recipe))
+    kitchen.apply(:bake(:boris, Recipe(:country, 100, 12)))
+    kitchen.apply(:bake(:clover, recipe))
+    [.., first, other, second] = kitchen.loaves else panic("three loaves were just baked")
     expect second == Loaf { ..first, number: first.number + 2, jar: :clover }
     expect first.dough.seed == round and other.dough.seed == other.number
   }
@@ -211,9 +204,8 @@ test "a twin's loaf gets the score that she said, though its seed isn't its numb
   for step in [Step.discard(:clover, 250), :split(:agnes, :clover)] { kitchen.apply(step) }
   recipe = Recipe(:nursery, 50, each(3, 5, 14))
   kitchen.apply(:bake(:agnes, recipe))
-  var undone = copy kitchen
-  named = baked_from(edit kitchen, :clover, recipe).remedy.suggestion else panic("she names one")
-  expect baked_from(edit undone, :clover, named.change.applied_to(recipe)).score() == named.score
+  named = baked(kitchen, :clover, recipe).remedy.suggestion else panic("she names one")
+  expect baked(kitchen, :clover, named.change.applied_to(recipe)).score() == named.score
 }
 
 test "each refusal is put in its own words" {

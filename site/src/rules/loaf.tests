@@ -1,3 +1,4 @@
+import ./fixtures { pass }
 import ./jar { Habit, Place }
 import ./kitchen { Kitchen }
 import ./gauge { Gauge }
@@ -10,29 +11,29 @@ fn raised(place: Place, habit: Habit) -> Batch {
   var kitchen = Kitchen()
   kitchen.apply(:adopt(:agnes, Habit { flour: :rye, routine: :daily }))
   kitchen.apply(:feed(:agnes))
-  for _ in 0..72 { kitchen.apply(:pass_hour) }
+  pass(edit kitchen, 72)
   kitchen.apply(:move(:agnes, place))
   kitchen.apply(:adopt(:agnes, habit))
-  for _ in 0..240 { kitchen.apply(:pass_hour) }
+  pass(edit kitchen, 240)
   kitchen.jar(:agnes).batch
 }
 
-fn baked(starter: Batch, order: Order, hours: ProofHours) -> Loaf {
+fn loaf_of(starter: Batch, order: Order, hours: ProofHours) -> Loaf {
   bake(starter, Recipe(order, 150, hours), 1, 1, :agnes, 0)
 }
 
 test "each order can be won by following its hint" {
   often = Habit { routine: :twice_daily }
   mixed = raised(:window, Habit { flour: :wheat, routine: :daily })
-  expect baked(mixed, :country, 6).score() >= 95
-  expect baked(raised(:window, Habit { ..often, keep: 10 }), :nursery, 6).score() >= 95
-  expect baked(raised(:hearth, Habit { ..often, keep: 10 }), :dairy, 8).score() >= 95
-  expect baked(raised(:window, Habit { ..often, water: 70 }), :harbor, 9).score() >= 95
-  expect baked(raised(:window, Habit { ..often, flour: :rye }), :dark, 8).score() >= 95
+  expect loaf_of(mixed, :country, 6).score() >= 95
+  expect loaf_of(raised(:window, Habit { ..often, keep: 10 }), :nursery, 6).score() >= 95
+  expect loaf_of(raised(:hearth, Habit { ..often, keep: 10 }), :dairy, 8).score() >= 95
+  expect loaf_of(raised(:window, Habit { ..often, water: 70 }), :harbor, 9).score() >= 95
+  expect loaf_of(raised(:window, Habit { ..often, flour: :rye }), :dark, 8).score() >= 95
 }
 
 test "95 wins a rosette, and 94 doesn't" {
-  var loaf = baked(raised(:window, Habit { flour: :wheat, routine: :daily }), :country, 6)
+  var loaf = loaf_of(raised(:window, Habit { flour: :wheat, routine: :daily }), :country, 6)
   loaf.measures = Measures {
     height: 90,
     air: 45,
@@ -50,7 +51,7 @@ test "95 wins a rosette, and 94 doesn't" {
 
 test "no proof makes the wrong culture win" {
   sharp = raised(:window, Habit { keep: 100, routine: :twice_daily })
-  expect baked(sharp, each(:nursery, :dairy), each(3, 6, 9)).score() < 80
+  expect loaf_of(sharp, each(:nursery, :dairy), each(3, 6, 9)).score() < 80
 }
 
 test "a sparse starter's loaf is led only by what's left in it" {
@@ -59,7 +60,7 @@ test "a sparse starter's loaf is led only by what's left in it" {
 
   // It has a few pioneer beads, a few more vinegar rods, and no yeast.
   starter.culture = starter.culture.recounted([0, 0, 0, 4000, 0, 5000])
-  expect starter.is_sparse() and baked(starter, :country, 6).leaders == [:vinegar]
+  expect starter.is_sparse() and loaf_of(starter, :country, 6).leaders == [:vinegar]
 }
 
 test "a dead starter's loaf has no leader, no gas and no acid, whatever the bakery's flour" {
@@ -72,11 +73,11 @@ test "a dead starter's loaf has no leader, no gas and no acid, whatever the bake
 
 test "a loaf knows whether its proof or its starter held it back" {
   lively = raised(:window, Habit { flour: :wheat, routine: :daily })
-  expect baked(lively, :country, 3).remedy.suggestion?.change is some(:warm(4..=16))
-  expect baked(lively, :country, 16).remedy.suggestion?.change is some(:warm(2..=15))
-  expect baked(raised(:hearth, Habit { routine: :by_hand }), :country, 6).remedy.is_barely_alive
+  expect loaf_of(lively, :country, 3).remedy.suggestion?.change is some(:warm(4..=16))
+  expect loaf_of(lively, :country, 16).remedy.suggestion?.change is some(:warm(2..=15))
+  expect loaf_of(raised(:hearth, Habit { routine: :by_hand }), :country, 6).remedy.is_barely_alive
   sluggish = raised(:cellar, Habit { flour: :rye, routine: :daily })
-  expect baked(sluggish, :country, 8).remedy.is_beyond_timing
+  expect loaf_of(sluggish, :country, 8).remedy.is_beyond_timing
 }
 
 // A new kitchen's first loaf, as its height, air, hole, seam, sourness, vinegar and color.

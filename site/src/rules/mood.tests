@@ -1,11 +1,11 @@
 import random { Rng }
 import ./advice { Advice }
+import ./fixtures { baked, drawn_habit, one_of, pass }
 import ./jar { Habit, Place, Routine }
 import ./kitchen { Kitchen }
 import ./recipe { Recipe }
 import ./names { JarName }
 import ./opening { inherited_kitchen }
-import ./paste { Flour }
 import ./strain { Strain }
 
 test "the inherited jars are at three different stages" {
@@ -42,38 +42,18 @@ test "a chilled jar is washed out by daily feedings, but not by weekly ones" {
   var kitchen = inherited_kitchen()
   kitchen.apply(:adopt(:boris, Habit { flour: :rye, routine }))
   kitchen.apply(:move(:boris, :icebox))
-  for _ in 0..21 * 24 { kitchen.apply(:pass_hour) }
+  pass(edit kitchen, 21 * 24)
   expect kitchen.jar(:boris).batch.is_sparse() == (routine == :daily)
   expect is_washing_out(kitchen.jar(:boris)) == (routine == :daily)
 }
 
-fn waited(take kitchen: Kitchen, hours: Int) -> Kitchen {
-  for _ in 0..hours { kitchen.apply(:pass_hour) }
-  kitchen
-}
-
-fn is_called_barely_alive(take kitchen: Kitchen, name: JarName) -> Bool {
-  kitchen.apply(:bake(name, Recipe(:country, 20, 2)))
-  Advice(kitchen.loaves[0]).remedy.contains("barely alive")
-}
-
 // The jar has some past and some habit. It's usually in the icebox, and now and then it's empty.
-fn drawn_kitchen(edit rng: Rng, name: JarName) -> Kitchen {
-  var kitchen = waited(inherited_kitchen(), rng.below(100))
-  if rng.below(4) > 0 {
-    kitchen.apply(:move(name, :icebox))
-  } else {
-    kitchen.apply(:move(name, Place.all[rng.below(Place.all.size)]))
-  }
-
-  kitchen.apply(:adopt(name, Habit {
-    keep: rng.below(101),
-    flour: Flour.all[rng.below(Flour.all.size)],
-    flour_grams: 10 + rng.below(116),
-    water: 10 + rng.below(116),
-    routine: Routine.all[rng.below(Routine.all.size)],
-  }))
-
+fn kitchen_to_forecast(edit rng: Rng, name: JarName) -> Kitchen {
+  var kitchen = inherited_kitchen()
+  pass(edit kitchen, rng.below(100))
+  place: Place = if rng.below(4) > 0 { :icebox } else { one_of(edit rng, Place.all) }
+  kitchen.apply(:move(name, place))
+  kitchen.apply(:adopt(name, drawn_habit(edit rng)))
   weight = kitchen.jar(name).batch.weight()
   kitchen.apply(:discard(name, if rng.below(10) == 0 { weight } else { rng.below(weight) }))
   kitchen
@@ -84,11 +64,13 @@ test "a chilled jar is warned just when four weeks of its routine leave it barel
 ) {
   set_time_limit(180s)
   var rng = random.new(seed)
-  name = JarName.all[rng.below(JarName.all.size)]
-  kitchen = drawn_kitchen(edit rng, name)
-  jar = kitchen.jar(name)
+  name = one_of(edit rng, JarName.all)
+  var kitchen = kitchen_to_forecast(edit rng, name)
+  jar = copy kitchen.jar(name)
   if jar.place == :icebox and jar.batch.weight() > 0 and jar.habit.routine != :by_hand {
-    expect is_washing_out(jar) == is_called_barely_alive(waited(kitchen, 672), name)
+    pass(edit kitchen, 672)
+    said = Advice(baked(kitchen, name, Recipe(:country, 20, 2))).remedy
+    expect is_washing_out(jar) == said.contains("barely alive")
   } else {
     expect not is_washing_out(jar)
   }
@@ -97,10 +79,10 @@ test "a chilled jar is warned just when four weeks of its routine leave it barel
 test "a forecast is just what 672 hours bring, to the cell and the microgram" (seed: Int) {
   set_time_limit(180s)
   var rng = random.new(seed)
-  kitchen = drawn_kitchen(edit rng, :agnes)
+  var kitchen = kitchen_to_forecast(edit rng, :agnes)
   foreseen = forecast(kitchen.jar(:agnes))
-  later = waited(kitchen, 672)
-  real = later.jar(:agnes).batch
+  pass(edit kitchen, 672)
+  real = kitchen.jar(:agnes).batch
   expect foreseen.paste == real.paste and foreseen.chemistry == real.chemistry
   for strain in Strain.all {
     expect foreseen.culture.cells(strain) == real.culture.cells(strain)

@@ -103,7 +103,7 @@ test "a split is among the lines of both its jars, once, and says where it came 
 }
 
 // It has too few steps for the ledger to drop a line.
-fn drawn_kitchen(edit rng: Rng) -> Kitchen {
+fn kitchen_with_whole_ledger(edit rng: Rng) -> Kitchen {
   var kitchen = inherited_kitchen()
   for _ in 0..20 {
     at = rng.below(3)
@@ -134,7 +134,7 @@ fn sign(line: [Text], jar: Str) -> Int {
 test "whatever was done, the lines that are shown for a jar add up to what it holds" {
   set_time_limit(180s)
   var rng = random.new(each(0..4))
-  kitchen = drawn_kitchen(edit rng)
+  kitchen = kitchen_with_whole_ledger(edit rng)
   tab = open_ledger(kitchen)
   for jar in JarName.all {
     toggle(tab, jar.label)

@@ -1,5 +1,6 @@
 // Helpers for any test that works a kitchen directly. Those for the page are in ../helpers.tests.
 import random { Rng }
+import ./advice { Advice }
 import ./jar { Habit, Routine }
 import ./kitchen { Kitchen }
 import ./loaf { Loaf }
@@ -16,6 +17,10 @@ pub fn baked(take kitchen: Kitchen, name: JarName, recipe: Recipe) -> Loaf {
   kitchen.apply(:bake(name, recipe))
   kitchen.loaves.last() else panic("a loaf was just baked")
 }
+
+pub fn judged(loaf: Loaf) -> (Text, Int) { (Advice(loaf).headline, loaf.score()) }
+
+pub fn says(loaf: Loaf, words: Str) -> Bool { Advice(loaf).remedy.lower_ascii().contains(words) }
 
 pub fn draw(edit rng: Rng, least: Int, most: Int) -> Int { least + rng.below(most - least + 1) }
 

@@ -1,3 +1,4 @@
+// Helpers for any test of the page. Those that work a kitchen directly are in rules/fixtures.tests.
 import test_tabs { BrowserTab, css, open_blank_tab, wait }
 
 // Opens the page with its pictures held still, so that each frame shows the true levels.
@@ -30,6 +31,33 @@ pub fn date(tab: BrowserTab) -> Text { tab.texts(css("#date")).join("") }
 pub fn vitals(tab: BrowserTab) -> List<Text> { tab.texts(css(".vitals dd")) }
 
 pub fn choose(tab: BrowserTab, jar: Str) { tab.click(css(".dresser strong", text: jar)) }
+
+// The chosen jar's place and its whole habit.
+pub fn upkeep(tab: BrowserTab) -> Text {
+  fields = ["Keep", "Flour", "Water", "Repeat"].map(field => tab.value(field))
+  (tab.texts(css(".care [aria-pressed=true]")) + fields).join(" | ")
+}
+
+// It leaves that jar chosen.
+pub fn discard(tab: BrowserTab, jar: Str, grams: Int) {
+  choose(tab, jar)
+  tab.click("Discard")
+  tab.type("Amount", "{grams}")
+  tab.click("Discard {grams} g")
+}
+
+// Empties Clover, so that a jar can be split into her, and chooses Agnes.
+pub fn empty_clover(tab: BrowserTab) {
+  discard(tab, "Clover", 250)
+  choose(tab, "Agnes")
+}
+
+// Opens the chosen jar's Blend dialog at an empty Clover, where "Split in two" shows.
+pub fn offer_split(tab: BrowserTab, is_by_finger: Bool = false) {
+  for button in ["Blend", "Clover room for 350 g"] {
+    if is_by_finger { tab.tap(button) } else { tab.click(button) }
+  }
+}
 
 // The order, the starter and the proof that the bake dialog opens with, after this button.
 pub fn offered(tab: BrowserTab, button: Str) -> List<Text> {

@@ -1,19 +1,8 @@
 import random
 import test_tabs { BoundingBox, BrowserTab, css, wait }
-import ./helpers { choose, open_phone, vitals }
+import ./helpers { choose, empty_clover, offer_split, open_phone, upkeep, vitals }
 
 with test_tabs
-
-// Clover is empty, and Agnes is chosen.
-fn open_with_room(width: Int, height: Int) -> BrowserTab {
-  tab = open_phone(width, height)
-  choose(tab, "Clover")
-  tab.click("Discard")
-  tab.type("Amount", "250")
-  tab.click("Discard 250 g")
-  choose(tab, "Agnes")
-  tab
-}
 
 // Scrolls until the target's foot is `y` pixels from the top of the window.
 fn scroll_to(tab: BrowserTab, target: Str, y: F64) {
@@ -29,32 +18,26 @@ fn tap_in(tab: BrowserTab, box: BoundingBox, share: F64) {
   tab.finger_up()
 }
 
-// Returns the box of "Split in two", once it has been tapped.
-fn split(tab: BrowserTab) -> BoundingBox {
-  tab.tap("Blend")
-  tab.tap("Clover room for 350 g")
-  button = tab.bounding_box("Split in two")
-  tab.tap("Split in two")
-  button
-}
-
-fn upkeep(tab: BrowserTab, jar: Str) -> List<Text> {
-  choose(tab, jar)
-  [vitals(tab)[0]] + ["Keep", "Flour", "Water"].map(field => tab.value(field))
-}
-
 test "a double tap on Split in two makes twins, which one Undo takes back" {
   set_time_limit(180s)
   (width, height) = each((390, 844), (360, 740))
-  tab = open_with_room(width, height)
+  tab = open_phone(width, height)
+  empty_clover(tab)
   scroll_to(tab, "Blend", F64(height))
-  button = split(tab)
+  offer_split(tab, is_by_finger: true)
+  button = tab.bounding_box("Split in two")
+  tab.tap("Split in two")
   wait(each(80ms, 250ms))
   tap_in(tab, button, 0.5)
   wait(1s)
-  for jar in ["Clover", "Agnes"] { expect upkeep(tab, jar) == ["124 g", "50", "100", "100"] }
+  agnes = "Window 22°C | whole wheat | 50 | 100 | 100 | daily"
+  for jar in ["Clover", "Agnes"] {
+    choose(tab, jar)
+    expect vitals(tab)[0] == "124 g" and upkeep(tab) == agnes
+  }
+
   tab.tap("Undo")
-  expect upkeep(tab, "Agnes") == ["250 g", "50", "100", "100"] and tab.is_visible("Clover Empty")
+  expect vitals(tab)[0] == "250 g" and upkeep(tab) == agnes and tab.is_visible("Clover Empty")
 }
 
 // All that a tap could change: the page, where the focus is, and the saved kitchen.
@@ -67,7 +50,8 @@ fn state(tab: BrowserTab) -> (Text, List<Text>, Text?) {
 test "a second tap on a button that closed a dialog changes nothing, whatever was behind it" {
   set_time_limit(300s)
   opener = each("Discard", "Blend", "Bake", "Start over")
-  tab = open_with_room(390, 844)
+  tab = open_phone(390, 844)
+  empty_clover(tab)
   choose(tab, "Boris")
   (saved, buttons) = (state(tab).2, css("dialog[open] :is(footer, .confirm-buttons) button"))
   tab.click(opener)
@@ -95,9 +79,12 @@ test "a second tap on a button that closed a dialog changes nothing, whatever wa
 
 test "a tap counts if it's later, elsewhere or in a dialog that's still open" {
   set_time_limit(180s)
-  tab = open_with_room(390, 844)
+  tab = open_phone(390, 844)
+  empty_clover(tab)
   scroll_to(tab, "Blend", 844.0)
-  button = split(tab)
+  offer_split(tab, is_by_finger: true)
+  button = tab.bounding_box("Split in two")
+  tab.tap("Split in two")
   wait(600ms)
   tap_in(tab, button, 0.5)
   expect tab.value("Flour") == "60"

@@ -4,7 +4,7 @@ import test_tabs { BrowserTab, css, wait }
 import ../rules/names { JarName }
 import ../rules/opening { inherited_kitchen }
 import ../rules/recipe { Recipe }
-import ../helpers { bake, choose, open_kitchen, set_amounts }
+import ../helpers { bake, choose, discard, open_kitchen, set_amounts }
 
 with test_tabs
 
@@ -16,9 +16,7 @@ test "the ledger follows a blend, a discard and a loaf to the gram" {
   tab = open_kitchen()
   tab.click("Blend")
   tab.click("Pour 50 g")
-  tab.click("Discard")
-  tab.type("Amount", "31")
-  tab.click("Discard 31 g")
+  discard(tab, "Agnes", 31)
   bake(tab, 100, 6)
   tab.click("Ledger")
 
@@ -62,9 +60,7 @@ test "after more than 100 lines, the newest is still on top, and the totals coun
 
   tab.click("A week")
   wait(7s)
-  tab.click("Discard")
-  tab.type("Amount", "30")
-  tab.click("Discard 30 g")
+  discard(tab, "Clover", 30)
   tab.reload()
   tab.click("Ledger")
 

@@ -1,5 +1,7 @@
 import test_tabs { BrowserTab, css, wait }
-import ../helpers { bake, choose, date, open_kitchen, vitals }
+import ../helpers {
+  bake, choose, date, discard, empty_clover, offer_split, open_kitchen, upkeep, vitals,
+}
 
 with test_tabs
 
@@ -40,9 +42,7 @@ test "a blend stops at what the other jar has room for" {
 
 test "an emptied jar has nothing to give, and can be started again" {
   tab = open_kitchen()
-  tab.click("Discard")
-  tab.type("Amount", "250")
-  tab.click("Discard 250 g")
+  discard(tab, "Agnes", 250)
   expect tab.is_visible("Agnes Empty") and tab.is_disabled("Discard") and tab.is_disabled("Blend")
   tab.click("Feed Agnes")
   expect vitals(tab) == ["200 g", "+0%", "0.0 g/kg", "Just now"]
@@ -57,33 +57,14 @@ test "opening a dialog stops the clock, so that the jar doesn't change behind it
   expect date(tab) == stopped_at
 }
 
-fn discard(tab: BrowserTab, jar: Str, grams: Int) {
-  choose(tab, jar)
-  tab.click("Discard")
-  tab.type("Amount", "{grams}")
-  tab.click("Discard {grams} g")
-}
-
-fn offer_clover(tab: BrowserTab, parent: Str) {
-  choose(tab, parent)
-  tab.click("Blend")
-  tab.click("Clover room for 350 g")
-}
-
 // Agnes and Clover have 100 g each, and Agnes is chosen.
 fn open_twins() -> BrowserTab {
   tab = open_kitchen()
-  discard(tab, "Clover", 250)
+  empty_clover(tab)
   discard(tab, "Agnes", 50)
-  offer_clover(tab, "Agnes")
+  offer_split(tab)
   tab.click("Split in two")
   tab
-}
-
-// The chosen jar's place and its whole habit.
-fn upkeep(tab: BrowserTab) -> Text {
-  fields = ["Keep", "Flour", "Water", "Repeat"].map(field => tab.value(field))
-  (tab.texts(css(".care [aria-pressed=true]")) + fields).join(" | ")
 }
 
 // The ledger's newest lines, without their numbers and dates.
@@ -98,11 +79,12 @@ fn newest_lines(tab: BrowserTab, count: Int) -> List<Text> {
 test "a split gives the twin half of its parent, and its place, its habit and its hunger" {
   set_time_limit(180s)
   tab = open_kitchen()
-  discard(tab, "Clover", 250)
+  empty_clover(tab)
   discard(tab, "Agnes", 50)
   choose(tab, "Boris")
   boris = (vitals(tab), upkeep(tab))
-  offer_clover(tab, "Agnes")
+  choose(tab, "Agnes")
+  offer_split(tab)
   tab.type("Amount", "7")
   expect tab.texts(css("#split"))
     == ["Or split it in two: each jar gets 100 g, and Agnes’s place and habit."]
@@ -125,7 +107,7 @@ test "a split gives the twin half of its parent, and its place, its habit and it
   expect (vitals(tab), upkeep(tab)) == boris and date(tab) == "Day 8, noon"
 }
 
-fn pass(tab: BrowserTab, buttons: [Text]) {
+fn sit_through(tab: BrowserTab, buttons: [Text]) {
   for button in buttons {
     tab.click(button)
     wait(if button == "A week" { 7s } else { 1500ms })
@@ -142,12 +124,12 @@ fn twins_read(tab: BrowserTab) -> List<Text> {
 test "twins read alike after an hour, at their peak and once they've been fed" {
   set_time_limit(180s)
   tab = open_twins()
-  pass(tab, ["An hour"])
+  sit_through(tab, ["An hour"])
   expect twins_read(tab) == List.filled(2, "100 g +45% 3.6 g/kg")
-  pass(tab, List.filled(5, "An hour"))
+  sit_through(tab, List.filled(5, "An hour"))
   expect twins_read(tab) == List.filled(2, "100 g +127% 5.4 g/kg")
   expect tab.is_visible("Agnes At its peak") and tab.is_visible("Clover At its peak")
-  pass(tab, List.filled(3, "6 hours"))
+  sit_through(tab, List.filled(3, "6 hours"))
   expect twins_read(tab) == List.filled(2, "250 g +129% 3.2 g/kg")
 }
 
@@ -190,7 +172,7 @@ test "a twin that's moved to the hearth goes its own way" {
   tab = open_twins()
   choose(tab, "Clover")
   tab.click("Hearth 30°C")
-  pass(tab, ["A week"])
+  sit_through(tab, ["A week"])
   expect date(tab) == "Day 15, noon" and leading_bacterium(tab) == "Yogurt rods"
   choose(tab, "Agnes")
   expect upkeep(tab).starts_with("Window") and leading_bacterium(tab) == "Vinegar rods"
@@ -210,7 +192,7 @@ test "one Undo takes back the whole split" {
 test "a blend is split flour by flour, with the habit that it was just given" {
   set_time_limit(180s)
   tab = open_kitchen()
-  discard(tab, "Clover", 250)
+  empty_clover(tab)
   discard(tab, "Boris", 150)
   choose(tab, "Agnes")
   tab.click("Blend")
@@ -218,7 +200,7 @@ test "a blend is split flour by flour, with the habit that it was just given" {
   tab.click("Pour 100 g")
   choose(tab, "Boris")
   tab.type("Keep", "20")
-  offer_clover(tab, "Boris")
+  offer_split(tab)
   tab.click("Split in two")
   for name in ["Boris", "Clover"] {
     choose(tab, name)
@@ -234,8 +216,8 @@ test "a blend is split flour by flour, with the habit that it was just given" {
 test "only an empty jar is offered a split, and an ordinary pour into it makes no twin" {
   set_time_limit(180s)
   tab = open_kitchen()
-  discard(tab, "Clover", 250)
-  offer_clover(tab, "Agnes")
+  empty_clover(tab)
+  offer_split(tab)
   expect tab.is_visible("Split in two")
   tab.click("Boris room for 100 g")
   expect not tab.is_visible("Split in two") and tab.count(css("#split")) == 0
@@ -252,9 +234,9 @@ test "only an empty jar is offered a split, and an ordinary pour into it makes n
 test "the dialog says which grams won't halve, and one Undo brings those back too" {
   set_time_limit(180s)
   tab = open_kitchen()
-  discard(tab, "Clover", 250)
+  empty_clover(tab)
   before = tab.stored(:local, "kitchen") else panic("a discard is saved")
-  offer_clover(tab, "Agnes")
+  offer_split(tab)
   expect tab.texts(css("#split")) == [
     "Or split it in two: each jar gets 124 g, and Agnes’s place and habit. The odd 2 g won’t halve, and will be discarded.",
   ]
@@ -268,9 +250,9 @@ test "the dialog says which grams won't halve, and one Undo brings those back to
 test "a jar with nothing to halve can be poured, but not split" {
   set_time_limit(180s)
   tab = open_kitchen()
-  discard(tab, "Clover", 250)
+  empty_clover(tab)
   discard(tab, "Agnes", 248)
-  offer_clover(tab, "Agnes")
+  offer_split(tab)
   expect tab.texts(css("#split")) == ["There’s too little to split in two."]
   expect tab.is_disabled("Split in two") and tab.is_enabled("Pour 2 g")
 }
@@ -278,8 +260,8 @@ test "a jar with nothing to halve can be poured, but not split" {
 test "the dialog fits a phone when it offers a split" {
   set_time_limit(180s)
   tab = open_kitchen()
-  discard(tab, "Clover", 250)
-  offer_clover(tab, "Agnes")
+  empty_clover(tab)
+  offer_split(tab)
   tab.type("Amount", "250")
   for (width, height) in [(320, 568), (375, 667)] {
     tab.resize(width, height)
@@ -311,11 +293,11 @@ test "a pour into twins is warned of, for as long as they're alike" {
   set_time_limit(180s)
   tab = open_kitchen()
   expect warnings(tab, "Boris") == []
-  discard(tab, "Clover", 250)
-  offer_clover(tab, "Agnes")
+  empty_clover(tab)
+  offer_split(tab)
   tab.click("Split in two")
   expect warnings(tab, "Boris") == List.filled(2, "Agnes and Clover {of_twins}")
-  pass(tab, ["A day"])
+  sit_through(tab, ["A day"])
   wait(4s)
   expect date(tab) == "Day 9, noon" and warnings(tab, "Agnes") == []
   expect warnings(tab, "Boris") == List.filled(2, "Agnes and Clover {of_twins}")

@@ -1,8 +1,10 @@
+// The page as a whole: saving, reading back and starting over.
 import json
 import test_tabs { BrowserTab, css, wait }
 import ./helpers { bake, date, open_kitchen, vitals }
 import ./rules/dough { Dough }
 import ./rules/gauge { measure }
+import ./rules/opening { inherited_kitchen }
 
 with test_tabs
 
@@ -74,18 +76,6 @@ const old_rye = `{"stet_version":2,"number":1,"jar":"boris","hour":180,`
   + `"measures":{"height":52,"air":16,"hole":13,"seam":9,"sourness":49,"vinegar":24,"browning":88},`
   + `"remedy":{"change":"longer","is_beyond_timing":false,"is_barely_alive":false}}`
 
-test "two tabs share one kitchen, even if both pass time at once" {
-  set_time_limit(180s)
-  (first, second) = (open_kitchen(), open_kitchen())
-  first.click("A week")
-  second.click("6 hours")
-  wait(3s)
-
-  // The first tab had passed one hour when the second took over.
-  expect date(first) == "Day 8, 7 pm" and date(second) == "Day 8, 7 pm"
-  expect vitals(first) == vitals(second)
-}
-
 test "a saved kitchen whose grams don't add up isn't loaded" {
   tab = open_kitchen()
   tab.click("An hour")
@@ -112,6 +102,34 @@ test "a kitchen that a later version saved is reported, and kept until you start
   expect date(tab) == "Day 8, 1 pm" and tab.stored(:local, "kitchen.unread") == later
 }
 
+type Damage = cut_short | unknown_case | broken_rule
+
+fn damaged(saved: Str, damage: Damage) -> Text {
+  match damage {
+    :cut_short => saved[..saved.size / 2]
+    :unknown_case => saved.replace(`"place":"cellar"`, `"place":"attic"`)
+    :broken_rule => saved.replace(`"drawn":{"white":600`, `"drawn":{"white":601`)
+  }
+}
+
+test "short of agreeing to start over, no control saves over a kitchen that can't be read" {
+  set_time_limit(180s)
+  unreadable = damaged(json.encode(inherited_kitchen()), each(Damage.all))
+  tab = open_kitchen()
+
+  // Unless the page is reloaded, it arrives while there's a wait to finish and a step to undo.
+  tab.click("A day")
+  tab.store(:local, "kitchen", unreadable)
+  if each(false, true) { tab.reload() }
+
+  // This works each control in turn, and backs out of any dialog.
+  for _ in 0..30 {
+    for key in ["tab", "enter", "escape"] { tab.press(key) }
+    wait(200ms)
+    expect tab.stored(:local, "kitchen") == unreadable
+  }
+}
+
 test "starting over asks first" {
   tab = open_kitchen()
   bake(tab, 100, 6)
@@ -121,86 +139,6 @@ test "starting over asks first" {
   tab.click("Start over")
   tab.click("Clear the kitchen")
   expect vitals(tab)[0] == "250 g"
-}
-
-test "Undo takes back a wait, a feeding and a run of slider moves, one at a time" {
-  set_time_limit(180s)
-  tab = open_kitchen()
-  tab.type("Keep", "20")
-  tab.type("Keep", "10")
-  tab.click("Feed Agnes")
-  tab.click("A week")
-  wait(1s)
-  tab.click("Undo")
-  wait(1s)
-  expect date(tab) == "Day 8, noon" and vitals(tab)[0] == "210 g"
-  tab.click("Undo")
-  expect vitals(tab)[0] == "250 g" and tab.value("Keep") == "10"
-  tab.click("Undo")
-  expect tab.value("Keep") == "50" and tab.is_disabled("Undo")
-}
-
-test "undoing a slider doesn't take back a week that had already passed" {
-  set_time_limit(180s)
-  tab = open_kitchen()
-  tab.click("A week")
-  tab.type("Keep", "20")
-  wait(8s)
-  expect date(tab) == "Day 15, noon"
-  tab.type("Keep", "10")
-  tab.click("Undo")
-  expect date(tab) == "Day 15, noon" and tab.value("Keep") == "20"
-}
-
-test "a slider that's dragged during a wait is still undone as one step" {
-  set_time_limit(180s)
-  tab = open_kitchen()
-  tab.click("A day")
-  for grams in ["40", "30", "20"] {
-    tab.type("Keep", grams)
-    wait(500ms)
-  }
-
-  tab.click("Undo")
-  expect date(tab) == "Day 8, 1 pm" and tab.value("Keep") == "50"
-}
-
-test "Undo gives back the very kitchen that a loaf was baked from" {
-  set_time_limit(180s)
-  tab = open_kitchen()
-  tab.click("6 hours")
-  wait(2s)
-  before = tab.stored(:local, "kitchen") else panic("a wait is saved")
-  bake(tab, 100, 6)
-  expect tab.stored(:local, "kitchen") != before
-  tab.click("Undo")
-  expect tab.stored(:local, "kitchen") == before
-}
-
-test "Undo goes back 50 steps, and no further" {
-  set_time_limit(180s)
-  tab = open_kitchen()
-  for _ in 0..51 { tab.click("An hour") }
-  tab.click("Ledger")
-  for _ in 0..50 { tab.click("Undo") }
-  tab.click("Kitchen")
-  expect date(tab) == "Day 8, 1 pm" and tab.is_disabled("Undo")
-}
-
-test "undoing a loaf clears it from the bench" {
-  tab = open_kitchen()
-  bake(tab, 100, 6)
-  tab.click("Undo")
-  expect tab.is_visible("The baker’s bench is bare")
-}
-
-test "Undo can't erase another tab's work" {
-  set_time_limit(180s)
-  (first, second) = (open_kitchen(), open_kitchen())
-  first.click("Feed Agnes")
-  second.click("An hour")
-  wait(1s)
-  expect first.is_disabled("Undo") and not second.is_disabled("Undo")
 }
 
 test "every room fits a phone" {

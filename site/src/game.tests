@@ -1,13 +1,94 @@
+// Undo, other tabs, and the recipe that a tab remembers.
 import json
 import random { Rng }
 import test_tabs { BrowserTab, TestColor, css, wait }
-import ./helpers { offered, open_kitchen }
+import ./helpers { date, offered, open_kitchen, vitals }
 import ./rules/fixtures { draw, one_of, pass }
 import ./rules/jar { Habit, Jar, Place }
 import ./rules/ledger { Ledger }
 import ./rules/order { Order }
 
 with test_tabs
+
+test "Undo takes back a wait, a feeding and a run of slider moves, one at a time" {
+  set_time_limit(180s)
+  tab = open_kitchen()
+  tab.type("Keep", "20")
+  tab.type("Keep", "10")
+  tab.click("Feed Agnes")
+  tab.click("A week")
+  wait(1s)
+  tab.click("Undo")
+  wait(1s)
+  expect date(tab) == "Day 8, noon" and vitals(tab)[0] == "210 g"
+  tab.click("Undo")
+  expect vitals(tab)[0] == "250 g" and tab.value("Keep") == "10"
+  tab.click("Undo")
+  expect tab.value("Keep") == "50" and tab.is_disabled("Undo")
+}
+
+test "undoing a slider doesn't take back a week that had already passed" {
+  set_time_limit(180s)
+  tab = open_kitchen()
+  tab.click("A week")
+  tab.type("Keep", "20")
+  wait(8s)
+  expect date(tab) == "Day 15, noon"
+  tab.type("Keep", "10")
+  tab.click("Undo")
+  expect date(tab) == "Day 15, noon" and tab.value("Keep") == "20"
+}
+
+test "a slider that's dragged during a wait is still undone as one step" {
+  set_time_limit(180s)
+  tab = open_kitchen()
+  tab.click("A day")
+  for grams in ["40", "30", "20"] {
+    tab.type("Keep", grams)
+    wait(500ms)
+  }
+
+  tab.click("Undo")
+  expect date(tab) == "Day 8, 1 pm" and tab.value("Keep") == "50"
+}
+
+test "Undo gives back the very kitchen that a loaf was baked from" {
+  set_time_limit(180s)
+  tab = open_kitchen()
+  tab.click("6 hours")
+  wait(2s)
+  before = tab.stored(:local, "kitchen") else panic("a wait is saved")
+  helpers.bake(tab, 100, 6)
+  expect tab.stored(:local, "kitchen") != before
+  tab.click("Undo")
+  expect tab.stored(:local, "kitchen") == before
+}
+
+test "Undo goes back 50 steps, and no further" {
+  set_time_limit(180s)
+  tab = open_kitchen()
+  for _ in 0..51 { tab.click("An hour") }
+  tab.click("Ledger")
+  for _ in 0..50 { tab.click("Undo") }
+  tab.click("Kitchen")
+  expect date(tab) == "Day 8, 1 pm" and tab.is_disabled("Undo")
+}
+
+test "undoing a loaf clears it from the bench" {
+  tab = open_kitchen()
+  helpers.bake(tab, 100, 6)
+  tab.click("Undo")
+  expect tab.is_visible("The baker’s bench is bare")
+}
+
+test "Undo can't erase another tab's work" {
+  set_time_limit(180s)
+  (first, second) = (open_kitchen(), open_kitchen())
+  first.click("Feed Agnes")
+  second.click("An hour")
+  wait(1s)
+  expect first.is_disabled("Undo") and not second.is_disabled("Undo")
+}
 
 type Chore = slide | change_flour | feed | move
 
@@ -45,6 +126,18 @@ test "undoing a chore takes back no time and no other chore, whatever was done d
     tab.click("Undo")
     expect all_but_habits(stored_kitchen(tab)) == all_but_habits(before)
   }
+}
+
+test "two tabs share one kitchen, even if both pass time at once" {
+  set_time_limit(180s)
+  (first, second) = (open_kitchen(), open_kitchen())
+  first.click("A week")
+  second.click("6 hours")
+  wait(3s)
+
+  // The first tab had passed one hour when the second took over.
+  expect date(first) == "Day 8, 7 pm" and date(second) == "Day 8, 7 pm"
+  expect vitals(first) == vitals(second)
 }
 
 // Each of these has one loaf, so only what's in it tells it from another's.
@@ -133,33 +226,5 @@ test "whatever follows an undone loaf, the dialog offers this tab's last recipe 
     recipe = remembered else in_book
     grams = min(recipe.starter, kitchen.jar(:agnes).batch.weight())
     expect offered(tab, "Bake") == [recipe.order.name, "{grams}", "{recipe.hours}"]
-  }
-}
-
-type Damage = cut_short | unknown_case | broken_rule
-
-fn damaged(saved: Str, damage: Damage) -> Text {
-  match damage {
-    :cut_short => saved[..saved.size / 2]
-    :unknown_case => saved.replace(`"place":"cellar"`, `"place":"attic"`)
-    :broken_rule => saved.replace(`"drawn":{"white":600`, `"drawn":{"white":601`)
-  }
-}
-
-test "short of agreeing to start over, no control saves over a kitchen that can't be read" {
-  set_time_limit(180s)
-  unreadable = damaged(json.encode(inherited_kitchen()), each(Damage.all))
-  tab = open_kitchen()
-
-  // Unless the page is reloaded, it arrives while there's a wait to finish and a step to undo.
-  tab.click("A day")
-  tab.store(:local, "kitchen", unreadable)
-  if each(false, true) { tab.reload() }
-
-  // This works each control in turn, and backs out of any dialog.
-  for _ in 0..30 {
-    for key in ["tab", "enter", "escape"] { tab.press(key) }
-    wait(200ms)
-    expect tab.stored(:local, "kitchen") == unreadable
   }
 }

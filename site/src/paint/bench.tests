@@ -2,12 +2,35 @@ import json
 import test_tabs { BrowserTab, css, wait }
 import ../rules/crumb { outline_of }
 import ../rules/dough { Dough }
+import ../rules/fixtures { baked }
 import ../rules/gauge { Measures, measure }
 import ../rules/recipe { Recipe }
 import ../rules/opening { inherited_kitchen }
-import ../helpers { color_in, open_kitchen }
+import ../helpers { bake, color_on_bench, open_kitchen }
 
 with test_tabs
+
+test "the picture is of the slice that was measured" {
+  set_time_limit(180s)
+  measured = baked(inherited_kitchen(), :agnes, Recipe(:country, 100, 4))
+  tab = open_kitchen()
+  bake(tab, 100, 4)
+  wait(1s)
+
+  // The crumb's blue is about 200, and a hole's is well below that.
+  for bubble in Crumb(measured.dough).bubbles[..12] {
+    center = center_of(bubble)
+    expect 60 < color_on_bench(tab, center.x, center.y).2 < 160
+  }
+
+  // The seam lies on 3 mm of crust.
+  expect color_on_bench(tab, 0.0, 3.0 + F64(measured.measures.seam) / 2.0).0 > 180
+}
+
+fn center_of(hole: [Point]) -> Point {
+  count = F64(hole.size)
+  Point { x: hole.sum(it => it.x) / count, y: hole.sum(it => it.y) / count }
+}
 
 // Shows a made-up country loaf of this dough, whose only fault is its widest hole.
 fn open_holey_loaf(dough: Dough) -> BrowserTab {
@@ -26,8 +49,7 @@ fn open_holey_loaf(dough: Dough) -> BrowserTab {
 }
 
 fn is_chalked(tab: BrowserTab, spot: Point) -> Bool {
-  (x, y) = (middle + units_a_millimeter * spot.x, base - units_a_millimeter * spot.y)
-  (red, green, _) = color_in(tab, css("#bench"), width, x, y)
+  (red, green, _) = color_on_bench(tab, spot.x, spot.y)
   red > 220 and green < 120
 }
 
@@ -37,8 +59,7 @@ fn toward(from: Point, angle: F64, distance: F64) -> Point {
 
 // Whether there's chalk within 5 mm outside a hole, in each of eight directions.
 fn is_ringed(tab: BrowserTab, hole: [Point]) -> Bool {
-  count = F64(hole.size)
-  center = Point { x: hole.sum(it => it.x) / count, y: hole.sum(it => it.y) / count }
+  center = center_of(hole)
   distances = List.filled_by(10, step => shape.span(hole) / 2.0 + 0.5 * F64(step))
   angles = List.filled_by(8, eighth => tau * F64(eighth) / 8.0)
   angles.all(angle => distances.any(it => is_chalked(tab, toward(center, angle, it))))

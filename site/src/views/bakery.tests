@@ -2,7 +2,7 @@ import json
 import test_tabs { css, wait }
 import ../rules/recipe { Recipe }
 import ../rules/opening { inherited_kitchen }
-import ../helpers { bake, color_in, open_kitchen, set_amounts, slider }
+import ../helpers { bake, color_on_bench, open_kitchen, set_amounts, slider }
 
 with test_tabs
 
@@ -85,10 +85,10 @@ test "a loaf that another tab undid and baked again is sliced afresh" {
   bake(tab, 100, 2)
   wait(1s)
 
-  // This is 85 mm up, where a flat loaf leaves the dark green wall in sight.
-  expect color_in(tab, css("#bench"), 900.0, 440.0, 158.0).0 < 100
+  // At 85 mm up, a flat loaf leaves the dark green wall in sight.
+  expect color_on_bench(tab, 0.0, 85.0).0 < 100
   tab.store(:local, "kitchen", json.encode(elsewhere))
   wait(1s)
   expect tab.texts(css(".measured"))[0] == "113 mm"
-  expect color_in(tab, css("#bench"), 900.0, 440.0, 158.0).0 > 130
+  expect color_on_bench(tab, 0.0, 85.0).0 > 130
 }

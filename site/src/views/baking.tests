@@ -1,8 +1,5 @@
-import test_tabs { BrowserTab, css, wait }
-import ../rules/crumb { Crumb }
-import ../rules/recipe { Recipe }
-import ../rules/opening { inherited_kitchen }
-import ../helpers { bake, color_in, offered, open_kitchen, set_amounts, slider, vitals }
+import test_tabs { BrowserTab, css }
+import ../helpers { bake, offered, open_kitchen, set_amounts, slider, vitals }
 
 with test_tabs
 
@@ -130,24 +127,4 @@ test "the dialog fits a phone, with nothing to scroll to" {
   expect tab.bounding_box(css("dialog h2")).y > frame.y
   expect button.y + button.height < frame.y + frame.height
   expect not tab.overflows_horizontally(css("dialog"))
-}
-
-test "the picture is of the slice that was measured" {
-  set_time_limit(180s)
-  var kitchen = inherited_kitchen()
-  kitchen.apply(:bake(:agnes, Recipe(:country, 100, 4)))
-  measured = kitchen.loaves[0]
-  tab = open_kitchen()
-  bake(tab, 100, 4)
-  wait(1s)
-
-  // The crumb's blue is about 200, and a hole's is well below that.
-  for bubble in Crumb(measured.dough).bubbles[..12] {
-    x = bubble.sum(it => it.x) / F64(bubble.size)
-    y = bubble.sum(it => it.y) / F64(bubble.size)
-    expect 60 < color_in(tab, css("#bench"), 900.0, 440.0 + 2.9 * x, 404.0 - 2.9 * y).2 < 160
-  }
-
-  seam_middle = 404.0 - 2.9 * (3.0 + F64(measured.measures.seam) / 2.0)
-  expect color_in(tab, css("#bench"), 900.0, 440.0, seam_middle).0 > 180
 }

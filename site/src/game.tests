@@ -81,6 +81,35 @@ test "undoing a loaf clears it from the bench" {
   expect tab.is_visible("The baker’s bench is bare")
 }
 
+test "one Undo takes back starting over" {
+  set_time_limit(180s)
+  tab = open_kitchen()
+  helpers.bake(tab, 100, 9)
+  expect tab.texts(css("#score")) == ["100"]
+  for button in ["Start over", "Clear the kitchen", "Bakery"] { tab.click(button) }
+  expect tab.is_visible("The baker’s bench is bare") and not tab.is_visible("Rosette")
+  tab.click("Undo")
+  expect tab.texts(css("#score")) == ["100"] and tab.is_visible("Rosette")
+  tab.click("Kitchen")
+  expect vitals(tab)[0] == "150 g"
+}
+
+test "leaving the kitchen ends a wait, and one Undo takes back what had passed" {
+  set_time_limit(180s)
+  tab = open_kitchen()
+  tab.click("A week")
+  wait(1s)
+  tab.click("Ledger")
+  wait(7s)
+  tab.click("Kitchen")
+  stopped_at = date(tab)
+  expect stopped_at.starts_with("Day 9,")
+  wait(7s)
+  expect date(tab) == stopped_at
+  tab.click("Undo")
+  expect date(tab) == "Day 8, noon" and tab.is_disabled("Undo")
+}
+
 test "Undo can't erase another tab's work" {
   set_time_limit(180s)
   (first, second) = (open_kitchen(), open_kitchen())

@@ -33,6 +33,18 @@ pub fn color_on_bench(tab: BrowserTab, x: F64, y: F64) -> (Int, Int, Int) {
   color_in(tab, css("#bench"), 900.0, 440.0 + 2.9 * x, 404.0 - 2.9 * y)
 }
 
+// Clicks each of the clock's buttons in turn, and lets its time-lapse play to the end.
+pub fn sit_through(tab: BrowserTab, buttons: [Text]) {
+  for button in buttons {
+    tab.click(button)
+    wait(match button {
+      "A week" => 7s
+      "A day" => 5s
+      else => 1500ms
+    })
+  }
+}
+
 pub fn date(tab: BrowserTab) -> Text { tab.texts(css("#date")).join("") }
 
 pub fn vitals(tab: BrowserTab) -> List<Text> { tab.texts(css(".vitals dd")) }

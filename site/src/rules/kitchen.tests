@@ -260,3 +260,12 @@ test "any kitchen that steps can make loads as it was saved" (steps: List<Step>)
     expect json.try_decode<Kitchen>(json.encode(kitchen)) == kitchen
   }
 }
+
+test "a jar's chart and luck, and a loaf's warm proof and luck, keep the names they were saved by" {
+  saved = json.encode(after([
+    :feed(:agnes), :split(:agnes, :boris), :bake(:agnes, Recipe(:country, 50, 7)),
+  ]))
+  for part in [`"diary":[],"next_seed":2}`, `"hours":7,"cold_hours":0}`, `"dough":{"seed":1,`] {
+    expect saved.contains(part)
+  }
+}

@@ -1,5 +1,5 @@
 import test_tabs { BrowserTab, css }
-import ../helpers { bake, offered, open_kitchen, set_amounts, slider, vitals }
+import ../helpers { bake, discard, offered, open_kitchen, set_amounts, slider, vitals }
 
 with test_tabs
 
@@ -30,6 +30,18 @@ test "a recipe is cut down to what's in the jar, and too little can't be baked" 
   expect tab.is_disabled("Bake and slice") and tab.texts(css("#hydration")) == ["–"]
   tab.click("Boris 250 g")
   expect not tab.is_disabled("Bake and slice")
+}
+
+test "the dialog says when a jar has too little, or else how warm the dough will rise" {
+  set_time_limit(180s)
+  tab = open_kitchen()
+  discard(tab, "Agnes", 231)
+  tab.click("Bake")
+  expect tab.texts(css(".outcome")) == ["A loaf needs 20 g of starter. Feed Agnes first."]
+  tab.click("Boris 250 g")
+  expect tab.texts(css(".outcome")) == ["It rises at 25°C. Boris keeps 150 g."]
+  set_amounts(tab, [("Cold proof", 4)])
+  expect tab.texts(css(".outcome")) == ["It rises at 25°C, then at 8°C. Boris keeps 150 g."]
 }
 
 test "the recipe of a loaf that was undone is offered again, until a reload" {

@@ -1,7 +1,7 @@
 import json
 import test_tabs { BrowserTab, css, wait }
 import ../rules/opening { inherited_kitchen }
-import ../helpers { open_kitchen, vitals }
+import ../helpers { bake, choose, date, discard, open_kitchen, sit_through, vitals }
 
 with test_tabs
 
@@ -24,6 +24,57 @@ test "a feeding does what its plan says" {
 
   // The 25 g that were kept are a fifth of the paste, so it has a fifth of the acid.
   expect vitals(tab) == ["125 g", "+0%", "0.6 g/kg", "Just now"]
+}
+
+fn smell_of(tab: BrowserTab, jar: Str) -> Text {
+  choose(tab, jar)
+  tab.texts(css(".care header p")).join("")
+}
+
+test "a jar's smell follows its microbes and its feedings" {
+  set_time_limit(180s)
+  tab = open_kitchen()
+  expect smell_of(tab, "Boris") == "Smells of cider vinegar"
+  expect smell_of(tab, "Clover") == "Smells of yogurt"
+  expect smell_of(tab, "Agnes") == "Smells of sweet beer"
+  tab.click("Feed Agnes")
+  expect smell_of(tab, "Agnes") == "Smells of wet flour"
+  tab.click("Undo")
+  sit_through(tab, ["6 hours", "6 hours"])
+  expect smell_of(tab, "Agnes") == "Smells of green apples"
+}
+
+test "the plan says when a feeding would keep nothing, discard nothing or start a culture" {
+  set_time_limit(180s)
+  meal = "100 g of whole wheat flour and 100 g of water."
+  tab = open_kitchen()
+  tab.type("Keep", "0")
+  expect tab.texts(css("#plan")) == ["Discards all 250 g, and starts afresh from {meal}"]
+  tab.type("Keep", "50")
+  discard(tab, "Agnes", 200)
+  expect tab.texts(css("#plan")) == ["Discards nothing, and adds {meal}"]
+  tab.click("Discard")
+  tab.type("Amount", "50")
+  expect tab.texts(css(".outcome")) == ["The jar will be empty, and its culture gone."]
+  tab.click("Discard 50 g")
+  expect smell_of(tab, "Agnes") == "Smells of clean glass" and vitals(tab)[3] == "–"
+  expect tab.texts(css("#plan")) == ["Starts a new culture from {meal}"]
+}
+
+test "a forgotten jar's hunger is counted in hours and then in days, until nothing's alive in it" {
+  set_time_limit(180s)
+  tab = open_kitchen()
+  choose(tab, "Clover")
+  sit_through(tab, ["6 hours", "6 hours", "6 hours", "An hour", "An hour"])
+  expect vitals(tab)[3] == "71 h ago"
+  sit_through(tab, ["An hour"])
+  expect vitals(tab)[3] == "3 days ago"
+  sit_through(tab, List.filled(3, "An hour") + List.filled(6, "A day") + ["A week"])
+  expect date(tab) == "Day 22, noon" and tab.is_visible("Clover Lifeless")
+  expect smell_of(tab, "Clover") == "Smells of nail polish"
+  bake(tab, 100, 6)
+  expect tab.texts(css("#headline")) == ["“Too dense.”"] and tab.texts(css("#score")) == ["0"]
+  expect tab.texts(css("#leaders")) == ["Nothing was alive in it"]
 }
 
 test "each jar has its own habit" {

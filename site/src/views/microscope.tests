@@ -36,6 +36,22 @@ test "a blended strain says which jar it came from" {
   expect tab.texts(css(".origin"))[0] == "Came in white flour on day 1."
 }
 
+test "a small pour leaves traces of its strains, and each strain says what it likes" {
+  set_time_limit(180s)
+  tab = open_kitchen()
+  tab.click("Blend")
+  tab.type("Amount", "10")
+  expect tab.texts(css(".outcome"))
+    == ["Agnes keeps 240 g. Boris will hold 260 g, with the microbes of both."]
+  tab.click("Pour 10 g")
+  choose(tab, "Boris")
+  expect tab.texts(css(".share")) == ["trace", "4%", "96%", "3%", "trace", "97%"]
+  expect tab.texts(css(".strain strong"))[..3] == ["Baker’s yeast", "Humble yeast", "Cellar yeast"]
+  liked = tab.texts(css(".strain small:not(.origin)"))
+  expect liked[0] == "Likes 31°C and white flour, and hates acid."
+  expect liked[1].ends_with("and shrugs off acid.") and liked[2].ends_with("and bears some acid.")
+}
+
 test "cellar yeast shows on Boris's slide, and not on Clover's" {
   set_time_limit(180s)
   tab = open_kitchen()

@@ -1,6 +1,6 @@
 import test_tabs { BrowserTab, css, wait }
 import ../helpers {
-  bake, choose, date, discard, empty_clover, offer_split, open_kitchen, upkeep, vitals,
+  bake, choose, date, discard, empty_clover, offer_split, open_kitchen, sit_through, upkeep, vitals,
 }
 
 with test_tabs
@@ -105,13 +105,6 @@ test "a split gives the twin half of its parent, and its place, its habit and it
   expect tab.texts(css(".origin")).count(it => it.starts_with("Came from Agnes on day 8")) == 5
   choose(tab, "Boris")
   expect (vitals(tab), upkeep(tab)) == boris and date(tab) == "Day 8, noon"
-}
-
-fn sit_through(tab: BrowserTab, buttons: [Text]) {
-  for button in buttons {
-    tab.click(button)
-    wait(if button == "A week" { 7s } else { 1500ms })
-  }
 }
 
 fn twins_read(tab: BrowserTab) -> List<Text> {
@@ -298,7 +291,6 @@ test "a pour into twins is warned of, for as long as they're alike" {
   tab.click("Split in two")
   expect warnings(tab, "Boris") == List.filled(2, "Agnes and Clover {of_twins}")
   sit_through(tab, ["A day"])
-  wait(4s)
   expect date(tab) == "Day 9, noon" and warnings(tab, "Agnes") == []
   expect warnings(tab, "Boris") == List.filled(2, "Agnes and Clover {of_twins}")
   choose(tab, "Clover")
@@ -321,4 +313,17 @@ test "twins are named in the shelf's order, may still be poured into, and aren't
   tab.click("Undo")
   for twin in ["Boris", "Clover"] { discard(tab, twin, 124) }
   expect warnings(tab, "Agnes") == []
+}
+
+test "a loaf from only one twin ends the warning, though they read alike once they're evened up" {
+  set_time_limit(180s)
+  tab = open_kitchen()
+  empty_clover(tab)
+  offer_split(tab)
+  tab.click("Split in two")
+  bake(tab, 50, 6)
+  tab.click("Kitchen")
+  discard(tab, "Clover", 50)
+  expect twins_read(tab) == List.filled(2, "74 g +0% 3.1 g/kg")
+  expect warnings(tab, "Boris") == []
 }

@@ -96,7 +96,7 @@ fn remedy_text(fault: Fault, loaf: Loaf) -> Text {
   }
 
   words: Text = if remedy.suggestion is some(named) {
-    why = cause(fault, named.change, named.change.added_to(loaf.recipe) > 0, has_risen)
+    why = cause(fault, named.change, named.change.raises_an_amount(loaf.recipe), has_risen)
     if why is some(sentence) {
       "{sentence} {suggestion_text(named, order)}"
     } else {

@@ -1,4 +1,4 @@
-// The changes of recipe that the baker tries, and which she prefers when two bake equally well.
+// The changes of recipe that the baker tries, and which she prefers when several help.
 import json { Json }
 import ./paste { Grams }
 import ./recipe {
@@ -22,13 +22,7 @@ pub fn Change.applied_to(self, recipe: Recipe) -> Recipe {
   // It's the same order, and differs in no more than one amount, or else only in its flour.
   claim result.order == recipe.order
   claim if self == :usual_flour {
-    result == Recipe(
-      recipe.order,
-      recipe.starter,
-      recipe.hours,
-      water: recipe.water,
-      cold_hours: recipe.cold_hours,
-    )
+    result == Recipe { ..recipe, wheat: 0, rye: recipe.order.rye }
   } else {
     result.wheat == recipe.wheat and result.rye == recipe.rye
   }
@@ -43,20 +37,27 @@ pub fn Change.applied_to(self, recipe: Recipe) -> Recipe {
     :cold(cold_hours) => Recipe { ..recipe, cold_hours }
     :starter(starter) => Recipe { ..recipe, starter }
     :water(water) => Recipe { ..recipe, water }
-    :usual_flour => Recipe { ..recipe, wheat: 0, rye: recipe.order.rye }
+    :usual_flour => recipe.with_usual_flour(recipe.order)
   }
 }
 
-// How many hours or grams it adds to a recipe, which is negative if it takes some away. The
-// usual flour adds white.
-pub fn Change.added_to(self, recipe: Recipe) -> Int {
+// What a change does to one amount: which it is, by its `place` in her list, and how many hours or
+// grams are `added` to it, which is negative if some are taken away.
+data Shift { place: Int, added: Int }
+
+// The usual flour sets no one amount, so it has none.
+fn Change.shift(self, recipe: Recipe) -> Shift? {
   match self {
-    :warm(hours) => hours - recipe.hours
-    :cold(hours) => hours - recipe.cold_hours
-    :starter(grams) => grams - recipe.starter
-    :water(grams) => grams - recipe.water
-    :usual_flour => @applied_to(recipe).white() - recipe.white()
+    :warm(hours) => Shift { place: 0, added: hours - recipe.hours }
+    :cold(hours) => Shift { place: 1, added: hours - recipe.cold_hours }
+    :starter(grams) => Shift { place: 2, added: grams - recipe.starter }
+    :water(grams) => Shift { place: 3, added: grams - recipe.water }
+    :usual_flour => none
   }
+}
+
+pub fn Change.raises_an_amount(self, recipe: Recipe) -> Bool {
+  @shift(recipe) is some(shift) and shift.added > 0
 }
 
 // She tries every proof, every amount of water and the usual flour. Her four weights of starter are
@@ -87,15 +88,29 @@ pub fn changes_to_try(recipe: Recipe, in_jar: Grams) -> List<Change> {
   changes
 }
 
-// A tie goes to the warm proof, the cold proof, the starter and the water in that order, then to
-// the smaller change, and then to the lower amount.
+// Of the changes that help, she names the one with the lowest rank. Ranks compare field by field.
+pub data Rank { is_last_resort: Bool = false, lost: Int, tie_break: (Int, Int, Int) = (0, 0, 0) }
+pub Rank is Ordered
+
+// `lost` is the points that its loaf loses in all. You chose the flour, so any amount comes first.
+pub fn Change.rank(self, recipe: Recipe, lost: Int) -> Rank {
+  match @shift(recipe) {
+    some(shift) => Rank { lost, tie_break: (shift.place, shift.added.abs(), shift.added) }
+    none => Rank { is_last_resort: true, lost }
+  }
+}
+
+// A tie between two amounts goes to the warm proof, the cold proof, the starter and the water in
+// that order, then to the smaller change, and then to the lower amount.
 pub spec fn wins_tie(one: Change, other: Change, recipe: Recipe) -> Bool {
   match (one, other) {
     (:warm(mine), :warm(theirs)) => is_nearer(mine, theirs, recipe.hours)
     (:cold(mine), :cold(theirs)) => is_nearer(mine, theirs, recipe.cold_hours)
     (:starter(mine), :starter(theirs)) => is_nearer(mine, theirs, recipe.starter)
     (:water(mine), :water(theirs)) => is_nearer(mine, theirs, recipe.water)
-    (:warm(_), _) | (:cold(_), :starter(_)) | (_, :water(_)) => true
+    (:warm(_), :cold(_) | :starter(_) | :water(_)) => true
+    (:cold(_), :starter(_) | :water(_)) => true
+    (:starter(_), :water(_)) => true
     else => false
   }
 }
@@ -103,17 +118,4 @@ pub spec fn wins_tie(one: Change, other: Change, recipe: Recipe) -> Bool {
 spec fn is_nearer(one: Int, other: Int, now: Int) -> Bool {
   (gap, other_gap) = ((one - now).abs(), (other - now).abs())
   gap < other_gap or (gap == other_gap and one < other)
-}
-
-// Of two changes that tie, the one with the lower precedence wins.
-pub fn Change.precedence(self, recipe: Recipe) -> (Int, Int, Int) {
-  place = match self {
-    :warm(_) => 0
-    :cold(_) => 1
-    :starter(_) => 2
-    :water(_) => 3
-    :usual_flour => 4
-  }
-
-  (place, @added_to(recipe).abs(), @added_to(recipe))
 }

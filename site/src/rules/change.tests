@@ -15,5 +15,10 @@ test "a tie goes by her list, then to the smaller change, then to the lower amou
     :starter(50), :starter(150), :water(325), :water(375), :water(300),
   ]
   recipe = Recipe(:country, 100, 6, cold_hours: 12)
-  expect in_order.reversed().sorted_by(it => it.precedence(recipe)) == in_order
+  expect in_order.reversed().sorted_by(it => it.rank(recipe, 10)) == in_order
+}
+
+test "the usual flour comes after any amount, even if it loses fewer points" {
+  recipe = Recipe { ..Recipe(:country, 100, 6), rye: 500 }
+  expect Change.water(450).rank(recipe, 200) < Change.usual_flour.rank(recipe, 0)
 }

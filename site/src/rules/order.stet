@@ -3,7 +3,7 @@ import json { Json }
 import ./gauge { Gauge }
 import ./paste { Grams }
 
-// `rye` is the least that its dough may have, and its usual flour is that with white.
+// `rye` is the least that its dough may have.
 pub table Order | label: Str        | customer: Str           | rye: Grams {
   country       | "Country loaf"    | "the baker’s own table" | 0
   nursery       | "Nursery loaf"    | "the schoolteacher"     | 0

@@ -41,7 +41,7 @@ pub Recipe is Json {
   fn upgrade(take old: RecipeV1) -> Recipe { Recipe(old.order, old.starter, old.hours) }
 }
 
-// A recipe with its order's usual flour.
+// A recipe with its order's usual flour, which is the least rye that it allows and the rest white.
 pub fn Recipe.new(
   order: Order,
   starter: StarterGrams,
@@ -52,9 +52,14 @@ pub fn Recipe.new(
   Recipe { order, starter, wheat: 0, rye: order.rye, water, hours, cold_hours }
 }
 
-// Another order brings its usual flour, and leaves the rest.
+// The same starter, water and proofs, for an order with its usual flour.
+pub fn Recipe.with_usual_flour(self, order: Order) -> Recipe {
+  Recipe(order, @starter, @hours, water: @water, cold_hours: @cold_hours)
+}
+
+// Only another order resets the flour.
 pub fn Recipe.for_order(self, order: Order) -> Recipe {
-  if order == @order { self } else { Recipe { ..self, order, wheat: 0, rye: order.rye } }
+  if order == @order { self } else { @with_usual_flour(order) }
 }
 
 pub fn Recipe.white(self) -> Grams { dough_flour - @wheat - @rye }

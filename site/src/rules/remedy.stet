@@ -2,7 +2,7 @@
 // copy of the jar, and names the change that worked best.
 import json { Json }
 import ./batch { Batch }
-import ./change { Change, changes_to_try, is_tried, wins_tie }
+import ./change { Change, Rank, changes_to_try, is_tried, wins_tie }
 import ./gauge { Measures, measure, measure_at_best }
 import ./loaf { Loaf, proofed }
 import ./old_loaf { Direction }
@@ -193,17 +193,12 @@ spec fn is_sliced_help(trial: Trial, loaf: Loaf, source: Batch) -> Bool {
 fn Trial.wins(self, loaf: Loaf, best: Trial?) -> Bool {
   fault = loaf.largest_fault() else return false
   order = loaf.recipe.order
-  @change.added_to(loaf.recipe) != 0
+  @change.applied_to(loaf.recipe) != loaf.recipe
     and fault.size(order, @measures) < fault.size(order, loaf.measures)
     and total_lost(order, @measures) < total_lost(order, loaf.measures)
     and (if best is some(rival) { @rank(loaf) < rival.rank(loaf) } else { true })
 }
 
-// The lower, the better. You chose the flour, so any other change that helps comes first.
-fn Trial.rank(self, loaf: Loaf) -> (Bool, Int, (Int, Int, Int)) {
-  (
-    @change == :usual_flour,
-    total_lost(loaf.recipe.order, @measures),
-    @change.precedence(loaf.recipe),
-  )
+fn Trial.rank(self, loaf: Loaf) -> Rank {
+  @change.rank(loaf.recipe, total_lost(loaf.recipe.order, @measures))
 }

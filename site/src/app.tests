@@ -40,6 +40,7 @@ test "a kitchen that was saved before remedies were tried out still loads" {
   expect tab.texts(css("#score")) == ["80"] and tab.has_text(css("#advice"), "Bake it sooner.")
 }
 
+// A loaf of the first generation in rules/old_loaf.stet.
 const old_loaf = `{"number":1,"jar":"agnes","hour":180,`
   + `"recipe":{"order":"country","starter":100,"hours":13},`
   + `"paste":{"white":500,"wheat":50,"rye":0,"water":400},"leaders":["humble","pioneer"],`
@@ -69,6 +70,7 @@ test "an old loaf's dough is still sliced as it was measured" {
   expect saved.contains(json.encode(measure(dough)))
 }
 
+// A loaf of the second generation.
 const old_rye = `{"stet_version":2,"number":1,"jar":"boris","hour":180,`
   + `"recipe":{"order":"dark","starter":100,"hours":8},`
   + `"paste":{"white":200,"wheat":0,"rye":350,"water":400},"leaders":["cellar","vinegar"],`

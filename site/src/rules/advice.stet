@@ -2,7 +2,7 @@
 import ./change { Change }
 import ./gauge { Gauge, Measures }
 import ./loaf { Loaf }
-import ./old_loaf { explained, instruction }
+import ./old_loaf { old_remedy_text }
 import ./order { Order, target }
 import ./remedy { Suggestion }
 import ./strain { Strain }
@@ -65,7 +65,7 @@ pub fn Advice.new(loaf: Loaf) -> Advice {
   Advice {
     headline: fault.label,
     evidence: evidence(loaf, fault),
-    remedy: remedy_text(fault, loaf),
+    remedy: old_remedy_text(fault, loaf) else remedy_text(fault, loaf),
   }
 }
 
@@ -83,32 +83,27 @@ fn evidence(loaf: Loaf, fault: Fault) -> Text {
   "{gauge.label} is {gauge.show(loaf.measures.on(gauge))}, and I asked for {wanted.show(gauge)}."
 }
 
-// A dough has risen if it stood this far above its start when it was baked.
-const least_rise = 50
-
 fn remedy_text(fault: Fault, loaf: Loaf) -> Text {
-  (remedy, order, has_risen) = (loaf.remedy, loaf.recipe.order, loaf.dough.rise >= least_rise)
+  remedy = loaf.remedy
+  var sentences = List<Text>()
   if remedy.is_barely_alive {
-    revive = "That starter was barely alive. Bring it back when it can double."
-    if remedy.suggestion is some(named) { return "{revive} {suggestion_text(named, order)}" }
-    direction = remedy.direction else return revive
-    return "{revive} Until then, {instruction(direction).lower_ascii()}"
-  }
-
-  words: Text = if remedy.suggestion is some(named) {
-    why = cause(fault, named.change, named.change.raises_an_amount(loaf.recipe), has_risen)
-    if why is some(sentence) {
-      "{sentence} {suggestion_text(named, order)}"
-    } else {
-      suggestion_text(named, order)
-    }
-  } else if remedy.direction is some(direction) {
-    explained(fault, direction, has_risen)
+    sentences.push("That starter was barely alive. Bring it back when it can double.")
   } else {
-    starter_tip(fault, loaf.leaders.first_where(it => it.kind == :bacterium))
+    if remedy.is_beyond_timing { sentences.push("Timing won’t mend this.") }
+    if diagnosis(fault, loaf) is some(why) { sentences.push(why) }
   }
 
-  if remedy.is_beyond_timing { "Timing won’t mend this. {words}" } else { words }
+  if remedy.suggestion is some(named) { sentences.push(suggestion_text(named, loaf.recipe.order)) }
+  sentences.join(" ")
+}
+
+// Why her change helps, or if she has none, what the starter lacks.
+fn diagnosis(fault: Fault, loaf: Loaf) -> Str? {
+  match loaf.remedy.suggestion?.change {
+    some(change) =>
+      cause(fault, change, change.raises_an_amount(loaf.recipe), loaf.dough.has_risen())
+    none => starter_tip(fault, loaf.leaders.first_where(it => it.kind == :bacterium))
+  }
 }
 
 fn suggestion_text(named: Suggestion, order: Order) -> Text {

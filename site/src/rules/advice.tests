@@ -107,7 +107,7 @@ test "her words ask for the change that she found, and for no other" (
   words = said.lower_ascii()
   for direction in Direction.all {
     expect words.contains(direction.name.replace("_", " "))
-      == (remedy.direction == direction and remedy.suggestion is none)
+      == (remedy.old_direction == direction and remedy.suggestion is none)
   }
 
   if remedy.suggestion is some(named) {
@@ -125,11 +125,14 @@ test "her words ask for the change that she found, and for no other" (
 }
 
 test "an old loaf's remedy has its old words, and no amount" {
-  sooner = Remedy { direction: :sooner }
+  sooner = Remedy { old_direction: :sooner }
   expect advice_for(marred(:sour), sooner).remedy
     == "The bacteria had too long at it. Bake it sooner."
   expect advice_for(marred(:sour), Remedy { ..sooner, is_barely_alive: true }).remedy
     == "That starter was barely alive. Bring it back when it can double. Until then, bake it sooner."
+  more = Remedy { old_direction: :more_starter, is_beyond_timing: true }
+  expect advice_for(marred(:flat), more).remedy
+    == "Timing won’t mend this. Use more starter, or one with livelier yeast."
 }
 
 // A loaf whose only fault is this one.

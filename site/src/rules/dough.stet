@@ -34,6 +34,9 @@ pub fn Dough.new(batch: Batch, water: WaterGrams, seed: Int) -> Dough {
   }
 }
 
+// Whether it stood well above its start when it was baked.
+pub fn Dough.has_risen(self) -> Bool { @rise >= 50 }
+
 fn percent(share: F64) -> Percent { (share * 100.0).round().to_int_clamped(0, 200) }
 
 fn tenths(grams: F64) -> Tenths { (grams * 10.0).round().to_int_clamped(0, 10_000) }

@@ -1,6 +1,6 @@
 // The change that she asked for after too short a proof, too long a one, and a weak starter.
 fn changes(fault: Fault) -> List<Direction?> {
-  [Limit.short_proof, :long_proof, :starter].map(limit => given(fault, limit).direction)
+  [Limit.short_proof, :long_proof, :starter].map(limit => given(fault, limit).old_direction)
 }
 
 test "an old loaf keeps the remedy that it was given" {

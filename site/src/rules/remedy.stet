@@ -14,16 +14,17 @@ pub data Suggestion { change: Change, score: Int }
 pub Suggestion is Json
 
 pub data Remedy {
-  // If there's none, and no direction, all that she can suggest is a better starter.
+  // If there's none, all that she can suggest is a better starter.
   suggestion: Suggestion? = none,
-  // Only a loaf that was saved before she named amounts has one.
-  direction: Direction? = none,
+  // No new loaf has one, and only old_loaf.stet reads it.
+  old_direction: Direction? = none,
   // Whether she's sure that neither proof, changed alone, removes the fault.
   is_beyond_timing: Bool = false,
   is_barely_alive: Bool = false,
 }
 
-pub Remedy is Json { direction as "change" }
+// That field was called `change` when it was saved, before there was a Change.
+pub Remedy is Json { old_direction as "change" }
 
 // A change of recipe, and how its loaf measures, or would at best if it hasn't been sliced.
 data Trial { change: Change, measures: Measures }
@@ -93,7 +94,7 @@ pub fn Remedy.new(loaf: Loaf, source: Batch) -> Remedy {
       and every hours: ColdHours { leaves_some(named, loaf, source, :cold(hours)) }
   }
 
-  claim result.direction is none
+  claim result.old_direction is none
 
   fault = loaf.largest_fault() else return Remedy {}
   order = loaf.recipe.order

@@ -254,6 +254,6 @@ test "whatever follows an undone loaf, the dialog offers this tab's last recipe 
     in_book = kitchen.loaves.last()?.recipe else Recipe(:country, 100, 6)
     recipe = remembered else in_book
     grams = min(recipe.starter, kitchen.jar(:agnes).batch.weight())
-    expect offered(tab, "Bake") == [recipe.order.name, "{grams}", "{recipe.hours}"]
+    expect offered(tab, "Bake") == [recipe.order.name, "{grams}", "{recipe.warm_hours}"]
   }
 }

@@ -26,9 +26,10 @@ pub fn color_in(tab: BrowserTab, canvas: Str, width: F64, x: F64, y: F64) -> (In
   (color.r, color.g, color.b)
 }
 
-// The color on the bench at a point of the slice, in millimeters from the middle of the loaf's base.
-// The picture is 900 units wide, has that middle at (440, 404), and takes 2.9 units to a millimeter.
-// These are kept apart from paint/bench.stet's own numbers, so that a test notices if it moves.
+// The color on the bench at a point of the slice, in millimeters from the middle of the loaf's
+// base. The picture is 900 units wide, has that middle at (440, 404), and takes 2.9 units to a
+// millimeter. These are kept apart from paint/bench.stet's own numbers, so that a test notices if
+// it moves.
 pub fn color_on_bench(tab: BrowserTab, x: F64, y: F64) -> (Int, Int, Int) {
   color_in(tab, css("#bench"), 900.0, 440.0 + 2.9 * x, 404.0 - 2.9 * y)
 }

@@ -2,13 +2,14 @@
 import json { Json }
 import ./paste { Grams }
 import ./recipe {
-  ColdHours, ProofHours, Recipe, StarterGrams, WaterGrams, cold_step, least_starter, least_water,
-  longest_cold_proof, longest_proof, most_starter, most_water, shortest_proof, weighing_step,
+  ColdHours, Recipe, StarterGrams, WarmHours, WaterGrams, cold_step, least_starter, least_water,
+  longest_cold_proof, longest_warm_proof, most_starter, most_water, shortest_warm_proof,
+  weighing_step,
 }
 
 // One amount to set, or else a return to the order's usual flour.
 pub type Change =
-  | warm(ProofHours)
+  | warm(WarmHours)
   | cold(ColdHours)
   | starter(StarterGrams)
   | water(WaterGrams)
@@ -28,12 +29,12 @@ pub fn Change.applied_to(self, recipe: Recipe) -> Recipe {
   }
 
   claim [
-    result.hours != recipe.hours, result.cold_hours != recipe.cold_hours,
+    result.warm_hours != recipe.warm_hours, result.cold_hours != recipe.cold_hours,
     result.starter != recipe.starter, result.water != recipe.water,
   ].count(differs => differs) <= 1
 
   match self {
-    :warm(hours) => Recipe { ..recipe, hours }
+    :warm(warm_hours) => Recipe { ..recipe, warm_hours }
     :cold(cold_hours) => Recipe { ..recipe, cold_hours }
     :starter(starter) => Recipe { ..recipe, starter }
     :water(water) => Recipe { ..recipe, water }
@@ -48,7 +49,7 @@ data Shift { place: Int, added: Int }
 // The usual flour sets no one amount, so it has none.
 fn Change.shift(self, recipe: Recipe) -> Shift? {
   match self {
-    :warm(hours) => Shift { place: 0, added: hours - recipe.hours }
+    :warm(hours) => Shift { place: 0, added: hours - recipe.warm_hours }
     :cold(hours) => Shift { place: 1, added: hours - recipe.cold_hours }
     :starter(grams) => Shift { place: 2, added: grams - recipe.starter }
     :water(grams) => Shift { place: 3, added: grams - recipe.water }
@@ -76,7 +77,7 @@ pub fn changes_to_try(recipe: Recipe, in_jar: Grams) -> List<Change> {
   claim every change: Change { result.has(change) == is_tried(change, recipe, in_jar) }
 
   var changes = List<Change>()
-  for hours in shortest_proof..=longest_proof { changes.push(:warm(hours)) }
+  for hours in shortest_warm_proof..=longest_warm_proof { changes.push(:warm(hours)) }
   for hours in 0..=longest_cold_proof by cold_step { changes.push(:cold(hours)) }
   for grams in [max(recipe.starter / 2, least_starter), min(in_jar, most_starter)] {
     changes.push(:starter(grams))
@@ -104,7 +105,7 @@ pub fn Change.rank(self, recipe: Recipe, lost: Int) -> Rank {
 // that order, then to the smaller change, and then to the lower amount.
 pub spec fn wins_tie(one: Change, other: Change, recipe: Recipe) -> Bool {
   match (one, other) {
-    (:warm(mine), :warm(theirs)) => is_nearer(mine, theirs, recipe.hours)
+    (:warm(mine), :warm(theirs)) => is_nearer(mine, theirs, recipe.warm_hours)
     (:cold(mine), :cold(theirs)) => is_nearer(mine, theirs, recipe.cold_hours)
     (:starter(mine), :starter(theirs)) => is_nearer(mine, theirs, recipe.starter)
     (:water(mine), :water(theirs)) => is_nearer(mine, theirs, recipe.water)

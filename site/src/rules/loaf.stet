@@ -168,7 +168,7 @@ pub fn proofed(source: Batch, recipe: Recipe, seed: Int) -> Dough {
   }
 
   var batch = kneaded(source, recipe)
-  for _ in 0..recipe.hours { ferment(edit batch, F64(warm_celsius)) }
+  for _ in 0..recipe.warm_hours { ferment(edit batch, F64(warm_celsius)) }
   for _ in 0..recipe.cold_hours { ferment(edit batch, F64(cold_celsius)) }
   Dough(batch, recipe.water, seed)
 }

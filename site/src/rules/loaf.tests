@@ -4,7 +4,7 @@ import ./kitchen { Kitchen }
 import ./gauge { Gauge }
 import ./opening { inherited_kitchen }
 import ./order { Order }
-import ./recipe { ProofHours }
+import ./recipe { WarmHours }
 
 // Starts a jar on rye, and then keeps to a habit for ten days.
 fn raised(place: Place, habit: Habit) -> Batch {
@@ -18,8 +18,8 @@ fn raised(place: Place, habit: Habit) -> Batch {
   kitchen.jar(:agnes).batch
 }
 
-fn loaf_of(starter: Batch, order: Order, hours: ProofHours) -> Loaf {
-  bake(starter, Recipe(order, 150, hours), 1, 1, :agnes, 0)
+fn loaf_of(starter: Batch, order: Order, warm_hours: WarmHours) -> Loaf {
+  bake(starter, Recipe(order, 150, warm_hours), 1, 1, :agnes, 0)
 }
 
 test "each order can be won by following its hint" {

@@ -11,13 +11,13 @@ import ./loaf { Loaf }
 import ./names { JarName }
 import ./order { Order }
 import ./paste { Paste }
-import ./recipe { ProofHours, Recipe, StarterGrams }
+import ./recipe { Recipe, StarterGrams, WarmHours }
 import ./remedy { Remedy }
 import ./strain { Strain }
 import ./verdict { Fault, largest_fault }
 
 // Both generations saved this, from before you could choose the flour, the water or a cold proof.
-pub data RecipeV1 { order: Order, starter: StarterGrams, hours: ProofHours }
+pub data RecipeV1 { order: Order, starter: StarterGrams, hours: WarmHours }
 pub RecipeV1 is Json
 
 // The first generation.

@@ -14,29 +14,30 @@ pub const most_starter = 200
 pub const least_water = 300
 pub const usual_water = 350
 pub const most_water = 450
-pub const shortest_proof = 2
-pub const longest_proof = 16
+pub const shortest_warm_proof = 2
+pub const longest_warm_proof = 16
 pub const longest_cold_proof = 48
 pub const cold_step = 4
 
 pub type StarterGrams = Int where least_starter <= it <= most_starter
 pub type FlourGrams = Int where 0 <= it <= dough_flour and it % weighing_step == 0
 pub type WaterGrams = Int where least_water <= it <= most_water and it % weighing_step == 0
-pub type ProofHours = Int where shortest_proof <= it <= longest_proof
+pub type WarmHours = Int where shortest_warm_proof <= it <= longest_warm_proof
 pub type ColdHours = Int where 0 <= it <= longest_cold_proof and it % cold_step == 0
 
-// The rest of its flour is white. It proofs warm for `hours`, and then cold for `cold_hours`.
+// The rest of its flour is white. The warm proof comes first, and then the cold one.
 pub data Recipe {
   order: Order,
   starter: StarterGrams,
   wheat: FlourGrams,
   rye: FlourGrams,
   water: WaterGrams,
-  hours: ProofHours,
+  warm_hours: WarmHours,
   cold_hours: ColdHours,
 } where wheat + rye <= dough_flour and rye >= order.rye
 
 pub Recipe is Json {
+  warm_hours as "hours"
   version = 2
   fn upgrade(take old: RecipeV1) -> Recipe { Recipe(old.order, old.starter, old.hours) }
 }
@@ -45,16 +46,16 @@ pub Recipe is Json {
 pub fn Recipe.new(
   order: Order,
   starter: StarterGrams,
-  hours: ProofHours,
+  warm_hours: WarmHours,
   water: WaterGrams = usual_water,
   cold_hours: ColdHours = 0,
 ) -> Recipe {
-  Recipe { order, starter, wheat: 0, rye: order.rye, water, hours, cold_hours }
+  Recipe { order, starter, wheat: 0, rye: order.rye, water, warm_hours, cold_hours }
 }
 
 // The same starter, water and proofs, for an order with its usual flour.
 pub fn Recipe.with_usual_flour(self, order: Order) -> Recipe {
-  Recipe(order, @starter, @hours, water: @water, cold_hours: @cold_hours)
+  Recipe(order, @starter, @warm_hours, water: @water, cold_hours: @cold_hours)
 }
 
 // Only another order resets the flour.

@@ -6,7 +6,7 @@ import ./change { Change, Rank, changes_to_try, is_tried, wins_tie }
 import ./gauge { Measures, measure, measure_at_best }
 import ./loaf { Loaf, proofed }
 import ./old_loaf { Direction }
-import ./recipe { ColdHours, ProofHours }
+import ./recipe { ColdHours, WarmHours }
 import ./verdict { Fault, lost_on_card, score, total_lost }
 
 // A change of recipe, and what its loaf would score.
@@ -90,7 +90,7 @@ pub fn Remedy.new(loaf: Loaf, source: Batch) -> Remedy {
 
   // She rules out timing only if every warm proof and every cold proof leaves some of the fault.
   claim if result.is_beyond_timing and loaf.largest_fault() is some(named) {
-    (every hours: ProofHours { leaves_some(named, loaf, source, :warm(hours)) })
+    (every hours: WarmHours { leaves_some(named, loaf, source, :warm(hours)) })
       and every hours: ColdHours { leaves_some(named, loaf, source, :cold(hours)) }
   }
 

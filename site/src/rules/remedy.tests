@@ -11,7 +11,9 @@ import ./order { Order }
 import ./recipe { Recipe, StarterGrams }
 import ./verdict { points_lost }
 
-fn country(starter: StarterGrams, hours: ProofHours) -> Recipe { Recipe(:country, starter, hours) }
+fn country(starter: StarterGrams, warm_hours: WarmHours) -> Recipe {
+  Recipe(:country, starter, warm_hours)
+}
 
 test "she asks for less of a starter that's too acid, and not for more" {
   loaf = baked(inherited_kitchen(), :clover, country(100, 12))
@@ -34,7 +36,7 @@ test "she doesn't rule out timing for a seam that an hour less removes" {
   recipe = Recipe(:dark, 150, 8)
   loaf = baked(kitchen, :agnes, recipe)
   expect judged(loaf) == ("Gummy at the base", 98)
-  expect baked(kitchen, :agnes, Recipe { ..recipe, hours: 7 }).score() == 100
+  expect baked(kitchen, :agnes, Recipe { ..recipe, warm_hours: 7 }).score() == 100
   expect says(loaf, "try a warm proof of 7 h, for a score of 100.") and not says(loaf, "timing")
 }
 
@@ -73,7 +75,7 @@ test "she asks for more starter only while the jar has more" {
   expect not says(baked(kitchen, :agnes, recipe), "g of starter")
 }
 
-fn nursery(hours: ProofHours) -> Recipe { Recipe(:nursery, 100, hours) }
+fn nursery(warm_hours: WarmHours) -> Recipe { Recipe(:nursery, 100, warm_hours) }
 
 // What the rows of a loaf's card lose in all, which can be over 100.
 fn lost(loaf: Loaf) -> Int {
@@ -95,8 +97,8 @@ test "she asks for a longer proof of a loaf that scores 0 only while that loses 
   expect not says(later, "try")
 }
 
-fn agnes(hours: ProofHours, cold_hours: ColdHours) -> Loaf {
-  baked(inherited_kitchen(), :agnes, Recipe(:country, 100, hours, cold_hours: cold_hours))
+fn agnes(warm_hours: WarmHours, cold_hours: ColdHours) -> Loaf {
+  baked(inherited_kitchen(), :agnes, Recipe(:country, 100, warm_hours, cold_hours: cold_hours))
 }
 
 test "a tie goes to the warm proof before the cold, and then to the smaller change" {
@@ -112,8 +114,8 @@ test "she doesn't rule out timing for a loaf that only the cold makes faultless"
   loaf = baked(inherited_kitchen(), :boris, recipe)
   expect judged(loaf) == ("Too bland", 0)
   expect Advice(loaf).remedy == "Sourness takes time. Try a cold proof of 36 h, for a score of 100."
-  for hours in 2..=16 {
-    expect baked(inherited_kitchen(), :boris, Recipe { ..recipe, hours }).score() < 100
+  for warm_hours in 2..=16 {
+    expect baked(inherited_kitchen(), :boris, Recipe { ..recipe, warm_hours }).score() < 100
   }
 }
 
@@ -198,8 +200,8 @@ fn rivals(mine: Recipe, most: Int) -> List<(Recipe, Text)> {
   half = max(mine.starter / 2, 20)
   weights = [half, (half + mine.starter) / 2, (most + mine.starter) / 2, most]
   var found = List<(Recipe, Text)>()
-  for hours in nearest_first(List.filled_by(15, it => 2 + it), mine.hours) {
-    found.push((Recipe { ..mine, hours }, "a warm proof of {hours} h"))
+  for warm_hours in nearest_first(List.filled_by(15, it => 2 + it), mine.warm_hours) {
+    found.push((Recipe { ..mine, warm_hours }, "a warm proof of {warm_hours} h"))
   }
 
   for cold_hours in nearest_first(List.filled_by(13, it => 4 * it), mine.cold_hours) {

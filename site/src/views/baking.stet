@@ -5,8 +5,8 @@ import ../rules/loaf { cold_celsius, kneaded, warm_celsius }
 import ../rules/names { JarName }
 import ../rules/order { Order, wish }
 import ../rules/recipe {
-  Recipe, cold_step, least_starter, least_water, longest_cold_proof, longest_proof, most_starter,
-  most_water, shortest_proof, weighing_step,
+  Recipe, cold_step, least_starter, least_water, longest_cold_proof, longest_warm_proof,
+  most_starter, most_water, shortest_warm_proof, weighing_step,
 }
 import ./prose { Prose }
 import ./slider { Slider }
@@ -95,10 +95,10 @@ view Amounts(recipe: Recipe, most: Int, edit wanted: Recipe) {
     <Slider
       label="Warm proof"
       unit="h"
-      amount={recipe.hours}
-      least={shortest_proof}
-      most={longest_proof}
-      on.slide={@wanted.hours = value}
+      amount={recipe.warm_hours}
+      least={shortest_warm_proof}
+      most={longest_warm_proof}
+      on.slide={@wanted.warm_hours = value}
     />
     <Slider
       label="Cold proof"

@@ -17,7 +17,7 @@ pub data Line {
   rye: Int,
   water: Int,
   hydration: Int,
-  hours: Int,
+  warm_hours: Int,
   cold_hours: Int,
   verdict: Text,
   score: Int,
@@ -37,7 +37,7 @@ fn Line.new(loaf: Loaf) -> Line {
     rye: loaf.recipe.rye,
     water: loaf.recipe.water,
     hydration: loaf.paste.hydration_percent(),
-    hours: loaf.recipe.hours,
+    warm_hours: loaf.recipe.warm_hours,
     cold_hours: loaf.recipe.cold_hours,
     verdict: Advice(loaf).headline,
     score: loaf.score(),
@@ -50,8 +50,9 @@ pub view BreadBook() {
     column("order", "Loaf"), column("score", "Score"), column("number", "No."),
     column("day", "Day"), column("jar", "Jar"), column("starter", "Starter (g)"),
     column("white", "White (g)"), column("wheat", "Whole wheat (g)"), column("rye", "Rye (g)"),
-    column("water", "Water (g)"), column("hydration", "Hydration (%)"), column("hours", "Warm (h)"),
-    column("cold_hours", "Cold (h)"), column("verdict", "The baker said"),
+    column("water", "Water (g)"), column("hydration", "Hydration (%)"),
+    column("warm_hours", "Warm (h)"), column("cold_hours", "Cold (h)"),
+    column("verdict", "The baker said"),
   ]
   live table = data_table.table(
     game.home.loaves.map(it => Line(it)),

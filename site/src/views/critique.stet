@@ -68,7 +68,7 @@ fn recipe_text(loaf: Loaf) -> Text {
     .map(flour => "{fresh.of_flour(flour)} g of {flour.label}")
   cold = if recipe.cold_hours == 0 { "no cold proof" } else { "{recipe.cold_hours} h cold" }
   "{recipe.starter} g of {loaf.jar.label}, {flours.join(", ")}, {fresh.water} g of water, "
-    + "{recipe.hours} h warm, {cold} and {loaf.paste.hydration_percent()}% hydration"
+    + "{recipe.warm_hours} h warm, {cold} and {loaf.paste.hydration_percent()}% hydration"
 }
 
 fn leaders_text(loaf: Loaf) -> Text {

@@ -8,8 +8,8 @@ import ./taps
 import ./views/accounts { Accounts }
 import ./views/bakery { Bakery }
 import ./views/care { Care }
+import ./views/chart { Chart }
 import ./views/clock { ClockBar }
-import ./views/diary { Diary }
 import ./views/dresser { Dresser }
 import ./views/microscope { Microscope }
 
@@ -69,7 +69,7 @@ view KitchenRoom() {
     <tabs.Panel id="jars"><Care/></tabs.Panel>
   </div>
   <Microscope/>
-  <Diary/>
+  <Chart/>
 }
 
 view Unreadable() {

@@ -182,7 +182,7 @@ fn other_tabs_kitchen(edit rng: Rng) -> Kitchen {
 // The colors at a grid of points on each of a room's canvases.
 fn pictures(tab: BrowserTab, shown: Room) -> List<TestColor> {
   canvases: List<Text> = match shown {
-    :kitchen => ["#shelf", "#slide", "#diary"]
+    :kitchen => ["#shelf", "#slide", "#chart"]
     :bakery => ["#bench", ".remarks canvas"]
     :ledger => []
   }

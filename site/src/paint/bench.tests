@@ -69,8 +69,8 @@ test "the chalk rings the hole that the card measures, and neither of its rivals
   set_time_limit(180s)
 
   // In the second dough, the widest hole isn't the first that was blown, nor the largest by area.
-  (seed, rise, widest) = each((1, 53, 23), (645, 36, 21))
-  dough = Dough { seed, rise, strength: 93, sugar: 296, acid: 17, vinegar: 7 }
+  (luck, rise, widest) = each((1, 53, 23), (645, 36, 21))
+  dough = Dough { luck, rise, strength: 93, sugar: 296, acid: 17, vinegar: 7 }
   tab = open_holey_loaf(dough)
   expect tab.texts(css("#headline")) == ["“Too big a hole.”"]
   expect tab.texts(css(".largest .measured")) == ["{widest} mm"]
@@ -88,7 +88,7 @@ test "every slice fits its picture, stands clear of the ruler, and is no taller 
   // Beyond these strengths, the gluten changes nothing.
   for strength in 35..=85 {
     for rise in 0..=200 by 5 {
-      dough = Dough { seed: 1, rise, strength, water, sugar: 0, acid: 0, vinegar: 0 }
+      dough = Dough { luck: 1, rise, strength, water, sugar: 0, acid: 0, vinegar: 0 }
       for corner in outline_of(dough) {
         expect 2.0 * corner.x.abs() < F64(face_width) and corner.y < F64(face_height)
         expect middle + units_a_millimeter * corner.x > 90.0

@@ -2,7 +2,7 @@
 // latest hour is at the right. There are no words in it, so it can be stretched to any width.
 import browser
 import ../rules/ferment { highest_rise }
-import ../rules/jar { Reading, diary_hours }
+import ../rules/jar { Reading, chart_hours }
 import ../rules/strain { Kind, Strain }
 import ./brush { Pen, box, fill, line }
 
@@ -10,34 +10,34 @@ pub const width = 840.0
 const lane_height = 64.0
 const lane_gap = 8.0
 
-pub fn paint(pen: Pen, diary: [Reading]) {
-  paint_rise(pen, diary)
+pub fn paint(pen: Pen, readings: [Reading]) {
+  paint_rise(pen, readings)
   for kind in Kind.all {
     pen.translate(0, lane_height + lane_gap)
-    paint_shares(pen, diary, kind)
+    paint_shares(pen, readings, kind)
   }
 }
 
-fn paint_rise(pen: Pen, diary: [Reading]) {
+fn paint_rise(pen: Pen, readings: [Reading]) {
   paint_lane(pen)
-  paint_area(pen, "#c9a266", diary.map(reading => F64(reading.rise) / 100.0 / highest_rise))
+  paint_area(pen, "#c9a266", readings.map(reading => F64(reading.rise) / 100.0 / highest_rise))
   line(pen, "rgb(90 60 20 / 0.3)", 1.0, 0.0, lane_height / 2.0, width, lane_height / 2.0)
-  for index, reading in diary {
+  for index, reading in readings {
     if reading.was_fed {
-      box(pen, "#d03a2c", start_of(index, diary.size), lane_height - 14.0, 2.5, 14.0)
+      box(pen, "#d03a2c", start_of(index, readings.size), lane_height - 14.0, 2.5, 14.0)
     }
   }
 }
 
 // Each strain is drawn up to the top of its own layer, and the next covers all below that layer.
-fn paint_shares(pen: Pen, diary: [Reading], kind: Kind) {
+fn paint_shares(pen: Pen, readings: [Reading], kind: Kind) {
   paint_lane(pen)
   strains = Strain.all.filter(strain => strain.kind == kind)
   for index, strain in strains {
     paint_area(
       pen,
       strain.color,
-      diary.map(it => total(it, strains[index..]) / max(total(it, strains), 1.0)),
+      readings.map(it => total(it, strains[index..]) / max(total(it, strains), 1.0)),
     )
   }
 }
@@ -62,4 +62,4 @@ fn paint_area(pen: Pen, color: Str, heights: [F64]) {
   fill(pen, color)
 }
 
-fn start_of(hour: Int, hours: Int) -> F64 { width * (1.0 - F64(hours - hour) / F64(diary_hours)) }
+fn start_of(hour: Int, hours: Int) -> F64 { width * (1.0 - F64(hours - hour) / F64(chart_hours)) }

@@ -32,7 +32,7 @@ fn advice_for(
     remedy,
     measures,
     recipe: Recipe(:country, 100, 6, cold_hours: 12),
-    dough: Dough { seed: 1, rise, strength: 80, sugar: 200, acid: 50, vinegar: 15 },
+    dough: Dough { luck: 1, rise, strength: 80, sugar: 200, acid: 50, vinegar: 15 },
   })
 }
 

@@ -14,7 +14,7 @@ const pocket_count = 1300
 pub data Crumb { outline: List<Point>, bubbles: List<List<Point>> }
 
 pub fn Crumb.new(dough: Dough) -> Crumb {
-  var rng = random.new(dough.seed)
+  var rng = random.new(dough.luck)
   outline = outline_of(dough)
   pockets = pockets_of(dough, edit rng)
   Crumb { bubbles: bubbles.blow(outline, pockets, edit rng), outline }

@@ -1,10 +1,10 @@
-const lively = Dough { seed: 1, rise: 105, strength: 85, sugar: 200, acid: 40, vinegar: 10 }
+const lively = Dough { luck: 1, rise: 105, strength: 85, sugar: 200, acid: 40, vinegar: 10 }
 
 fn air(dough: Dough) -> F64 { Crumb(dough).bubbles.sum(it => shape.area(it)) }
 
-test "the same dough gives the same slice, and another seed moves its bubbles" {
+test "the same dough gives the same slice, and other luck moves its bubbles" {
   expect Crumb(lively) == Crumb(lively)
-  expect Crumb(lively) != Crumb(Dough { ..lively, seed: 2 })
+  expect Crumb(lively) != Crumb(Dough { ..lively, luck: 2 })
 }
 
 test "more gas makes more air" {

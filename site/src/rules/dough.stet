@@ -9,8 +9,8 @@ pub type Percent = Int where 0 <= it <= 200
 pub type Tenths = Int where 0 <= it <= 10_000
 
 pub data Dough {
-  // Where the bubbles happen to lie.
-  seed: Int,
+  // It seeds the random numbers that decide where the bubbles lie.
+  luck: Int,
   rise: Percent,
   strength: Percent,
   sugar: Tenths,
@@ -20,11 +20,11 @@ pub data Dough {
   water: WaterGrams = usual_water,
 }
 
-pub Dough is Json
+pub Dough is Json { luck as "seed" }
 
-pub fn Dough.new(batch: Batch, water: WaterGrams, seed: Int) -> Dough {
+pub fn Dough.new(batch: Batch, water: WaterGrams, luck: Int) -> Dough {
   Dough {
-    seed,
+    luck,
     water,
     rise: percent(batch.rise()),
     strength: percent(batch.strength()),

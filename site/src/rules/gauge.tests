@@ -1,6 +1,6 @@
 import ./shape { Point }
 
-const plain = Dough { seed: 1, rise: 105, strength: 85, sugar: 150, acid: 42, vinegar: 7 }
+const plain = Dough { luck: 1, rise: 105, strength: 85, sugar: 150, acid: 42, vinegar: 7 }
 
 fn box(left: F64, bottom: F64, width: F64, tall: F64) -> List<Point> {
   (right, top) = (left + width, bottom + tall)

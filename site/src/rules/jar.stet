@@ -55,7 +55,7 @@ pub data Reading { rise: Int, densities: List<Int>, was_fed: Bool }
 
 pub Reading is Json
 
-pub const diary_hours = 7 * 24
+pub const chart_hours = 7 * 24
 
 pub data Jar {
   batch: Batch = Batch {},
@@ -64,12 +64,15 @@ pub data Jar {
   hours_unfed: Size = 0,
   // The most milliliters that this much paste has reached since it was last stirred.
   high_mark: Int = 0,
-  diary: List<Reading> = [],
-  // Where its next loaf's bubbles will lie. Until it's been split, that goes by the loaf's number.
-  next_seed: Int? = none,
+  chart: List<Reading> = [],
+  // Its next loaf's luck. Until it's been split, that's the loaf's number.
+  next_luck: Int? = none,
 }
 
-pub Jar is Json
+pub Jar is Json {
+  chart as "diary"
+  next_luck as "next_seed"
+}
 
 // The rubber band marks, in milliliters, where the paste would stand with no gas in it.
 pub fn Jar.band(self) -> Int { @batch.weight() }
@@ -112,8 +115,8 @@ pub fn Jar.pass_hour(edit self) {
 
   ferment(edit @batch, F64(@place.celsius))
   @high_mark = max(@high_mark, @batch.volume())
-  @diary.push(@reading())
-  if @diary.size > diary_hours { _ = @diary.remove(0) }
+  @chart.push(@reading())
+  if @chart.size > chart_hours { _ = @chart.remove(0) }
   @hours_unfed += 1
 }
 

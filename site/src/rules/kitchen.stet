@@ -173,8 +173,8 @@ pub fn Kitchen.apply(edit self, step: Step) {
 
   // Only a bake adds a loaf, which is made from that jar as it stood. No step alters an older one.
   claim if succeeds and step is :bake(name, recipe) {
-    (source, seed) = ((old self).jar(name).batch, (old self).next_seed(name))
-    bread = loaf.bake(source, recipe, seed, old @loaves.size + 1, name, old @hour)
+    (source, luck) = ((old self).jar(name).batch, (old self).next_luck(name))
+    bread = loaf.bake(source, recipe, luck, old @loaves.size + 1, name, old @hour)
     @loaves == old @loaves + [bread]
       and every leader in bread.leaders { (old self).hosts(name, leader) }
   } else {
@@ -212,8 +212,8 @@ pub fn Kitchen.apply(edit self, step: Step) {
 
 fn Kitchen.weight(self, name: JarName) -> Grams { @jar(name).batch.weight() }
 
-// Twins count on from the same seed, or chance would tell their loaves apart.
-fn Kitchen.next_seed(self, name: JarName) -> Int { @jar(name).next_seed else (@loaves.size + 1) }
+// Twins count on from the same luck, or chance would tell their loaves apart.
+fn Kitchen.next_luck(self, name: JarName) -> Int { @jar(name).next_luck else (@loaves.size + 1) }
 
 fn Kitchen.feed(edit self, name: JarName) {
   spec usual = (old self).jar(name).habit
@@ -291,8 +291,8 @@ fn Kitchen.split(edit self, from: JarName, into: JarName) {
 
   odd_grams = @jar(from).batch.paste.odd_grams()
   half = @jar(from).batch.half()
-  parent = Jar { ..@jar(from), batch: half, high_mark: 0, next_seed: @next_seed(from) }
-  var twin = Jar { ..parent, batch: Batch {}, diary: @jar(into).diary }
+  parent = Jar { ..@jar(from), batch: half, high_mark: 0, next_luck: @next_luck(from) }
+  var twin = Jar { ..parent, batch: Batch {}, chart: @jar(into).chart }
   twin.batch.blend(half, from, @hour)
   @discarded.add(odd_grams)
   @ledger.write(@hour, from, :discarded, odd_grams)
@@ -314,8 +314,8 @@ fn Kitchen.bake(edit self, name: JarName, recipe: Recipe) {
   }
 
   if recipe.starter > @weight(name) { fail Refusal.too_little }
-  bread = loaf.bake(@jar(name).batch, recipe, @next_seed(name), @loaves.size + 1, name, @hour)
-  if edit @jars[Int(name)].next_seed is some(seed) { seed += 1 }
+  bread = loaf.bake(@jar(name).batch, recipe, @next_luck(name), @loaves.size + 1, name, @hour)
+  if edit @jars[Int(name)].next_luck is some(luck) { luck += 1 }
   scoop = @jars[Int(name)].scoop(recipe.starter)
   @drawn.add(recipe.fresh_paste())
   @baked.add(bread.paste)

@@ -137,15 +137,15 @@ test "a split leaves each jar its own chart, and the third jar and the clock as 
   kitchen.apply(:discard(:clover, 250))
   before = copy kitchen
   kitchen.apply(:split(:agnes, :clover))
-  expect before.jar(:agnes).diary != before.jar(:clover).diary
-  expect JarName.all.all(name => kitchen.jar(name).diary == before.jar(name).diary)
+  expect before.jar(:agnes).chart != before.jar(:clover).chart
+  expect JarName.all.all(name => kitchen.jar(name).chart == before.jar(name).chart)
   expect kitchen.jar(:boris) == before.jar(:boris) and kitchen.hour == before.hour
 }
 
 // All of a jar but its chart, and the record of where its strains came from.
 fn state_of(jar: Jar) -> (Jar, List<Int>) {
   batch = Batch { ..jar.batch, culture: culture.Culture() }
-  (Jar { ..jar, batch, diary: [] }, Strain.all.map(strain => jar.batch.culture.cells(strain)))
+  (Jar { ..jar, batch, chart: [] }, Strain.all.map(strain => jar.batch.culture.cells(strain)))
 }
 
 type Treatment = feed | discard(u8) | move(Place) | adopt(Habit) | wait(u8)
@@ -194,11 +194,11 @@ test "twins bake the same loaf one after the other, and a jar that's no twin goe
     kitchen.apply(:bake(:clover, recipe))
     [.., first, other, second] = kitchen.loaves else panic("three loaves were just baked")
     expect second == Loaf { ..first, number: first.number + 2, jar: :clover }
-    expect first.dough.seed == round and other.dough.seed == other.number
+    expect first.dough.luck == round and other.dough.luck == other.number
   }
 }
 
-test "a twin's loaf gets the score that she said, though its seed isn't its number" {
+test "a twin's loaf gets the score that she said, though its luck isn't its number" {
   set_time_limit(180s)
   var kitchen = opening.inherited_kitchen()
   for step in [Step.discard(:clover, 250), :split(:agnes, :clover)] { kitchen.apply(step) }

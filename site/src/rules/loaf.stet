@@ -37,7 +37,7 @@ pub Loaf is Json {
 pub fn bake(
   source: Batch,
   recipe: Recipe,
-  seed: Int,
+  luck: Int,
   number: Int,
   jar: JarName,
   hour: Size,
@@ -64,16 +64,16 @@ pub fn bake(
   }
 
   // What's measured is the dough that the loaf keeps, from which its slice is drawn.
-  claim result.dough == proofed(source, recipe, seed)
+  claim result.dough == proofed(source, recipe, luck)
 
   // The baker's trials are measured just as a real loaf is.
-  claim result.measures == measure(proofed(source, recipe, seed))
+  claim result.measures == measure(proofed(source, recipe, luck))
 
   // Its remedy is the one that she chose for this loaf and this jar, so it keeps her promises.
   claim result.remedy == Remedy(Loaf { ..result, remedy: Remedy {} }, source)
 
   starter = starter_for(source, recipe)
-  dough = proofed(source, recipe, seed)
+  dough = proofed(source, recipe, luck)
   loaf = Loaf {
     number,
     jar,
@@ -94,17 +94,17 @@ pub fn bake(
 pub proof fn advice_comes_true(
   source: Batch,
   recipe: Recipe,
-  seed: Int,
+  luck: Int,
   number: Int,
   jar: JarName,
   hour: Size,
 ) {
   require recipe.starter <= source.weight()
-  claim if bake(source, recipe, seed, number, jar, hour) returns first {
+  claim if bake(source, recipe, luck, number, jar, hour) returns first {
     if first.remedy.suggestion is some(named) {
       advised = named.change.applied_to(recipe)
       advised.starter <= source.weight()
-        and if bake(source, advised, seed, number, jar, hour) returns second {
+        and if bake(source, advised, luck, number, jar, hour) returns second {
           second.score() == named.score
             and second.score() >= first.score()
             and lost_on_card(advised.order, second.measures)
@@ -116,29 +116,29 @@ pub proof fn advice_comes_true(
 
 // Someone bakes each of these loaves in turn, having undone the last to do as she said of it.
 // However long they go on, they never come back to the recipe that they began with.
-pub proof fn advice_never_circles(source: Batch, seed: Int, loaves: [Loaf]) {
+pub proof fn advice_never_circles(source: Batch, luck: Int, loaves: [Loaf]) {
   require loaves.size >= 2
-  require every it in loaves { is_baked_from(source, seed, it) }
+  require every it in loaves { is_baked_from(source, luck, it) }
   require every at in 1..loaves.size { loaves[at].recipe == advised_by(loaves[at - 1]) }
 
   spec last = loaves[loaves.size - 1]
   claim lost_by(last) < lost_by(loaves[0])
   claim last.recipe != loaves[0].recipe
 
-  advice_gains(source, seed, loaves[0], loaves[1])
-  if loaves.size > 2 { advice_never_circles(source, seed, loaves[1..]) }
+  advice_gains(source, luck, loaves[0], loaves[1])
+  if loaves.size > 2 { advice_never_circles(source, luck, loaves[1..]) }
 }
 
-proof fn advice_gains(source: Batch, seed: Int, first: Loaf, second: Loaf) {
-  require is_baked_from(source, seed, first) and is_baked_from(source, seed, second)
+proof fn advice_gains(source: Batch, luck: Int, first: Loaf, second: Loaf) {
+  require is_baked_from(source, luck, first) and is_baked_from(source, luck, second)
   require second.recipe == advised_by(first)
   claim lost_by(second) < lost_by(first)
 }
 
-spec fn is_baked_from(source: Batch, seed: Int, loaf: Loaf) -> Bool {
+spec fn is_baked_from(source: Batch, luck: Int, loaf: Loaf) -> Bool {
   loaf.recipe.starter <= source.weight()
-    and bake(source, loaf.recipe, seed, loaf.number, loaf.jar, loaf.hour) returns _
-    and loaf == bake(source, loaf.recipe, seed, loaf.number, loaf.jar, loaf.hour)
+    and bake(source, loaf.recipe, luck, loaf.number, loaf.jar, loaf.hour) returns _
+    and loaf == bake(source, loaf.recipe, luck, loaf.number, loaf.jar, loaf.hour)
 }
 
 spec fn advised_by(loaf: Loaf) -> Recipe? {
@@ -157,8 +157,8 @@ pub fn kneaded(source: Batch, recipe: Recipe) -> Batch {
   batch
 }
 
-pub fn proofed(source: Batch, recipe: Recipe, seed: Int) -> Dough {
-  claim result.seed == seed
+pub fn proofed(source: Batch, recipe: Recipe, luck: Int) -> Dough {
+  claim result.luck == luck
 
   // No strain is ever at work in a dough unless it was in the jar.
   claim before ferment(dough, _) {
@@ -170,7 +170,7 @@ pub fn proofed(source: Batch, recipe: Recipe, seed: Int) -> Dough {
   var batch = kneaded(source, recipe)
   for _ in 0..recipe.warm_hours { ferment(edit batch, F64(warm_celsius)) }
   for _ in 0..recipe.cold_hours { ferment(edit batch, F64(cold_celsius)) }
-  Dough(batch, recipe.water, seed)
+  Dough(batch, recipe.water, luck)
 }
 
 pub fn Loaf.score(self) -> Int { verdict.score(@recipe.order, @measures) }

@@ -32,7 +32,7 @@ data Trial { change: Change, measures: Measures }
 // How the loaf would have measured with one change. Here and below, `source` is all that was in the
 // jar before the loaf was baked.
 fn instead(loaf: Loaf, source: Batch, change: Change) -> Measures {
-  measure(proofed(source, change.applied_to(loaf.recipe), loaf.dough.seed))
+  measure(proofed(source, change.applied_to(loaf.recipe), loaf.dough.luck))
 }
 
 // Whether a change lessens the loaf's largest fault, and loses fewer points in all.
@@ -130,7 +130,7 @@ spec fn flatters(trial: Trial, loaf: Loaf, source: Batch) -> Bool {
 fn unsliced(loaf: Loaf, source: Batch, change: Change) -> Trial {
   claim result.change == change and flatters(result, loaf, source)
 
-  at_best = measure_at_best(proofed(source, change.applied_to(loaf.recipe), loaf.dough.seed))
+  at_best = measure_at_best(proofed(source, change.applied_to(loaf.recipe), loaf.dough.luck))
   proof {
     if instead(loaf, source, change) returns real {
       verdict.smaller_faults_lose_no_more(loaf.recipe.order, at_best, real)

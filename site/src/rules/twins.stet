@@ -17,7 +17,7 @@ pub spec fn hold_the_same(one: Batch, other: Batch) -> Bool {
 // Each has its own chart. All else is alike, including any field that's added later.
 spec fn are_twins(one: Jar, other: Jar) -> Bool {
   hold_the_same(one.batch, other.batch)
-    and identical(Jar { ..one, batch: other.batch, diary: other.diary }, other)
+    and identical(Jar { ..one, batch: other.batch, chart: other.chart }, other)
 }
 
 // The two jars that `from` could be poured into, if they're twins with something in them.
@@ -41,7 +41,7 @@ pub fn twins_besides(kitchen: Kitchen, from: JarName) -> (JarName, JarName)? {
 
   (first, second) = (kitchen.jar(names.0), kitchen.jar(names.1))
   relabeled = Batch { ..first.batch, culture: second.batch.culture }
-  is_alike = Jar { ..first, batch: relabeled, diary: second.diary } == second
+  is_alike = Jar { ..first, batch: relabeled, chart: second.chart } == second
     and Strain.all.all(it => first.batch.culture.cells(it) == second.batch.culture.cells(it))
   if is_alike and not first.batch.is_empty() { names } else { none }
 }
@@ -52,14 +52,14 @@ pub spec fn is_split(before: Kitchen, after: Kitchen, from: JarName, into: JarNa
   are_twins(parent, after.jar(into))
     and parent.batch.chemistry.gas == 0
     and parent.hours_unfed == was.hours_unfed
-    and parent.next_seed is not none
+    and parent.next_luck is not none
     // It never leaves the jars empty, or costs more than a gram of anything.
     and mass(parent.batch.paste) > 0
     and (every item: Ingredient {
       0 <= was.batch.paste.grams(item) - 2 * parent.batch.paste.grams(item) <= 1
     })
     and every name: JarName {
-      identical(after.jar(name).diary, before.jar(name).diary)
+      identical(after.jar(name).chart, before.jar(name).chart)
         and (name == from or name == into or identical(after.jar(name), before.jar(name)))
     }
 }

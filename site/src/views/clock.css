@@ -1,4 +1,4 @@
-/* It stays in view, so that time can be passed while watching the microscope or the diary. */
+/* It stays in view, so that time can be passed while watching the microscope or the chart. */
 .clock {
   position: sticky; top: 0; z-index: 2;
   display: flex; flex-wrap: wrap; gap: .3rem 1rem; align-items: center;

@@ -1,20 +1,21 @@
+// The chart of the chosen jar's last week, which paint/chart.stet draws.
 import browser
 import ../game
 import ../paint/brush
 import ../paint/chart
 
-pub view Diary() {
+pub view Chart() {
   <section class="sheet">
     <header>
       <h2>"{game.chosen.label}’s week"</h2>
       <p class="muted">"Red ticks are feedings, and the thin line is double the rubber band."</p>
     </header>
-    <div class="diary">
+    <div class="chart">
       <span>"Rise"</span>
       <span>"Yeasts"</span>
       <span>"Bacteria"</span>
       <canvas
-        id="diary"
+        id="chart"
         width="2520"
         height="624"
         role="img"
@@ -23,7 +24,7 @@ pub view Diary() {
           await brush.animate(
             element,
             chart.width,
-            (pen, _) => chart.paint(pen, game.chosen_jar.diary),
+            (pen, _) => chart.paint(pen, game.chosen_jar.chart),
           )
         }
       ></canvas>

@@ -5,7 +5,7 @@ with test_tabs
 
 // The chart is stretched sideways, and is always 208 pixels high.
 fn color(tab: BrowserTab, x: F64, y: F64) -> (Int, Int, Int) {
-  found = tab.color_at(css("#diary"), x / 840.0 * tab.bounding_box(css("#diary")).width, y)
+  found = tab.color_at(css("#chart"), x / 840.0 * tab.bounding_box(css("#chart")).width, y)
   (found.r, found.g, found.b)
 }
 

@@ -52,6 +52,14 @@ pub fn vitals(tab: BrowserTab) -> List<Text> { tab.texts(css(".vitals dd")) }
 
 pub fn choose(tab: BrowserTab, jar: Str) { tab.click(css(".dresser strong", text: jar)) }
 
+// It leaves Agnes chosen.
+pub fn weights(tab: BrowserTab) -> List<Text> {
+  ["Boris", "Clover", "Agnes"].map(name => {
+    choose(tab, name)
+    "{name} {vitals(tab)[0]}"
+  })
+}
+
 // The chosen jar's place and its whole habit.
 pub fn upkeep(tab: BrowserTab) -> Text {
   fields = ["Keep", "Flour", "Water", "Repeat"].map(field => tab.value(field))

@@ -50,31 +50,6 @@ pub fn hooch(jar: Jar) -> F64 {
   ((0.2 - jar.batch.strength()) / 0.2).clamp(0.0, 1.0)
 }
 
-const forecast_hours = 4 * 7 * 24
-
-// In the icebox, microbes may not breed as fast as a routine discards them.
-pub fn is_washing_out(jar: Jar) -> Bool {
-  jar.place == :icebox
-    and not jar.batch.is_empty()
-    and jar.habit.routine != :by_hand
-    and forecast(jar).is_sparse()
-}
-
-// What a jar would hold after four weeks of its routine. It has no clock, so any strain that
-// arrives is dated from the forecast's start.
-fn forecast(take jar: Jar) -> Batch {
-  for hour in 0..forecast_hours {
-    if jar.is_due() {
-      _ = jar.scoop(jar.surplus())
-      jar.add_meal(hour)
-    }
-
-    jar.pass_hour()
-  }
-
-  jar.batch
-}
-
 pub fn smell(batch: Batch) -> Str {
   acidity = batch.acidity()
   if batch.is_empty() { return "clean glass" }

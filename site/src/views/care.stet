@@ -1,12 +1,14 @@
 // How the chosen jar is doing, and the controls for looking after it.
 import icons { Icon }
 import ../game
+import ../rules/forecast { is_washing_out }
 import ../rules/jar { Habit, Jar, Place, Routine, least_added, most_added, most_kept }
-import ../rules/mood { is_washing_out, smell }
+import ../rules/mood { smell }
 import ../rules/paste { Flour }
 import ./baking { BakeDialog }
+import ./blending { BlendDialog }
+import ./discarding { DiscardDialog }
 import ./prose { Prose }
-import ./scooping { BlendDialog, DiscardDialog }
 import ./slider { Slider }
 
 live habit = game.chosen_jar.habit

@@ -1,4 +1,4 @@
-// The dialogs for discarding some starter, and for pouring or splitting it into another jar.
+// The dialog for pouring some starter into another jar, or splitting it into an empty one.
 import widgets/dialog
 import ../game
 import ../rules/jar { Jar, capacity }
@@ -6,30 +6,6 @@ import ../rules/names { JarName }
 import ../rules/twins { twins_besides }
 import ./prose { Prose }
 import ./slider { Slider }
-
-pub view DiscardDialog(on.close) {
-  live weight = game.chosen_jar.batch.weight()
-  var wanted = game.chosen_jar.batch.weight().ceil_div(2)
-  live grams = min(@wanted, @weight)
-
-  <dialog.Dialog aria-label="Discard" on.close={on.close()}>
-    <form on.submit={if game.take_step(:discard(game.chosen, @grams)) { on.close() }}>
-      <h2>"Discard some of {game.chosen.label}"</h2>
-      <Slider label="Amount" amount={@grams} least={0} most={@weight} on.slide={@wanted = value}/>
-      <p class="outcome">
-        if @grams == @weight {
-          "The jar will be empty, and its culture gone."
-        } else {
-          <Prose text="{game.chosen.label} keeps {@weight - @grams} g, with the same mix of microbes."/>
-        }
-      </p>
-      <footer>
-        <button type="button" on.click={on.close()}>"Cancel"</button>
-        <button class="primary" disabled={@grams == 0}>"Discard {@grams} g"</button>
-      </footer>
-    </form>
-  </dialog.Dialog>
-}
 
 pub view BlendDialog(on.close) {
   var into = JarName.all[(Int(game.chosen) + 1) % JarName.all.size]

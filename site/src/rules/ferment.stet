@@ -3,7 +3,6 @@
 import ./batch { Batch }
 import ./chemistry { Amount, Chemistry }
 import ./strain { Strain, products, tastes }
-import ./twins { hold_the_same }
 
 // A colony that's thinner than this many cells to the gram has died out.
 const fewest_cells = 10
@@ -26,35 +25,6 @@ pub fn ferment(edit batch: Batch, celsius: F64) {
   batch.culture = batch.culture.recounted(counts)
 }
 
-fn fermented(take batch: Batch, celsius: F64) -> Batch {
-  ferment(edit batch, celsius)
-  batch
-}
-
-// Where a strain came from makes no difference to how it lives.
-pub proof fn ferments_alike(one: Batch, other: Batch, celsius: F64) {
-  require hold_the_same(one, other)
-  claim if fermented(one, celsius) returns first and fermented(other, celsius) returns second {
-    hold_the_same(first, second)
-  }
-
-  prove every strain: Strain { identical(one.density(strain), other.density(strain)) }
-  prove every strain: Strain {
-    identical(one.crowding(strain.kind), other.crowding(strain.kind))
-  }
-
-  prove every strain: Strain {
-    identical(pace(one, strain, celsius), pace(other, strain, celsius))
-  }
-
-  prove every strain: Strain {
-    next_count(one, strain, celsius) == next_count(other, strain, celsius)
-  }
-
-  prove identical(meals(one, celsius), meals(other, celsius))
-  prove next_chemistry(one, celsius) == next_chemistry(other, celsius)
-}
-
 // How fast a strain is living, as the share by which it would grow in an hour if it had room.
 pub fn pace(batch: Batch, strain: Strain, celsius: F64) -> F64 {
   tastes(strain).growth * strain.comfort_in_warmth(celsius)
@@ -71,7 +41,7 @@ fn wakefulness(celsius: F64) -> F64 { min(celsius / 14.0, 1.0) }
 // Dying and decay run twice as fast for every 8 degrees.
 fn decay_speed(celsius: F64) -> F64 { ((celsius - 22.0) / 8.0).exp2() }
 
-fn next_count(batch: Batch, strain: Strain, celsius: F64) -> Int {
+pub fn next_count(batch: Batch, strain: Strain, celsius: F64) -> Int {
   births = pace(batch, strain, celsius) * max(1.0 - batch.crowding(strain.kind), 0.0)
   starvation = 0.008 * (1.0 - plenty(batch))
   poisoning = 0.02 * (1.0 - strain.comfort_in_acid(batch.acidity()))
@@ -80,7 +50,7 @@ fn next_count(batch: Batch, strain: Strain, celsius: F64) -> Int {
   if cells < fewest_cells * batch.weight() { 0 } else { cells }
 }
 
-fn next_chemistry(batch: Batch, celsius: F64) -> Chemistry {
+pub fn next_chemistry(batch: Batch, celsius: F64) -> Chemistry {
   var next = batch.chemistry
   var new_gas = 0.0
   for index, meal in meals(batch, celsius) {
@@ -98,7 +68,7 @@ fn next_chemistry(batch: Batch, celsius: F64) -> Chemistry {
 }
 
 // The micrograms of sugar that each strain eats. If there's too little, they all go short alike.
-fn meals(batch: Batch, celsius: F64) -> List<F64> {
+pub fn meals(batch: Batch, celsius: F64) -> List<F64> {
   full_meal = appetite * 1000.0 * F64(batch.weight())
   wanted =
     Strain.all.map(strain => full_meal * batch.density(strain) * pace(batch, strain, celsius))

@@ -1,6 +1,6 @@
 // What it means for two jars to be twins, how to spot them, and the proof that they stay so.
 import ./batch { Batch }
-import ./ferment { ferments_alike }
+import ./ferment { ferment, meals, next_chemistry, next_count, pace }
 import ./jar { Jar }
 import ./kitchen { Kitchen }
 import ./names { JarName }
@@ -84,4 +84,33 @@ pub proof fn twins_stay_alike(one: Jar, other: Jar, treatment: Treatment) {
   }
 
   ferments_alike(one.batch, other.batch, F64(one.place.celsius))
+}
+
+fn fermented(take batch: Batch, celsius: F64) -> Batch {
+  ferment(edit batch, celsius)
+  batch
+}
+
+// Where a strain came from makes no difference to how it lives.
+pub proof fn ferments_alike(one: Batch, other: Batch, celsius: F64) {
+  require hold_the_same(one, other)
+  claim if fermented(one, celsius) returns first and fermented(other, celsius) returns second {
+    hold_the_same(first, second)
+  }
+
+  prove every strain: Strain { identical(one.density(strain), other.density(strain)) }
+  prove every strain: Strain {
+    identical(one.crowding(strain.kind), other.crowding(strain.kind))
+  }
+
+  prove every strain: Strain {
+    identical(pace(one, strain, celsius), pace(other, strain, celsius))
+  }
+
+  prove every strain: Strain {
+    next_count(one, strain, celsius) == next_count(other, strain, celsius)
+  }
+
+  prove identical(meals(one, celsius), meals(other, celsius))
+  prove next_chemistry(one, celsius) == next_chemistry(other, celsius)
 }

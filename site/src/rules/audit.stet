@@ -1,8 +1,94 @@
 // What an auditor would ask of a step, given the kitchen before it and the kitchen after it. These
-// are words for the claims in kitchen.stet, and none of them runs.
-import ./kitchen { Kitchen, Step, is_fed }
+// are the words for `Kitchen.apply`'s claims, and none of them runs. They describe a Kitchen,
+// whose own claims use them, so this file and kitchen.stet have to import each other.
+import ./culture { Origin }
+import ./jar { capacity }
+import ./kitchen { Kitchen, Refusal, Step }
 import ./ledger { Account, Entry }
+import ./names { JarName }
 import ./paste { Ingredient, Paste, is_fair, mass }
+import ./strain { Strain, is_carried }
+import ./twins { are_twins }
+
+spec fn is_fed(before: Kitchen, step: Step, name: JarName) -> Bool {
+  step == :feed(name) or (step == :pass_hour and before.jar(name).is_due())
+}
+
+// Whether a step gives a jar some flour that carries the strain, or paste from a jar that has it.
+pub spec fn brings(before: Kitchen, step: Step, name: JarName, strain: Strain) -> Bool {
+  is_in_flour = is_carried(strain, before.jar(name).habit.flour)
+  match step {
+    :feed(fed) => fed == name and is_in_flour
+    :pass_hour => before.jar(name).is_due() and is_in_flour
+    :pour(from, into, grams) => into == name and grams > 0 and before.hosts(from, strain)
+    :split(from, into) => into == name and before.hosts(from, strain)
+    else => false
+  }
+}
+
+// Where a strain came from, if it's in this jar once a step has been taken. A feeding that keeps
+// nothing starts afresh.
+pub spec fn origin_after(before: Kitchen, step: Step, name: JarName, strain: Strain) -> Origin? {
+  habit = before.jar(name).habit
+  is_afresh = is_fed(before, step, name) and habit.keep == 0
+  if before.hosts(name, strain) and not is_afresh { return before.origin(name, strain) }
+  if step is :pour(from, _, _) | :split(from, _) {
+    Origin { flour: (try before.origin(from, strain)).flour, hour: before.hour, parent: from }
+  } else {
+    Origin { flour: habit.flour, hour: before.hour }
+  }
+}
+
+// What a jar should weigh once a step has been taken.
+pub spec fn weight_after(before: Kitchen, step: Step, name: JarName) -> Int {
+  (weight, habit) = (before.weight(name), before.jar(name).habit)
+  once_fed = min(weight, habit.keep) + habit.flour_grams + habit.water
+  match step {
+    :feed(fed) if fed == name => once_fed
+    :pass_hour if before.jar(name).is_due() => once_fed
+    :discard(from, grams) if from == name => weight - grams
+    :pour(from, _, grams) if from == name => weight - grams
+    :pour(_, into, grams) if into == name => weight + grams
+    :split(from, into) if from == name or into == name => mass(before.jar(from).batch.paste.half())
+    :bake(from, recipe) if from == name => weight - recipe.starter
+    else => weight
+  }
+}
+
+// Whether a jar has been halved into twins, with nothing else touched.
+pub spec fn is_split(before: Kitchen, after: Kitchen, from: JarName, into: JarName) -> Bool {
+  opaque
+  (was, parent) = (before.jar(from), after.jar(from))
+  are_twins(parent, after.jar(into))
+    and parent.batch.chemistry.gas == 0
+    and parent.hours_unfed == was.hours_unfed
+    and parent.next_luck is not none
+    // It never leaves the jars empty, or costs more than a gram of anything.
+    and mass(parent.batch.paste) > 0
+    and (every item: Ingredient {
+      0 <= was.batch.paste.grams(item) - 2 * parent.batch.paste.grams(item) <= 1
+    })
+    and every name: JarName {
+      identical(after.jar(name).chart, before.jar(name).chart)
+        and (name == from or name == into or identical(after.jar(name), before.jar(name)))
+    }
+}
+
+// Whether a reason for refusing a step is true.
+pub spec fn is_grounded(refusal: Refusal, before: Kitchen, step: Step) -> Bool {
+  match (refusal, step) {
+    (:too_little, :discard(from, grams)) => grams > before.weight(from)
+    (:too_little, :pour(from, _, grams)) => grams > before.weight(from)
+    (:too_little, :split(from, _)) => every item in Ingredient.all {
+      before.jar(from).batch.paste.grams(item) < 2
+    }
+    (:too_little, :bake(from, recipe)) => recipe.starter > before.weight(from)
+    (:too_full, :pour(_, into, grams)) => before.weight(into) + grams > capacity
+    (:same_jar, :pour(from, into, _) | :split(from, into)) => from == into
+    (:not_empty, :split(_, into)) => before.weight(into) > 0
+    else => false
+  }
+}
 
 // Whether a line has the hour, the jar, the loaf and the grams that a step asked for, and whatever
 // it took from a jar was a fair scoop. A split doesn't scoop, so its every gram is spelled out.
@@ -67,7 +153,7 @@ spec fn total_at(kitchen: Kitchen, line: Int, account: Account, item: Ingredient
 }
 
 // Whether both kitchens give the same totals for every line that both can work back to. Unlike
-// `lines_add_up`, this carries from one step to the next.
+// `lines_add_up`, this carries from one step to the next. A ledger can work back 100 lines.
 spec fn books_agree(before: Kitchen, after: Kitchen) -> Bool {
   opaque
   every line in after.ledger.last_number() - 100..=before.ledger.last_number() {
@@ -79,6 +165,13 @@ spec fn books_agree(before: Kitchen, after: Kitchen) -> Bool {
   }
 }
 
+// The most lines that it takes to feed a jar, or to discard, pour, split or bake from it. A feeding
+// takes two, for instance: one for what's discarded, and one for what's added.
+pub const lines_per_chore = 2
+
+// Whether all that moved was written down, in no more than `most_lines`. Each part of a step claims
+// this, and the parts' lines add up. That count shows that the whole step's lines are all still in
+// the ledger, which keeps only 100, so that `lines_add_up` can be read from them.
 pub spec fn is_booked(before: Kitchen, after: Kitchen, most_lines: Int) -> Bool {
   0 <= after.ledger.last_number() - before.ledger.last_number() <= most_lines
     and after.ledger.continues(before.ledger)

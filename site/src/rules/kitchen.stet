@@ -1,6 +1,10 @@
 // The whole kitchen. `Kitchen.apply` is the only way to change one, so its claims cover the page.
+// The words that they use are defined in audit.stet.
 import json { Json }
-import ./audit { is_booked, is_called_for, lines_add_up, lines_are_called_for }
+import ./audit {
+  brings, is_booked, is_called_for, is_grounded, is_split, lines_add_up, lines_are_called_for,
+  lines_per_chore, origin_after, weight_after,
+}
 import ./batch { Batch }
 import ./culture { Origin }
 import ./jar { Habit, Jar, Place, capacity }
@@ -10,8 +14,7 @@ import ./recipe { Recipe }
 import ./names { JarName }
 import ./order { Order }
 import ./paste { Grams, Ingredient, Paste, mass }
-import ./strain { Strain, is_carried }
-import ./twins { is_split }
+import ./strain { Strain }
 
 pub type Step =
   | feed(JarName)
@@ -74,76 +77,18 @@ pub fn Kitchen.best_loaf(self, order: Order) -> Loaf? {
   @loaves.filter(it => it.recipe.order == order).max_by(it => it.score())
 }
 
+pub fn Kitchen.weight(self, name: JarName) -> Grams { @jar(name).batch.weight() }
+
 pub fn Kitchen.hosts(self, name: JarName, strain: Strain) -> Bool {
   @jar(name).batch.culture.has(strain)
 }
 
-// Whether a step gives a jar some flour that carries the strain, or paste from a jar that has it.
-spec fn brings(before: Kitchen, step: Step, name: JarName, strain: Strain) -> Bool {
-  is_in_flour = is_carried(strain, before.jar(name).habit.flour)
-  match step {
-    :feed(fed) => fed == name and is_in_flour
-    :pass_hour => before.jar(name).is_due() and is_in_flour
-    :pour(from, into, grams) => into == name and grams > 0 and before.hosts(from, strain)
-    :split(from, into) => into == name and before.hosts(from, strain)
-    else => false
-  }
-}
-
-pub spec fn is_fed(before: Kitchen, step: Step, name: JarName) -> Bool {
-  step == :feed(name) or (step == :pass_hour and before.jar(name).is_due())
-}
-
-// Where a strain came from, if it's in this jar once a step has been taken. A feeding that keeps
-// nothing starts afresh.
-spec fn origin_after(before: Kitchen, step: Step, name: JarName, strain: Strain) -> Origin? {
-  habit = before.jar(name).habit
-  is_afresh = is_fed(before, step, name) and habit.keep == 0
-  if before.hosts(name, strain) and not is_afresh { return before.origin(name, strain) }
-  if step is :pour(from, _, _) | :split(from, _) {
-    Origin { flour: (try before.origin(from, strain)).flour, hour: before.hour, parent: from }
-  } else {
-    Origin { flour: habit.flour, hour: before.hour }
-  }
-}
-
-spec fn Kitchen.origin(self, name: JarName, strain: Strain) -> Origin? {
+pub spec fn Kitchen.origin(self, name: JarName, strain: Strain) -> Origin? {
   @jar(name).batch.culture.origin(strain)
 }
 
-// What a jar should weigh once a step has been taken.
-spec fn weight_after(before: Kitchen, step: Step, name: JarName) -> Int {
-  (weight, habit) = (before.weight(name), before.jar(name).habit)
-  once_fed = min(weight, habit.keep) + habit.flour_grams + habit.water
-  match step {
-    :feed(fed) if fed == name => once_fed
-    :pass_hour if before.jar(name).is_due() => once_fed
-    :discard(from, grams) if from == name => weight - grams
-    :pour(from, _, grams) if from == name => weight - grams
-    :pour(_, into, grams) if into == name => weight + grams
-    :split(from, into) if from == name or into == name => mass(before.jar(from).batch.paste.half())
-    :bake(from, recipe) if from == name => weight - recipe.starter
-    else => weight
-  }
-}
-
-// Whether a reason for refusing a step is true.
-spec fn is_grounded(refusal: Refusal, before: Kitchen, step: Step) -> Bool {
-  match (refusal, step) {
-    (:too_little, :discard(from, grams)) => grams > before.weight(from)
-    (:too_little, :pour(from, _, grams)) => grams > before.weight(from)
-    (:too_little, :split(from, _)) => every item in Ingredient.all {
-      before.jar(from).batch.paste.grams(item) < 2
-    }
-    (:too_little, :bake(from, recipe)) => recipe.starter > before.weight(from)
-    (:too_full, :pour(_, into, grams)) => before.weight(into) + grams > capacity
-    (:same_jar, :pour(from, into, _) | :split(from, into)) => from == into
-    (:not_empty, :split(_, into)) => before.weight(into) > 0
-    else => false
-  }
-}
-
 pub fn Kitchen.apply(edit self, step: Step) {
+  // A strain appears in a jar only if it came from a parent jar or in added flour.
   claim every name: JarName {
     every strain: Strain {
       if @hosts(name, strain) {
@@ -152,6 +97,7 @@ pub fn Kitchen.apply(edit self, step: Step) {
     }
   }
 
+  // The jar's record says truly which it was, and when.
   claim every name: JarName {
     every strain: Strain {
       if @hosts(name, strain) {
@@ -160,10 +106,12 @@ pub fn Kitchen.apply(edit self, step: Step) {
     }
   }
 
+  // Each jar's weight changes by just the grams that were asked for.
   claim if succeeds {
     every name: JarName { @weight(name) == weight_after(old self, step, name) }
   }
 
+  // It writes no line in the ledger that the step didn't call for.
   claim lines_are_called_for(old self, step, self)
 
   // Its lines explain every change in a total or a jar, and it rewrites none of the older ones.
@@ -181,6 +129,7 @@ pub fn Kitchen.apply(edit self, step: Step) {
     @loaves == old @loaves
   }
 
+  // A split makes twins.
   claim if succeeds and step is :split(from, into) { is_split(old self, self, from, into) }
 
   // Time passes only when it's asked to, and a jar keeps its habit and its place until it's told.
@@ -210,8 +159,6 @@ pub fn Kitchen.apply(edit self, step: Step) {
   }
 }
 
-fn Kitchen.weight(self, name: JarName) -> Grams { @jar(name).batch.weight() }
-
 // Twins count on from the same luck, or chance would tell their loaves apart.
 fn Kitchen.next_luck(self, name: JarName) -> Int { @jar(name).next_luck else (@loaves.size + 1) }
 
@@ -221,7 +168,7 @@ fn Kitchen.feed(edit self, name: JarName) {
   claim @drawn.of_flour(usual.flour) == (old @drawn).of_flour(usual.flour) + usual.flour_grams
   claim @drawn.weight() == old @drawn.weight() + usual.flour_grams + usual.water
   claim @drawn.water == old @drawn.water + usual.water
-  claim is_booked(old self, self, 2)
+  claim is_booked(old self, self, lines_per_chore)
   claim lines_are_called_for(old self, :feed(name), self)
   claim every strain: Strain {
     if @hosts(name, strain) {
@@ -237,7 +184,7 @@ fn Kitchen.feed(edit self, name: JarName) {
 }
 
 fn Kitchen.discard(edit self, name: JarName, grams: Grams) {
-  claim is_booked(old self, self, 2)
+  claim is_booked(old self, self, lines_per_chore)
   claim lines_are_called_for(old self, :discard(name, grams), self)
   claim succeeds == (grams <= old @weight(name))
   claim if succeeds { @weight(name) == old @weight(name) - grams }
@@ -258,7 +205,7 @@ fn Kitchen.pour(edit self, from: JarName, into: JarName, grams: Grams) {
     == (from != into and grams <= old @weight(from) and old @weight(into) + grams <= capacity)
   claim if succeeds { @weight(from) == old @weight(from) - grams }
   claim if succeeds { @weight(into) == old @weight(into) + grams }
-  claim is_booked(old self, self, 2)
+  claim is_booked(old self, self, lines_per_chore)
   claim lines_are_called_for(old self, :pour(from, into, grams), self)
   claim @drawn == old @drawn and @discarded == old @discarded
   claim every strain: Strain {
@@ -281,7 +228,7 @@ fn Kitchen.pour(edit self, from: JarName, into: JarName, grams: Grams) {
 
 // Grams are whole, and a jar that kept an odd one would be no twin, so those are discarded.
 fn Kitchen.split(edit self, from: JarName, into: JarName) {
-  claim is_booked(old self, self, 2)
+  claim is_booked(old self, self, lines_per_chore)
   claim lines_are_called_for(old self, :split(from, into), self)
   claim if succeeds { is_split(old self, self, from, into) }
 
@@ -303,7 +250,7 @@ fn Kitchen.split(edit self, from: JarName, into: JarName) {
 
 // The dough proofs at the bakery, and the kitchen's clock doesn't wait for it.
 fn Kitchen.bake(edit self, name: JarName, recipe: Recipe) {
-  claim is_booked(old self, self, 2)
+  claim is_booked(old self, self, lines_per_chore)
   claim lines_are_called_for(old self, :bake(name, recipe), self)
   claim succeeds == (recipe.starter <= old @weight(name))
   claim if succeeds { @weight(name) == old @weight(name) - recipe.starter }
@@ -330,7 +277,9 @@ fn Kitchen.bake(edit self, name: JarName, recipe: Recipe) {
 
 fn Kitchen.pass_hour(edit self) {
   claim lines_are_called_for(old self, :pass_hour, self)
-  claim is_booked(old self, self, 6)
+
+  // Each of the three jars may be due a feeding.
+  claim is_booked(old self, self, 3 * lines_per_chore)
 
   @tend(:agnes)
   @tend(:boris)
@@ -341,7 +290,7 @@ fn Kitchen.pass_hour(edit self) {
 // A routine feeding comes at the start of an hour, so a wait of whole days ends with ripe jars.
 fn Kitchen.tend(edit self, name: JarName) {
   claim @weight(name) == weight_after(old self, :pass_hour, name)
-  claim is_booked(old self, self, 2)
+  claim is_booked(old self, self, lines_per_chore)
   claim every line in @ledger.entries {
     (old @ledger.entries).has(line)
       or (line.jar == name and is_called_for(line, old self, :pass_hour))

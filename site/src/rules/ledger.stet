@@ -33,7 +33,8 @@ spec fn added(jar: JarName, movement: Movement, grams: Int, account: Account) ->
   }
 }
 
-// Older lines are dropped, though the kitchen's totals still count them.
+// Older lines are dropped, though the kitchen's totals still count them. The claims on a step, here
+// and in audit.stet, spell out the 100 that README.md promises, so a slip in this fails its proof.
 pub const lines_kept = 100
 
 pub type Ledger { pub readonly entries: List<Entry> = [] }
@@ -84,7 +85,8 @@ pub fn Ledger.write(edit self, hour: Size, jar: JarName, movement: Movement, pas
 
   claim @continues(old self)
 
-  // A sum that goes back no further than the lines that are kept loses nothing by the drop.
+  // A sum that goes back no further than the lines that are kept loses nothing by the drop. Those
+  // are the new line and 99 older ones.
   claim every earlier in last - 99..=last {
     every account: Account {
       every item: Ingredient {

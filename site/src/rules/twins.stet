@@ -4,7 +4,7 @@ import ./ferment { ferment, meals, next_chemistry, next_count, pace }
 import ./jar { Jar }
 import ./kitchen { Kitchen }
 import ./names { JarName }
-import ./paste { Grams, Ingredient, mass }
+import ./paste { Grams, mass }
 import ./strain { Strain }
 
 // They may differ only in the record of where their strains came from.
@@ -15,7 +15,7 @@ pub spec fn hold_the_same(one: Batch, other: Batch) -> Bool {
 }
 
 // Each has its own chart. All else is alike, including any field that's added later.
-spec fn are_twins(one: Jar, other: Jar) -> Bool {
+pub spec fn are_twins(one: Jar, other: Jar) -> Bool {
   hold_the_same(one.batch, other.batch)
     and identical(Jar { ..one, batch: other.batch, chart: other.chart }, other)
 }
@@ -44,24 +44,6 @@ pub fn twins_besides(kitchen: Kitchen, from: JarName) -> (JarName, JarName)? {
   is_alike = Jar { ..first, batch: relabeled, chart: second.chart } == second
     and Strain.all.all(it => first.batch.culture.cells(it) == second.batch.culture.cells(it))
   if is_alike and not first.batch.is_empty() { names } else { none }
-}
-
-pub spec fn is_split(before: Kitchen, after: Kitchen, from: JarName, into: JarName) -> Bool {
-  opaque
-  (was, parent) = (before.jar(from), after.jar(from))
-  are_twins(parent, after.jar(into))
-    and parent.batch.chemistry.gas == 0
-    and parent.hours_unfed == was.hours_unfed
-    and parent.next_luck is not none
-    // It never leaves the jars empty, or costs more than a gram of anything.
-    and mass(parent.batch.paste) > 0
-    and (every item: Ingredient {
-      0 <= was.batch.paste.grams(item) - 2 * parent.batch.paste.grams(item) <= 1
-    })
-    and every name: JarName {
-      identical(after.jar(name).chart, before.jar(name).chart)
-        and (name == from or name == into or identical(after.jar(name), before.jar(name)))
-    }
 }
 
 // What the kitchen's steps do to the paste in a jar, short of pouring more in.

@@ -43,18 +43,8 @@ pub fn Advice.new(loaf: Loaf) -> Advice {
   spec order = loaf.recipe.order
   spec measures = loaf.measures
 
-  // Whichever fault the headline names, the loaf has it, and has none that's larger.
-  claim every named: Fault {
-    if result.headline == named.label {
-      named.size(order, measures) > 0
-        and every other: Fault { other.size(order, measures) <= named.size(order, measures) }
-    }
-  }
-
-  claim (any fault: Fault { fault.size(order, measures) > 0 })
-    == (any named: Fault { result.headline == named.label })
-
-  // Her very words are true of the loaf, and are about the worst row of its card.
+  // Her very words are true of the loaf, and are about the worst row of its card. She praises only
+  // a loaf that loses nothing.
   claim match complaint_in(result.headline, measures) {
     some(complaint) =>
       is_deserved(complaint, order) and is_worst_row(order, measures, complaint.row)

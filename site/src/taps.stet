@@ -24,11 +24,13 @@ pub fn is_second(place: Point) -> Bool {
 pub fn drop_second_taps(whole_page: HTMLElement) {
   whole_page.on_pointerdown(event => @is_by_finger = event.pointer_type != "mouse", capture: true)
   whole_page.on_mousedown(event => drop_if_second(event), capture: true)
-  whole_page.on_click(event => drop_if_second(event), capture: true)
-  whole_page.on_click(
-    event => if @is_by_finger and is_dialog_open() { remember(place_of(event)) },
-    capture: true,
-  )
+  whole_page.on_click(event => hear_click(event), capture: true)
+}
+
+// This hears a click before its control does. A tap in an open dialog may be about to close it, so
+// it could be a first half. Only a tap that comes once the dialog has gone can be a second.
+fn hear_click(event: MouseEvent) {
+  if @is_by_finger and is_dialog_open() { remember(place_of(event)) } else { drop_if_second(event) }
 }
 
 fn drop_if_second(event: MouseEvent) {

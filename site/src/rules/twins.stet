@@ -40,8 +40,12 @@ pub fn twins_besides(kitchen: Kitchen, from: JarName) -> (JarName, JarName)? {
   }
 
   (first, second) = (kitchen.jar(names.0), kitchen.jar(names.1))
-  relabeled = Batch { ..first.batch, culture: second.batch.culture }
-  is_alike = Jar { ..first, batch: relabeled, chart: second.chart } == second
+
+  // Comparing whole jars covers any field that's added later. So the first borrows the two things
+  // in which twins may differ: the chart, and the culture, which records where each strain came
+  // from. The culture's cells have to match, and are compared apart.
+  batch = Batch { ..first.batch, culture: second.batch.culture }
+  is_alike = Jar { ..first, batch, chart: second.chart } == second
     and Strain.all.all(it => first.batch.culture.cells(it) == second.batch.culture.cells(it))
   if is_alike and not first.batch.is_empty() { names } else { none }
 }

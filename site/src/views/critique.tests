@@ -46,6 +46,21 @@ test "the card has the targets of the loaf's own order" {
   ]
 }
 
+test "README.md's first loaf goes just as it's shown" {
+  set_time_limit(180s)
+  tab = open_kitchen()
+  for button in ["Bake", "Bake and slice"] { tab.click(button) }
+  expect tab.is_visible("No. 1, Country loaf")
+  expect tab.has_text(css("#recipe"), "100 g of Agnes")
+    and tab.has_text(css("#recipe"), " 6 h warm")
+  expect tab.texts(css("#headline")) == ["“Too bland.”"] and tab.texts(css("#score")) == ["76"]
+  expect tab.texts(css("#advice"))[0].ends_with("Try a warm proof of 9 h, for a score of 100.")
+  for button in ["Undo", "Bake a Country loaf"] { tab.click(button) }
+  tab.type("Warm proof", "9")
+  tab.click("Bake and slice")
+  expect tab.texts(css("#score")) == ["100"] and tab.is_visible("Rosette")
+}
+
 test "following the advice wins a rosette" {
   set_time_limit(180s)
   tab = open_kitchen()
